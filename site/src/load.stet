@@ -1,0 +1,31 @@
+// The combined traffic of several runs, and whether it passes a ceiling.
+import ./night
+import ./run { Run, traffic_at, units_per_request }
+import ./services { Service }
+
+// As many as there's room to tell apart in a stack of curves.
+pub const max_runs = 16
+
+pub type Runs = List<Run> where it.size <= max_runs
+
+// A service's ceiling, in units of traffic.
+pub fn limit(service: Service) -> Int { service.ceiling * units_per_request }
+
+// What `service` gets from all the runs at the moment when `minute` begins.
+pub fn total(runs: Runs, service: Service, minute: Int) -> Int {
+  claim result == total_at(runs, service, minute, 1) and result >= 0
+
+  runs.sum(run => run.traffic(service, minute))
+}
+
+// The same at any instant, multiplied by `per_minute` as `traffic_at` is.
+pub spec fn total_at(runs: [Run], service: Service, ticks: Int, per_minute: Int) -> Int {
+  runs.sum(run => traffic_at(run, service, ticks, per_minute))
+}
+
+// Whether `service` passes its ceiling at any instant of this minute. Runs only turn on whole
+// minutes, so within one the total is a straight line, and is highest at one of its ends.
+// instants.stet proves that.
+pub fn is_over(runs: Runs, service: Service, minute: night.Minute) -> Bool {
+  total(runs, service, minute) > limit(service) or total(runs, service, minute + 1) > limit(service)
+}

@@ -1,0 +1,29 @@
+fn on_database(start: night.Stepped, ramp: run.Ramp, peak: run.Peak, hold: run.Hold) -> Run {
+  Run { name: "A run", target: :database, start, ramp, peak, hold }
+}
+
+test "runs that are aimed at different services add up behind them" {
+  runs: Runs = [
+    Run { ..on_database(0, 10, 1000, 30), target: :search },
+    Run { ..on_database(0, 10, 500, 30), target: :checkout },
+  ]
+  expect total(runs, :database, 20) == (200 + 330) * units_per_request
+}
+
+test "reaching a ceiling isn't passing it" {
+  expect not is_over([on_database(0, 10, 750, 30)], :database, 20)
+  expect is_over([on_database(0, 10, 751, 30)], :database, 20)
+}
+
+test "a handover that stays exactly on the ceiling is never over, though neither ramp is whole" {
+  runs: Runs = [on_database(0, 35, 750, 0), on_database(35, 35, 750, 0)]
+  for minute in 0..night.length { expect not is_over(runs, :database, minute) }
+}
+
+test "a few seconds over, in the middle of a ramp, count for the minutes on both sides" {
+  // At minute 30 the long ramp has reached 350, and the spike's tip adds 401.
+  runs: Runs = [on_database(0, 60, 700, 0), on_database(25, 5, 401, 0)]
+  for minute in 0..night.length {
+    expect is_over(runs, :database, minute) == (minute is 29 | 30)
+  }
+}
