@@ -47,6 +47,7 @@ pub fn Run.slope(self, service: Service) -> Int {
 // What `service` gets from this run at the moment when `minute` begins.
 pub fn Run.traffic(self, service: Service, minute: Int) -> Traffic {
   claim result == traffic_at(self, service, minute, 1)
+  claim (result > 0) == (@reaches(service) and @start < minute < @end())
 
   if minute <= @start or minute >= @end() { return 0 }
   @slope(service) * min(@ramp, min(minute - @start, @end() - minute))

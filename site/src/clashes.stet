@@ -1,0 +1,68 @@
+// Where and when the runs pass a ceiling, and which of them are responsible.
+import ./load { Runs, is_over }
+import ./night { Minute }
+import ./run { Run }
+import ./services { Service }
+
+// An unbroken stretch of minutes, in each of which a service passes its ceiling.
+pub data Clash { service: Service, from: Minute, to: Minute } where from < to
+
+pub spec fn Clash.covers(self, service: Service, minute: Int) -> Bool {
+  @service == service and @from <= minute < @to
+}
+
+// A run is responsible if it sends the service any traffic during the clash.
+pub fn Clash.involves(self, run: Run) -> Bool {
+  claim result == any minute in @from..@to { sends_during(run, @service, minute) }
+
+  spec first = max(@from, run.start)
+  prove if run.reaches(@service) and first < run.end() { sends_during(run, @service, first) }
+  run.reaches(@service) and run.start < @to and @from < run.end()
+}
+
+spec fn sends_during(run: Run, service: Service, minute: Int) -> Bool {
+  run.traffic(service, minute) > 0 or run.traffic(service, minute + 1) > 0
+}
+
+// Every clash of the night, earliest first.
+pub fn find_clashes(runs: Runs) -> List<Clash> {
+  // No minute is marked in error,
+  claim every clash in result { is_genuine(clash, runs) }
+
+  // and none is missed.
+  claim every service: Service { marks_up_to(result, runs, service, night.length) }
+
+  Service.all.flat_map(service => clashes_on(runs, service)).sorted_by(clash => clash.from)
+}
+
+fn clashes_on(runs: Runs, service: Service) -> List<Clash> {
+  claim every clash in result { is_genuine(clash, runs) }
+  claim marks_up_to(result, runs, service, night.length)
+
+  var found = List<Clash>(), from = 0
+  for minute in 0..night.length {
+    invariant 0 <= from <= minute
+    invariant every over in from..minute { is_over(runs, service, over) }
+    invariant every clash in found { is_genuine(clash, runs) }
+    invariant marks_up_to(found, runs, service, from)
+
+    if is_over(runs, service, minute) { continue }
+    if from < minute { found.push(Clash { service, from, to: minute }) }
+    from = minute + 1
+  }
+
+  if from < night.length { found.push(Clash { service, from, to: night.length }) }
+  found
+}
+
+pub spec fn is_genuine(clash: Clash, runs: Runs) -> Bool {
+  every minute in clash.from..clash.to { is_over(runs, clash.service, minute) }
+}
+
+pub spec fn marks_up_to(clashes: [Clash], runs: Runs, service: Service, end: Minute) -> Bool {
+  every minute in 0..end {
+    if is_over(runs, service, minute) {
+      any clash in clashes { clash.covers(service, minute) }
+    }
+  }
+}
