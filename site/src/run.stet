@@ -32,6 +32,13 @@ pub fn Run.end(self) -> Int { @start + @duration() }
 
 pub fn Run.latest_start(self) -> Int { night.length - @duration() }
 
+// The same run at another time.
+pub fn Run.starting_at(self, start: Stepped) -> Run {
+  require start <= @latest_start()
+
+  Run { ..self, start }
+}
+
 pub fn Run.reaches(self, service: Service) -> Bool { share(@target, service) > 0 }
 
 // How much more traffic `service` gets from this run with each minute of its ramp.

@@ -1,0 +1,65 @@
+// Dropping a run at a new start, and the proof that an underlined start is a safe one.
+import ./clashes { Clash, find_clashes, is_genuine, marks_up_to }
+import ./fit { fits, fits_on, fitting_starts, room_at }
+import ./load { Runs, is_over, limit, total }
+import ./night { Stepped }
+import ./run { Run, traffic_at }
+import ./services { Service }
+
+// The runs, once the one at `index` has been dropped at `start`.
+pub fn dropped(runs: Runs, index: Size, start: Stepped) -> Runs {
+  require index < runs.size and start <= runs[index].latest_start()
+
+  // It lands just where it was dropped, in the same shape, and no other run changes.
+  claim result.size == runs.size and result[index] == Run { ..runs[index], start }
+  claim every other in 0..runs.size { other == index or result[other] == runs[other] }
+
+  var after = runs
+  after[index] = runs[index].starting_at(start)
+  after
+}
+
+// A start is underlined exactly when no clash would name the run after it's dropped there.
+pub proof fn underlines_are_exact(runs: Runs, index: Size, start: Stepped) {
+  require index < runs.size and start <= runs[index].latest_start()
+
+  spec after = dropped(runs, index, start)
+  claim fitting_starts(runs, index).has(start)
+    == every clash in find_clashes(after) { not clash.involves(after[index]) }
+
+  prove every service: Service {
+    fits_on(runs, index, after[index], service) == is_clear_on(after, after[index], service)
+  } by {
+    fitting_is_being_clear(runs, index, start, service)
+  }
+
+  blames_unless_clear(find_clashes(after), after, after[index])
+}
+
+// Whether a service stays within its ceiling for as long as a run sends it anything.
+spec fn is_clear_on(runs: Runs, run: Run, service: Service) -> Bool {
+  if run.reaches(service) {
+    every minute in run.start..run.end() { not is_over(runs, service, minute) }
+  }
+}
+
+proof fn fitting_is_being_clear(runs: Runs, index: Size, start: Stepped, service: Service) {
+  require index < runs.size and start <= runs[index].latest_start()
+
+  spec after = dropped(runs, index, start)
+  claim fits_on(runs, index, after[index], service) == is_clear_on(after, after[index], service)
+
+  prove every minute in 0..=night.length {
+    room_at(runs, index, service, minute) - after[index].traffic(service, minute)
+      == limit(service) - total(after, service, minute)
+  } by {
+    sum_with(runs, index, after[index], run => traffic_at(run, service, minute, 1))
+  }
+}
+
+proof fn blames_unless_clear(clashes: [Clash], runs: Runs, run: Run) {
+  require every clash in clashes { is_genuine(clash, runs) }
+  require every service: Service { marks_up_to(clashes, runs, service, night.length) }
+  claim (every clash in clashes { not clash.involves(run) })
+    == every service: Service { is_clear_on(runs, run, service) }
+}

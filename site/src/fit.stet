@@ -1,0 +1,78 @@
+// The times at which a run could start without being in any clash.
+import ./load { Runs, limit, total }
+import ./night { Stepped }
+import ./run { Run }
+import ./services { Service }
+
+// Every start at which the run at `index` would fit, in order. drops.stet proves that these agree
+// with the clashes that are marked after a drop.
+pub fn fitting_starts(runs: Runs, index: Size) -> List<Stepped> {
+  require index < runs.size
+  claim every start: Stepped { result.has(start) == fits(runs, index, start) }
+
+  run = runs[index]
+  rooms = Service.all.map(service => room_left(runs, index, service))
+  var starts = List<Stepped>()
+  for steps in 0..run.latest_start() / night.step + 1 {
+    invariant every start: Stepped {
+      starts.has(start) == (start < steps * night.step and fits(runs, index, start))
+    }
+
+    moved = run.starting_at(steps * night.step)
+    if Service.all.all(service => stays_within(moved, service, rooms[Int(service)])) {
+      starts.push(moved.start)
+    }
+  }
+
+  starts
+}
+
+// How much of a service's ceiling the other runs leave, as each minute begins and as the night
+// ends. It's worked out once, so that trying a start doesn't add up all the runs again.
+fn room_left(runs: Runs, index: Size, service: Service) -> List<Int> {
+  require index < runs.size
+  claim result.size == night.length + 1
+  claim every minute in 0..=night.length { result[minute] == room_at(runs, index, service, minute) }
+
+  List.filled_by(night.length + 1, minute => room_at(runs, index, service, minute))
+}
+
+pub fn room_at(runs: Runs, index: Size, service: Service, minute: Int) -> Int {
+  require index < runs.size
+
+  others = total(runs, service, minute) - runs[index].traffic(service, minute)
+  limit(service) - others
+}
+
+fn stays_within(run: Run, service: Service, room: [Int]) -> Bool {
+  require room.size == night.length + 1
+  claim result
+    == if run.reaches(service) {
+      every minute in run.start..=run.end() { run.traffic(service, minute) <= room[minute] }
+    }
+
+  if not run.reaches(service) { return true }
+  for minute in run.start..run.end() + 1 {
+    if run.traffic(service, minute) > room[minute] { return false }
+  }
+
+  true
+}
+
+pub spec fn fits(runs: Runs, index: Size, start: Stepped) -> Bool {
+  require index < runs.size
+
+  start <= runs[index].latest_start() and every service: Service {
+    fits_on(runs, index, runs[index].starting_at(start), service)
+  }
+}
+
+pub spec fn fits_on(runs: Runs, index: Size, moved: Run, service: Service) -> Bool {
+  require index < runs.size
+
+  if moved.reaches(service) {
+    every minute in moved.start..=moved.end() {
+      moved.traffic(service, minute) <= room_at(runs, index, service, minute)
+    }
+  }
+}

@@ -1,0 +1,39 @@
+import ./clashes { find_clashes }
+import ./drops { dropped }
+import ./model { Seed }
+
+const heavy = Run { name: "Heavy", target: :database, start: 200, ramp: 10, peak: 750, hold: 40 }
+
+fn steps_between(first: Stepped, last: Stepped) -> List<Stepped> {
+  List.filled_by((last - first) / 5 + 1, i => first + 5 * i)
+}
+
+test "a run that's alone fits wherever it ends by morning" {
+  expect fitting_starts([heavy], 0) == steps_between(0, 420)
+}
+
+test "a run that passes a ceiling by itself fits nowhere" {
+  expect fitting_starts([Run { ..heavy, peak: 751 }], 0) == []
+}
+
+test "one run may climb while another falls" {
+  expect fitting_starts([heavy, heavy], 1) == steps_between(0, 150) + steps_between(250, 420)
+}
+
+test "a clash between others only keeps out a run that reaches its service" {
+  tiny = Run { ..heavy, peak: 10 }
+  expect fitting_starts([heavy, heavy, tiny], 2) == steps_between(0, 145) + steps_between(255, 420)
+  expect fitting_starts([heavy, heavy, Run { ..tiny, target: :cache }], 2) == steps_between(0, 420)
+}
+
+test "a start fits exactly when dropping the run there leaves it out of every clash" (
+  seeds: [Seed; 4],
+) {
+  runs = model.runs_from(seeds)
+  fitting = fitting_starts(runs, 0)
+  expect fitting == fitting.sorted()
+  for start in steps_between(0, runs[0].latest_start()) {
+    after = dropped(runs, 0, start)
+    expect fitting.has(start) == not find_clashes(after).any(clash => clash.involves(after[0]))
+  }
+}
