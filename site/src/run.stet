@@ -1,4 +1,5 @@
 // One load test. Its traffic climbs evenly to a peak, holds there, and falls as it climbed.
+import json { Json }
 import ./night { Stepped }
 import ./services { Service, share, whole_share }
 
@@ -15,6 +16,8 @@ pub type Peak = Int where min_peak <= it <= max_peak
 
 pub data Run { name: Text, target: Service, start: Stepped, ramp: Ramp, peak: Peak, hold: Hold }
   where start + 2 * ramp + hold <= night.length
+
+pub Run is Json
 
 // The least number that every ramp divides.
 const ramp_multiple = 138_600

@@ -1,4 +1,5 @@
 // The staging system: its services, and how traffic passes between them.
+import json { Json }
 
 // A ceiling is in requests a second.
 pub table Service | label: Str   | ceiling: Int {
@@ -10,6 +11,8 @@ pub table Service | label: Str   | ceiling: Int {
   cache           | "Cache"      | 1500
   database        | "Database"   | 750
 }
+
+pub Service is Json
 
 // The percentage of what `caller` receives that it passes straight to `callee`.
 pub table percent_passed(caller: Service, callee: Service) -> Int {

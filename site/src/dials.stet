@@ -1,0 +1,36 @@
+// The four numbers of a run that can be adjusted, and the values that each may take.
+import ./night
+import ./run { Run, max_hold, max_peak, max_ramp, min_peak }
+
+pub table Dial | label: Str | least: Int | most: Int    | step: Int {
+  start        | "Start"    | 0          | night.length | night.step
+  ramp         | "Ramp"     | night.step | max_ramp     | night.step
+  peak         | "Peak"     | min_peak   | max_peak     | 10
+  hold         | "Hold"     | 0          | max_hold     | night.step
+}
+
+pub fn Dial.read(self, run: Run) -> Int {
+  match self {
+    :start => run.start
+    :ramp => run.ramp
+    :peak => run.peak
+    :hold => run.hold
+  }
+}
+
+// The run with this dial as near to `wanted` as it can go, given that a run has to end by morning.
+pub fn Dial.turn(self, run: Run, wanted: Int) -> Run {
+  claim every other: Dial { other == self or other.read(result) == other.read(run) }
+  claim result.name == run.name and result.target == run.target
+
+  value = nearest_multiple(wanted.clamp(@least, @most), @step)
+  spare_steps = (night.length - run.end()) / night.step
+  match self {
+    :start => run.starting_at(min(value, run.latest_start()))
+    :ramp => Run { ..run, ramp: min(value, run.ramp + spare_steps / 2 * night.step) }
+    :peak => Run { ..run, peak: value }
+    :hold => Run { ..run, hold: min(value, run.hold + spare_steps * night.step) }
+  }
+}
+
+fn nearest_multiple(value: Int, step: Int) -> Int { (value + step / 2) / step * step }

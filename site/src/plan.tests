@@ -1,0 +1,44 @@
+import ./clashes { Clash, find_clashes }
+import ./sample { new_run, sample_plan }
+
+test "the sample has a long clash and a brief one, and two moves clear it" {
+  var plan = sample_plan
+  expect find_clashes(plan.runs) == [
+    Clash { service: :database, from: 112, to: 158 },
+    Clash { service: :catalog, from: 232, to: 241 },
+  ]
+  for index in [1, 3] {
+    plan.adjust(index, :start, plan.nearest_fit(index) else panic("no fit"))
+  }
+
+  expect find_clashes(plan.runs) == []
+}
+
+test "a run is added at the nearest start that fits, under a name of its own" {
+  var plan = Plan { runs: [new_run] }
+  expect plan.add(new_run) == 1
+  expect plan.runs == [new_run, Run { ..new_run, name: "New run 2", start: 35 }]
+}
+
+test "a run that fits nowhere is added where it is" {
+  var plan = Plan { runs: [] }
+  huge = Run { ..new_run, start: 50, peak: 1500 }
+  _ = plan.add(huge)
+  expect plan.runs == [huge]
+}
+
+test "names are trimmed, never blank and never shared" {
+  var plan = sample_plan
+  plan.rename(0, "  Warm-up ")
+  plan.rename(1, "   ")
+  plan.rename(2, "WARM-UP")
+  plan.rename(3, "Search spike")
+  expect plan.runs[..4].map(run => run.name)
+    == ["Warm-up", "Checkout rush", "WARM-UP 2", "Search spike"]
+}
+
+test "a saved run that goes past morning is refused" {
+  saved = json.encode(Plan { runs: [new_run] })
+  expect json.try_decode<Plan>(saved) == Plan { runs: [new_run] }
+  expect json.try_decode<Plan>(saved.replace(`"start":0`, `"start":425`)) is none
+}
