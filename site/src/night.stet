@@ -17,6 +17,8 @@ pub fn clock(minute: Int) -> Text {
   "{hour.zero_pad(2)}:{(minute % 60).zero_pad(2)}"
 }
 
+pub fn span(from: Int, to: Int) -> Text { "{clock(from)}–{clock(to)}" }
+
 expect clock(0) == "22:00"
 expect clock(119) == "23:59"
 expect clock(120) == "00:00"

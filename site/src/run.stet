@@ -33,6 +33,9 @@ pub fn Run.duration(self) -> Int { 2 * @ramp + @hold }
 
 pub fn Run.end(self) -> Int { @start + @duration() }
 
+// The minutes at which its traffic changes direction.
+pub fn Run.corners(self) -> List<Int> { [@start, @start + @ramp, @end() - @ramp, @end()] }
+
 pub fn Run.latest_start(self) -> Int { night.length - @duration() }
 
 // The same run at another time.

@@ -1,0 +1,55 @@
+// The top half of the timeline, where each run has a lane.
+import ./night
+import ./planner
+import ./run { Run, max_peak }
+import ./shapes { percent }
+
+pub view Lanes() {
+  <section class="lanes">
+    <HourAxis title="Runs"/>
+    <ul>
+      for index, run in planner.plan.runs key index { <Lane run={run}/> }
+    </ul>
+  </section>
+}
+
+pub view HourAxis(title: Str) {
+  <header class="axis">
+    <h2>{title}</h2>
+    <div class="hours" aria-hidden="true">
+      for hour in 0..=night.length / 60 {
+        <span style.left="{percent(60 * hour)}%">{night.clock(60 * hour)}</span>
+      }
+    </div>
+  </header>
+}
+
+view Lane(run: Run) {
+  <li class="lane">
+    <div class="caption">
+      <strong>{run.name}</strong>
+      <small>"{run.target.label} · {night.span(run.start, run.end())}"</small>
+    </div>
+    <div class="track">
+      <div class="run" style.left="{percent(run.start)}%" style.width="{percent(run.duration())}%">
+        <Profile run={run}/>
+      </div>
+    </div>
+  </li>
+}
+
+view Profile(run: Run) {
+  <svg
+    class="plot"
+    viewBox="{run.start} 0 {run.duration()} {max_peak}"
+    preserveAspectRatio="none"
+    aria-hidden="true"
+  >
+    <polygon class="profile" points={shapes.run_outline(run)}/>
+    for i, clash in planner.clashes key i {
+      if clash.involves(run) {
+        <polygon class="clash-part" points={shapes.clashing_part(run, clash)}/>
+      }
+    }
+  </svg>
+}

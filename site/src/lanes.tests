@@ -1,0 +1,33 @@
+import test_tabs { css, open_tab }
+
+with test_tabs
+
+test "each lane names its run, its target and its hours" {
+  tab = open_tab("/")
+  expect tab.texts(css(".lane .caption")) == [
+    "Browse soak Storefront · 22:15–01:15",
+    "Checkout rush Checkout · 23:40–00:50",
+    "Catalog crawl Catalog · 01:10–03:30",
+    "Search spike Search · 01:40–02:10",
+    "Refund batch Payments · 04:40–05:45",
+  ]
+}
+
+test "a run is drawn from its ramp, peak and hold, and is colored only while it clashes" {
+  tab = open_tab("/")
+  expect tab.attribute(css(".lane:nth-child(2) .profile"), "points")
+    == "100,0 100,0 115,780 155,780 170,0 170,0"
+  expect tab.attribute(css(".lane:nth-child(2) .clash-part"), "points")
+    == "112,0 112,624 115,780 155,780 158,624 158,0"
+  expect tab.count(css(".lane:nth-child(5) .clash-part")) == 0
+}
+
+test "a run lines up with the hours above it" {
+  tab = open_tab("/")
+  track = tab.bounding_box(css(".lane:nth-child(2) .track"))
+  rush = tab.bounding_box(css(".lane:nth-child(2) .profile"))
+  midnight = tab.bounding_box(css(".lanes .hours span", text: "00:00"))
+  minute = track.width / 480.0
+  expect (midnight.x + midnight.width / 2.0 - (rush.x + 20.0 * minute)).abs() < 1.0
+  expect (rush.width - 70.0 * minute).abs() < 1.0
+}

@@ -1,0 +1,61 @@
+body {
+  background: var(--desk);
+  font-variant-numeric: tabular-nums;
+}
+
+::selection {
+  background: var(--shade-2);
+}
+
+h2 {
+  color: var(--faint-ink);
+  font-size: 0.6875rem;
+  font-weight: 600;
+  letter-spacing: 0.08em;
+  text-transform: uppercase;
+}
+
+small {
+  color: var(--faint-ink);
+  font-size: 0.75rem;
+}
+
+ul {
+  margin: 0;
+  padding: 0;
+  list-style: none;
+}
+
+li {
+  margin: 0;
+}
+
+.planner {
+  display: grid;
+  grid-template-columns: minmax(0, 1fr) 19rem;
+  align-items: start;
+  gap: 0.75rem 1.25rem;
+  max-width: 110rem;
+  margin-inline: auto;
+  padding: 0.75rem 1.25rem;
+}
+
+.masthead {
+  grid-column: 1 / -1;
+  display: flex;
+  flex-wrap: wrap;
+  align-items: center;
+  justify-content: space-between;
+  gap: 0.5rem 1rem;
+}
+
+.masthead h1 {
+  font-size: 1.25rem;
+  letter-spacing: -0.02em;
+}
+
+.masthead p {
+  margin: 0;
+  color: var(--faint-ink);
+  font-size: 0.8125rem;
+}

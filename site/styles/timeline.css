@@ -1,0 +1,75 @@
+.timeline {
+  border: 1px solid var(--rule);
+  border-radius: 10px;
+  background: var(--paper);
+}
+
+.axis, .lane, .strip {
+  display: grid;
+  grid-template-columns: 11rem minmax(0, 1fr);
+  padding-inline: 1rem 1.5rem;
+  user-select: none;
+}
+
+.axis {
+  align-items: center;
+  padding-block: 0.625rem 0.25rem;
+}
+
+.hours {
+  position: relative;
+  height: 1rem;
+  color: var(--faint-ink);
+  font-size: 0.6875rem;
+}
+
+.hours > * {
+  position: absolute;
+  translate: -50%;
+}
+
+.caption {
+  display: grid;
+  align-content: center;
+  padding-right: 0.75rem;
+  font-size: 0.8125rem;
+  line-height: 1.25;
+  text-align: start;
+}
+
+.caption > * {
+  overflow: hidden;
+  text-overflow: ellipsis;
+  white-space: nowrap;
+}
+
+/* The background has a line for each of the night's eight hours. */
+.track {
+  position: relative;
+  height: clamp(2.875rem, 5.8vh, 4.25rem);
+  background: linear-gradient(to right, var(--grid) 1px, transparent 1px) 0 0 / 12.5% 100%;
+  box-shadow: 1px 0 var(--grid);
+}
+
+/* Drawings count y upward, as traffic does. */
+.plot {
+  position: absolute;
+  inset: 0;
+  width: 100%;
+  height: 100%;
+  scale: 1 -1;
+}
+
+.run {
+  position: absolute;
+  inset-block: 0.125rem 0.625rem;
+  box-shadow: 0 1px var(--shade-0);
+}
+
+.profile {
+  fill: var(--shade-0);
+}
+
+.clash-part {
+  fill: var(--clash);
+}
