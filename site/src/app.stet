@@ -1,4 +1,5 @@
 import ./lanes { Lanes }
+import ./strips { Strips }
 
 view Page() {
   <div class="planner">
@@ -10,6 +11,7 @@ view Page() {
     </header>
     <main class="timeline">
       <Lanes/>
+      <Strips/>
     </main>
   </div>
 }

@@ -7,6 +7,8 @@ import ./services { Service }
 // An unbroken stretch of minutes, in each of which a service passes its ceiling.
 pub data Clash { service: Service, from: Minute, to: Minute } where from < to
 
+pub fn Clash.duration(self) -> Int { @to - @from }
+
 pub spec fn Clash.covers(self, service: Service, minute: Int) -> Bool {
   @service == service and @from <= minute < @to
 }

@@ -8,7 +8,7 @@ pub view Lanes() {
   <section class="lanes">
     <HourAxis title="Runs"/>
     <ul>
-      for index, run in planner.plan.runs key index { <Lane run={run}/> }
+      for index, run in planner.plan.runs key index { <Lane index={index} run={run}/> }
     </ul>
   </section>
 }
@@ -24,14 +24,18 @@ pub view HourAxis(title: Str) {
   </header>
 }
 
-view Lane(run: Run) {
+view Lane(index: Size, run: Run) {
   <li class="lane">
     <div class="caption">
       <strong>{run.name}</strong>
       <small>"{run.target.label} · {night.span(run.start, run.end())}"</small>
     </div>
     <div class="track">
-      <div class="run" style.left="{percent(run.start)}%" style.width="{percent(run.duration())}%">
+      <div
+        class="run shade-{shapes.shade(index)}"
+        style.left="{percent(run.start)}%"
+        style.width="{percent(run.duration())}%"
+      >
         <Profile run={run}/>
       </div>
     </div>

@@ -29,3 +29,17 @@ pub spec fn total_at(runs: [Run], service: Service, ticks: Int, per_minute: Int)
 pub fn is_over(runs: Runs, service: Service, minute: night.Minute) -> Bool {
   total(runs, service, minute) > limit(service) or total(runs, service, minute + 1) > limit(service)
 }
+
+// The minutes from `from` to `to` between which a service's total is a straight line, in order.
+pub fn corners(runs: Runs, service: Service, from: Int, to: Int) -> List<Int> {
+  all = runs.filter(run => run.reaches(service)).flat_map(run => run.corners())
+  var minutes = [from, to] + all.filter(minute => from < minute < to)
+  minutes.sort()
+  minutes.dedup()
+  minutes
+}
+
+pub fn highest(runs: Runs, service: Service, from: Int, to: Int) -> Int {
+  totals = corners(runs, service, from, to).map(minute => total(runs, service, minute))
+  totals.max() else panic("both ends are always among the corners")
+}

@@ -1,3 +1,5 @@
+import ./model { Seed }
+
 fn on_database(start: night.Stepped, ramp: run.Ramp, peak: run.Peak, hold: run.Hold) -> Run {
   Run { name: "A run", target: :database, start, ramp, peak, hold }
 }
@@ -26,4 +28,10 @@ test "a few seconds over, in the middle of a ramp, count for the minutes on both
   for minute in 0..night.length {
     expect is_over(runs, :database, minute) == (minute is 29 | 30)
   }
+}
+
+test "the highest total is the highest of any minute" (seeds: List<Seed>, service: Service) {
+  runs = model.runs_from(seeds)
+  totals = List.filled_by(night.length + 1, minute => total(runs, service, minute))
+  expect totals.max() == highest(runs, service, 0, night.length)
 }

@@ -29,6 +29,15 @@ pub const units_per_request = whole_share * ramp_multiple
 
 pub type Traffic = Int where 0 <= it <= max_peak * units_per_request
 
+// Traffic in requests a second. It's rounded up, so a total that passes a ceiling reads as more.
+pub fn requests(traffic: Int) -> Int {
+  claim every ceiling: Size {
+    (result > ceiling) == (traffic > ceiling * units_per_request)
+  }
+
+  traffic.ceil_div(units_per_request)
+}
+
 pub fn Run.duration(self) -> Int { 2 * @ramp + @hold }
 
 pub fn Run.end(self) -> Int { @start + @duration() }

@@ -1,13 +1,16 @@
 // The outlines that the timeline draws. Their x is in minutes and their y in requests a second,
 // and the style sheet turns each drawing the right way up.
 import ./clashes { Clash }
-import ./load { Runs, total }
+import ./load { Runs, corners, total }
 import ./night
 import ./run { Run, units_per_request }
 import ./services { Service }
 
 // How far across the timeline this many minutes reach, as a percentage.
 pub fn percent(minutes: Int) -> F64 { 100.0 * F64(minutes) / F64(night.length) }
+
+// Which of three grays a run has, in its lane and in every stack.
+pub fn shade(index: Size) -> Int { index % 3 }
 
 pub fn run_outline(run: Run) -> Text { area([run], run.target, run.start, run.end()) }
 
@@ -21,12 +24,26 @@ pub fn area(runs: Runs, service: Service, from: Int, to: Int) -> Text {
   "{from},0 {curve(runs, service, from, to).join(" ")} {to},0"
 }
 
-// The total is straight between the runs' corners, so those points draw it exactly.
+// One run's part of a service's stack. `index` is the run's place in the plan.
+pub data Layer { index: Size, name: Text, points: Text }
+
+// A layer for each run that reaches the service, from the bottom up.
+pub fn stack(runs: Runs, service: Service) -> List<Layer> {
+  var layers = List<Layer>(), stacked: Runs = []
+  for index, run in runs {
+    if not run.reaches(service) { continue }
+
+    lower = curve(stacked, service, run.start, run.end())
+    stacked.push(run)
+    upper = curve(stacked, service, run.start, run.end())
+    layers.push(Layer { index, name: run.name, points: (upper + lower.reversed()).join(" ") })
+  }
+
+  layers
+}
+
 fn curve(runs: Runs, service: Service, from: Int, to: Int) -> List<Text> {
-  corners = runs.filter(run => run.reaches(service)).flat_map(run => run.corners())
-  var minutes = [from, to] + corners.filter(minute => from < minute < to)
-  minutes.sort()
-  minutes.dedup()
+  minutes = corners(runs, service, from, to)
   minutes.map(minute => "{minute},{height(total(runs, service, minute))}")
 }
 

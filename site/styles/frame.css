@@ -1,4 +1,4 @@
-body {
+html, body {
   background: var(--desk);
   font-variant-numeric: tabular-nums;
 }
@@ -8,6 +8,7 @@ body {
 }
 
 h2 {
+  margin: 0;
   color: var(--faint-ink);
   font-size: 0.6875rem;
   font-weight: 600;

@@ -63,13 +63,57 @@
 .run {
   position: absolute;
   inset-block: 0.125rem 0.625rem;
-  box-shadow: 0 1px var(--shade-0);
-}
-
-.profile {
-  fill: var(--shade-0);
+  box-shadow: inset 0 -1px var(--shade-0);
 }
 
 .clash-part {
   fill: var(--clash);
+}
+
+.strips {
+  padding-bottom: 0.625rem;
+  border-top: 1px solid var(--rule);
+}
+
+.strip .track {
+  height: clamp(2.5rem, 5.4vh, 4.5rem);
+  margin-top: 0.25rem;
+  border-bottom: 1px solid var(--rule);
+}
+
+.strip b {
+  font-weight: inherit;
+}
+
+.strip.clashing b {
+  color: var(--clash);
+  font-weight: 600;
+}
+
+.layer {
+  stroke: var(--paper);
+  stroke-width: 0.75;
+  vector-effect: non-scaling-stroke;
+}
+
+.shade-0 { fill: var(--shade-0); }
+.shade-1 { fill: var(--shade-1); }
+.shade-2 { fill: var(--shade-2); }
+
+.ceiling {
+  stroke: var(--faint-ink);
+  stroke-dasharray: 2 3;
+  vector-effect: non-scaling-stroke;
+  shape-rendering: crispEdges;
+}
+
+.clash-band {
+  fill: var(--clash-wash);
+  pointer-events: none;
+}
+
+.clash-line {
+  stroke: var(--clash);
+  stroke-width: 2;
+  vector-effect: non-scaling-stroke;
 }

@@ -1,0 +1,78 @@
+// The bottom half of the timeline, where each service has a strip of stacked curves.
+import ./clashes { Clash }
+import ./lanes { HourAxis }
+import ./load { highest }
+import ./night
+import ./planner
+import ./run { requests }
+import ./services { Service }
+import ./shapes
+
+pub view Strips() {
+  <section class="strips">
+    <HourAxis title="Services"/>
+    <ul>
+      for service in Service.all { <Strip service={service}/> }
+    </ul>
+  </section>
+}
+
+view Strip(service: Service) {
+  live peak = requests(highest(planner.plan.runs, service, 0, night.length))
+  live clashes = planner.clashes.filter(clash => clash.service == service)
+
+  // Every ceiling is at the same height, until a strip has to shrink to keep its peak in view.
+  live top = max(service.ceiling * 5 / 4, @peak)
+
+  <li class="strip" id="service-{service.name}" class.clashing={not @clashes.is_empty()}>
+    <div class="caption">
+      <strong>{service.label}</strong>
+      <small><b>"peak {@peak.with_commas()}"</b>" of {service.ceiling.with_commas()} req/s"</small>
+    </div>
+    <div class="track">
+      <svg
+        class="plot"
+        viewBox="0 0 {night.length} {@top}"
+        preserveAspectRatio="none"
+        aria-hidden="true"
+      >
+        for clash in @clashes key clash.from {
+          <rect class="clash-band" x={clash.from} width={clash.duration()} height={@top}/>
+        }
+        <Stack service={service}/>
+        for clash in @clashes key clash.from { <Excess clash={clash} top={@top}/> }
+        <line class="ceiling" x1="0" x2={night.length} y1={service.ceiling} y2={service.ceiling}/>
+      </svg>
+    </div>
+  </li>
+}
+
+view Stack(service: Service) {
+  for layer in shapes.stack(planner.plan.runs, service) key layer.index {
+    <polygon class="layer shade-{shapes.shade(layer.index)}" points={layer.points}>
+      <title>{layer.name}</title>
+    </polygon>
+  }
+}
+
+view Excess(clash: Clash, top: Int) {
+  ceiling = clash.service.ceiling
+  width = clash.duration()
+
+  // This inner frame crops the total to the part that's above the ceiling.
+  <svg
+    x={clash.from}
+    y={ceiling}
+    width={width}
+    height={top}
+    viewBox="{clash.from} {ceiling} {width} {top}"
+  >
+    <polygon
+      class="clash-part"
+      points={shapes.area(planner.plan.runs, clash.service, clash.from, clash.to)}
+    />
+  </svg>
+
+  // A total that's barely over has no area to color, so the ceiling is colored too.
+  <line class="clash-line" x1={clash.from} x2={clash.to} y1={ceiling} y2={ceiling}/>
+}

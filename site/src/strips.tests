@@ -1,0 +1,36 @@
+import test_tabs { css, open_tab }
+
+with test_tabs
+
+test "each service shows its highest total against its ceiling" {
+  tab = open_tab("/")
+  expect tab.texts(css(".strip .caption")) == [
+    "Storefront peak 1,200 of 1,400 req/s",
+    "Search peak 1,100 of 1,200 req/s",
+    "Checkout peak 780 of 800 req/s",
+    "Catalog peak 1,225 of 1,100 req/s",
+    "Payments peak 550 of 700 req/s",
+    "Cache peak 1,257 of 1,500 req/s",
+    "Database peak 851 of 750 req/s",
+  ]
+  expect tab.texts(css(".strip.clashing strong")) == ["Catalog", "Database"]
+  expect tab.attribute(css("#service-database .ceiling"), "y1") == "750"
+}
+
+test "a run's layer sits on those before it" {
+  tab = open_tab("/")
+  expect tab.count(css("#service-payments .layer")) == 2
+
+  // Browse soak sends 336 until minute 165, and Checkout rush adds 514.8.
+  expect tab.attribute(css("#service-database .layer:nth-of-type(2)"), "points")
+    == "100,336 115,851 155,851 165,508 170,280 170,280 165,336 100,336"
+}
+
+test "a clash is marked over just its minutes" {
+  tab = open_tab("/")
+  expect tab.count(css(".clash-band")) == 2
+  expect tab.attribute(css("#service-catalog .clash-band"), "x") == "232"
+  expect tab.attribute(css("#service-catalog .clash-band"), "width") == "9"
+  expect tab.attribute(css("#service-catalog .clash-part"), "points")
+    == "232,0 232,1070 235,1225 241,1095 241,0"
+}
