@@ -1,3 +1,4 @@
+import ./clash_list { ClashList }
 import ./lanes { Lanes }
 import ./strips { Strips }
 
@@ -13,5 +14,8 @@ view Page() {
       <Lanes/>
       <Strips/>
     </main>
+    <aside class="sidebar">
+      <ClashList/>
+    </aside>
   </div>
 }

@@ -1,0 +1,40 @@
+import test_tabs { css, open_tab }
+import ./helpers { heavy, open_with, sentences }
+import ./run { Run }
+
+with test_tabs
+
+test "each clash has a sentence with its service, its minutes and its runs" {
+  tab = open_tab("/")
+  expect tab.texts(css(".clash-list h2")) == ["2 clashes"]
+  expect sentences(tab) == [
+    "Browse soak and Checkout rush push Database past its ceiling from 23:52 to 00:38.",
+    "Catalog crawl and Search spike push Catalog past its ceiling from 01:52 to 02:01.",
+  ]
+  expect tab.texts(css(".clash-card h3 span")) == ["46 min", "9 min"]
+  expect tab.texts(css(".clash-card > small"))
+    == ["Up to 851 req/s, which is 101 over.", "Up to 1,225 req/s, which is 125 over."]
+}
+
+test "a run that only touches a ceiling isn't marked" {
+  tab = open_with([heavy])
+  expect tab.is_visible("Every service stays within its ceiling all night.")
+  expect tab.count(css(".clash-card, .clash-part, .clash-band, .clash-line, .clashing")) == 0
+}
+
+test "one more request a second is" {
+  tab = open_with([Run { ..heavy, peak: 751 }])
+  expect sentences(tab) == ["Heavy alone pushes Database past its ceiling from 01:29 to 02:11."]
+  expect tab.count(css(".all-clear")) == 0
+}
+
+test "a third of a request over, for under a second in the middle of a ramp, is marked" {
+  slow = Run { ..heavy, name: "Slow", start: 0, ramp: 60, peak: 700 }
+  spike = Run { ..heavy, name: "Spike", start: 15, ramp: 5, peak: 517, hold: 0 }
+  bystander = Run { ..heavy, name: "Bystander", target: :cache, start: 0 }
+  tab = open_with([slow, bystander, spike])
+  expect sentences(tab) == ["Slow and Spike push Database past its ceiling from 22:19 to 22:21."]
+  expect tab.texts(css(".clash-card > small")) == ["Up to 751 req/s, which is 1 over."]
+  expect tab.attribute(css(".clash-line"), "x1") == "19"
+  expect tab.attribute(css(".clash-line"), "x2") == "21"
+}

@@ -1,0 +1,24 @@
+import json
+import test_tabs { BrowserTab, css, open_blank_tab }
+import ./load { Runs }
+import ./plan { Plan }
+import ./run { Run }
+
+// It takes the database exactly to its ceiling, from 01:30 to 02:10.
+pub const heavy = Run {
+  name: "Heavy",
+  target: :database,
+  start: 200,
+  ramp: 10,
+  peak: 750,
+  hold: 40,
+}
+
+pub fn open_with(runs: Runs) -> BrowserTab {
+  tab = open_blank_tab()
+  tab.store(:local, "plan", json.encode(Plan { runs }))
+  tab.visit("/")
+  tab
+}
+
+pub fn sentences(tab: BrowserTab) -> List<Text> { tab.texts(css(".clash-card p")) }

@@ -1,0 +1,57 @@
+.sidebar {
+  display: grid;
+  gap: 1.25rem;
+  padding-top: 0.25rem;
+}
+
+.sidebar h2 {
+  margin-bottom: 0.5rem;
+}
+
+.clash-list ul {
+  display: grid;
+  gap: 0.5rem;
+  outline: none;
+}
+
+.clash-card, .all-clear {
+  margin: 0;
+  padding: 0.625rem 0.875rem;
+  border: 1px solid var(--rule);
+  border-radius: 10px;
+  background: var(--paper);
+  font-size: 0.8125rem;
+  line-height: 1.4;
+  overflow-wrap: anywhere;
+}
+
+.clash-card h3 {
+  display: flex;
+  justify-content: space-between;
+  margin: 0;
+  color: var(--clash);
+  font-size: 0.875rem;
+}
+
+.clash-card h3 span {
+  font-size: 0.75rem;
+  font-weight: 400;
+}
+
+.clash-card p {
+  margin: 0.125rem 0;
+}
+
+.all-clear {
+  display: flex;
+  align-items: center;
+  gap: 0.875rem;
+  padding-block: 1.125rem;
+  font-size: 0.9375rem;
+}
+
+.all-clear svg {
+  flex: none;
+  width: 1.75rem;
+  height: 1.75rem;
+}
