@@ -16,6 +16,7 @@
   --desk: light-dark(#f3f3f3, #0d0d0d);
   --rule: light-dark(#dedede, #343434);
   --grid: light-dark(#0000000f, #ffffff12);
+  --chosen: light-dark(#3a3a3a, #dcdcdc);
   --shade-0: light-dark(#b4b4b4, #666666);
   --shade-1: light-dark(#999999, #7e7e7e);
   --shade-2: light-dark(#cecece, #505050);

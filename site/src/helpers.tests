@@ -14,6 +14,8 @@ pub const heavy = Run {
   hold: 40,
 }
 
+pub const other = Run { ..heavy, name: "Other", start: 0 }
+
 pub fn open_with(runs: Runs) -> BrowserTab {
   tab = open_blank_tab()
   tab.store(:local, "plan", json.encode(Plan { runs }))
@@ -22,3 +24,8 @@ pub fn open_with(runs: Runs) -> BrowserTab {
 }
 
 pub fn sentences(tab: BrowserTab) -> List<Text> { tab.texts(css(".clash-card p")) }
+
+// When each run starts and ends, as in "01:20–02:20".
+pub fn hours(tab: BrowserTab) -> List<Text> { tab.texts(css(".lane .span")) }
+
+pub fn underlined(tab: BrowserTab) -> List<Text> { tab.texts(css(".underline")) }

@@ -3,6 +3,7 @@ import ./night
 import ./planner
 import ./run { Run, max_peak }
 import ./shapes { percent }
+import ./underlines { Underlines }
 
 pub view Lanes() {
   <section class="lanes">
@@ -25,12 +26,22 @@ pub view HourAxis(title: Str) {
 }
 
 view Lane(index: Size, run: Run) {
-  <li class="lane">
-    <div class="caption">
+  live is_chosen = planner.chosen == index
+
+  <li class="lane" class.chosen={@is_chosen}>
+    <button
+      class="caption plain"
+      aria-label="Choose {run.name}"
+      aria-pressed={@is_chosen}
+      on.click={planner.choose(index)}
+    >
       <strong>{run.name}</strong>
-      <small>"{run.target.label} · {night.span(run.start, run.end())}"</small>
-    </div>
+      <small>
+        "{run.target.label} · " <span class="span">{night.span(run.start, run.end())}</span>
+      </small>
+    </button>
     <div class="track">
+      if @is_chosen { <Underlines/> }
       <div
         class="run shade-{shapes.shade(index)}"
         style.left="{percent(run.start)}%"

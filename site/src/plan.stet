@@ -1,6 +1,7 @@
 // A night's plan, and each way of changing it.
 import json { Json }
 import unicode
+import ./clashes { find_clashes }
 import ./dials { Dial }
 import ./drops { dropped }
 import ./fit { fitting_starts }
@@ -33,6 +34,13 @@ pub fn Plan.nearest_fit(self, index: Size) -> Stepped? {
   claim if result is some(start) { fitting_starts(@runs, index).has(start) }
 
   fitting_starts(@runs, index).min_by(start => (start - @runs[index].start).abs())
+}
+
+// The last in the list of the runs that cause the night's first clash.
+pub fn Plan.first_to_move(self) -> Size? {
+  clashes = find_clashes(@runs)
+  clash = try clashes.first()
+  @runs.find_last_where(run => clash.involves(run))
 }
 
 pub fn Plan.is_full(self) -> Bool { @runs.size == max_runs }

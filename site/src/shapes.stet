@@ -27,10 +27,13 @@ pub fn area(runs: Runs, service: Service, from: Int, to: Int) -> Text {
 // One run's part of a service's stack. `index` is the run's place in the plan.
 pub data Layer { index: Size, name: Text, points: Text }
 
-// A layer for each run that reaches the service, from the bottom up.
-pub fn stack(runs: Runs, service: Service) -> List<Layer> {
+// A layer for each run that reaches the service, from the bottom up. The chosen run goes on top,
+// where it can be seen to meet the ceiling.
+pub fn stack(runs: Runs, service: Service, chosen: Size?) -> List<Layer> {
+  order = List.filled_by(runs.size, index => index).sorted_by(index => chosen == index)
   var layers = List<Layer>(), stacked: Runs = []
-  for index, run in runs {
+  for index in order {
+    run = runs[index]
     if not run.reaches(service) { continue }
 
     lower = curve(stacked, service, run.start, run.end())

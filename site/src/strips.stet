@@ -48,8 +48,12 @@ view Strip(service: Service) {
 }
 
 view Stack(service: Service) {
-  for layer in shapes.stack(planner.plan.runs, service) key layer.index {
-    <polygon class="layer shade-{shapes.shade(layer.index)}" points={layer.points}>
+  for layer in shapes.stack(planner.plan.runs, service, planner.chosen) key layer.index {
+    <polygon
+      class="layer shade-{shapes.shade(layer.index)}"
+      class.chosen={planner.chosen == layer.index}
+      points={layer.points}
+    >
       <title>{layer.name}</title>
     </polygon>
   }

@@ -17,11 +17,17 @@ test "each service shows its highest total against its ceiling" {
   expect tab.attribute(css("#service-database .ceiling"), "y1") == "750"
 }
 
-test "a run's layer sits on those before it" {
+test "a run's layer sits on those before it, and the chosen one on them all" {
   tab = open_tab("/")
-  expect tab.count(css("#service-payments .layer")) == 2
 
   // Browse soak sends 336 until minute 165, and Checkout rush adds 514.8.
+  expect tab.attribute(css("#service-database .layer.chosen"), "points")
+    == "100,336 115,851 155,851 165,508 170,280 170,280 165,336 100,336"
+  tab.click("Choose Browse soak")
+  expect tab.attribute(css("#service-database .layer:nth-of-type(1)"), "points")
+    == "100,0 115,515 155,515 170,0 170,0 100,0"
+  tab.click("Choose Refund batch")
+  expect tab.count(css("#service-payments .layer")) == 2
   expect tab.attribute(css("#service-database .layer:nth-of-type(2)"), "points")
     == "100,336 115,851 155,851 165,508 170,280 170,280 165,336 100,336"
 }
