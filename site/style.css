@@ -1,6 +1,7 @@
 @import "stet/look";
 @import "./styles/frame.css";
 @import "./styles/timeline.css";
+@import "./styles/lanes.css";
 @import "./styles/sidebar.css";
 
 @palette { color: #222222; gray: neutral; buttons: ink }

@@ -1,9 +1,10 @@
 import ./clash_list { ClashList }
 import ./lanes { Lanes }
+import ./planner
 import ./strips { Strips }
 
 view Page() {
-  <div class="planner">
+  <div class="planner" on.keydown.escape={planner.back_out()}>
     <header class="masthead">
       <hgroup>
         <h1>"Overnight Load Test Planner"</h1>

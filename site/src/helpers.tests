@@ -29,3 +29,13 @@ pub fn sentences(tab: BrowserTab) -> List<Text> { tab.texts(css(".clash-card p")
 pub fn hours(tab: BrowserTab) -> List<Text> { tab.texts(css(".lane .span")) }
 
 pub fn underlined(tab: BrowserTab) -> List<Text> { tab.texts(css(".underline")) }
+
+// Presses low in the target and drags from there, without letting go.
+pub fn pull(tab: BrowserTab, target: Str, minutes: Int = 0, pixels_down: F64 = 0.0) {
+  pixels_across = F64(minutes) * tab.bounding_box(css(".lane:first-child .track")).width / 480.0
+  box = tab.bounding_box(target)
+  (x, y) = (box.width / 2.0, box.height * 0.8)
+  tab.point_at(target, x, y)
+  tab.pointer_down()
+  tab.point_at(target, x + pixels_across, y + pixels_down)
+}

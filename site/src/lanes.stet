@@ -1,7 +1,8 @@
 // The top half of the timeline, where each run has a lane.
 import ./night
 import ./planner
-import ./run { Run, max_peak }
+import ./run { Run }
+import ./run_shape { RunShape }
 import ./shapes { percent }
 import ./underlines { Underlines }
 
@@ -42,29 +43,7 @@ view Lane(index: Size, run: Run) {
     </button>
     <div class="track">
       if @is_chosen { <Underlines/> }
-      <div
-        class="run shade-{shapes.shade(index)}"
-        style.left="{percent(run.start)}%"
-        style.width="{percent(run.duration())}%"
-      >
-        <Profile run={run}/>
-      </div>
+      <RunShape index={index} run={run}/>
     </div>
   </li>
-}
-
-view Profile(run: Run) {
-  <svg
-    class="plot"
-    viewBox="{run.start} 0 {run.duration()} {max_peak}"
-    preserveAspectRatio="none"
-    aria-hidden="true"
-  >
-    <polygon class="profile" points={shapes.run_outline(run)}/>
-    for i, clash in planner.clashes key i {
-      if clash.involves(run) {
-        <polygon class="clash-part" points={shapes.clashing_part(run, clash)}/>
-      }
-    }
-  </svg>
 }

@@ -3,7 +3,9 @@ import storage
 import ./clashes { find_clashes }
 import ./dials { Dial }
 import ./fit { fitting_starts }
+import ./grip { Grip }
 import ./night { Stepped }
+import ./plan { Plan }
 import ./sample { sample_plan }
 
 live saved = storage.slot("plan", sample_plan, on.outside_change: follow_other_tab())
@@ -11,7 +13,11 @@ live saved = storage.slot("plan", sample_plan, on.outside_change: follow_other_t
 // The page opens on a run that needs moving, so that its underlines show from the start.
 var choice: Size? = @saved.value.first_to_move()
 
-pub live plan = @saved.value
+// The plan as it is partway through a gesture. It's saved when that ends, unless it's canceled.
+var draft: Plan? = none
+var grip: Grip? = none
+
+pub live plan = @draft else @saved.value
 
 pub live chosen: Size? = if @choice is some(index) and index < @plan.runs.size {
   index
@@ -27,15 +33,50 @@ pub live underlined: List<Stepped> = if @chosen is some(index) {
   []
 }
 
-pub fn choose(index: Size?) { @choice = index }
+pub fn choose(index: Size?) {
+  keep_draft()
+  @choice = index
+}
 
-// Turns one of the chosen run's dials.
-pub fn adjust(dial: Dial, wanted: Int) {
+// Shows the chosen run with one of its dials turned, but doesn't save that yet.
+pub fn preview(dial: Dial, wanted: Int) {
   index = @chosen else return
-  var changed = copy @plan
+  var changed = @plan
   changed.adjust(index, dial, wanted)
-  @saved.set(changed)
+  @draft = changed
+}
+
+pub fn adjust(dial: Dial, wanted: Int) {
+  preview(dial, wanted)
+  keep_draft()
+}
+
+pub fn keep_draft() {
+  if @draft is some(draft) and draft != @saved.value { @saved.set(draft) }
+  discard_draft()
+}
+
+pub fn discard_draft() {
+  @draft = none
+  @grip = none
+}
+
+// Gives up the change that's under way, or else lets go of the chosen run.
+pub fn back_out() {
+  if @draft is none and @grip is none { @choice = none }
+  discard_draft()
+}
+
+pub fn grab(taken: Grip) { @grip = taken }
+
+pub fn is_held_by(pointer: Int) -> Bool { @grip?.pointer == pointer }
+
+pub fn drag(pointer: Int, x: F64, y: F64) {
+  if @grip is some(grip) and grip.pointer == pointer { preview(grip.dial, grip.wanted_at(x, y)) }
 }
 
 // The other tab may have removed runs, so an index from before could now mean a different one.
-fn follow_other_tab() { @choice = none }
+fn follow_other_tab() {
+  discard_draft()
+  @choice = none
+}

@@ -62,61 +62,6 @@
   scale: 1 -1;
 }
 
-.run {
-  position: absolute;
-  inset-block: 0.125rem 0.625rem;
-  box-shadow: inset 0 -1px var(--shade-0);
-}
-
-.lane.chosen {
-  background: var(--grid);
-}
-
-/* This stem points from the chosen run's start down to the underlines. */
-.lane.chosen .run::after {
-  content: "";
-  position: absolute;
-  inset: auto auto -0.5rem -0.5px;
-  width: 1px;
-  height: 1.125rem;
-  background: var(--ink);
-}
-
-.underline {
-  position: absolute;
-  bottom: -0.125rem;
-  height: 0.75rem;
-  min-width: 0;
-  min-height: 0;
-  border-radius: 0;
-  background: linear-gradient(var(--ink) 0 0) center / 100% 3px no-repeat;
-  translate: -50%;
-  cursor: pointer;
-}
-
-.underline span {
-  position: absolute;
-  top: 100%;
-  left: 50%;
-  padding: 0 0.3125rem;
-  border-radius: 3px;
-  background: var(--ink);
-  color: var(--paper);
-  font-size: 0.6875rem;
-  translate: -50%;
-  opacity: 0;
-  pointer-events: none;
-}
-
-.underline:hover {
-  z-index: 2;
-  background-size: 100% 7px;
-}
-
-.underline:hover span {
-  opacity: 1;
-}
-
 .clash-part {
   fill: var(--clash);
 }

@@ -1,0 +1,104 @@
+// A run as it's drawn in its lane, where the pointer and the keys move and reshape it.
+import page
+import ./dials { Dial }
+import ./grip { Grip }
+import ./night
+import ./planner
+import ./run { Run, max_peak }
+import ./shapes { percent }
+
+// How far Shift and an arrow move a run, in minutes.
+const stride = 30
+
+pub view RunShape(index: Size, run: Run) {
+  fn grab(dial: Dial, pointer: PointerEvent) {
+    if pointer.button != 0 { return }
+
+    track = page.rect(".lane .track") else return
+    planner.choose(index)
+    planner.grab(Grip {
+      pointer: pointer.id,
+      dial,
+      value: dial.read(run),
+      x: pointer.client_x,
+      y: pointer.client_y,
+      track_width: track.width,
+    })
+  }
+
+  fn press(key: KeyEvent) {
+    (dial, wanted) = adjustment_for(key, run) else return
+    key.prevent_default()
+    planner.choose(index)
+    planner.adjust(dial, wanted)
+  }
+
+  <div
+    id="run-{index}"
+    class="run shade-{shapes.shade(index)}"
+    style.left="{percent(run.start)}%"
+    style.width="{percent(run.duration())}%"
+    tabindex="0"
+    role="slider"
+    aria-label="Start of {run.name}"
+    aria-valuemin={0}
+    aria-valuemax={run.latest_start()}
+    aria-valuenow={run.start}
+    aria-valuetext={night.clock(run.start)}
+    on.keydown={press(event)}
+    // A handle's press has to bubble to here, or the pointer wouldn't be followed outside the run.
+    on.pointerdown={if event.target_is_self { grab(:start, event) }}
+    on.pointermove={planner.drag(event.id, event.client_x, event.client_y)}
+    on.pointerup={if planner.is_held_by(event.id) { planner.keep_draft() }}
+    on.pointercancel={if planner.is_held_by(event.id) { planner.discard_draft() }}
+  >
+    <Profile run={run}/>
+    if planner.chosen == index {
+      top = 100.0 * F64(run.peak) / F64(max_peak)
+      shoulder = 100.0 * F64(run.ramp) / F64(run.duration())
+      <i
+        class="handle ramp"
+        title="Ramp"
+        style.left="{shoulder}%"
+        style.bottom="{top}%"
+        on.pointerdown={grab(:ramp, event)}
+      ></i>
+      <i
+        class="handle peak"
+        title="Peak"
+        style.bottom="{top}%"
+        on.pointerdown={grab(:peak, event)}
+      ></i>
+      <i class="handle hold" title="Hold" on.pointerdown={grab(:hold, event)}></i>
+    }
+  </div>
+}
+
+fn adjustment_for(key: KeyEvent, run: Run) -> (Dial, Int)? {
+  if key.ctrl or key.alt or key.meta { return none }
+
+  minutes = if key.shift { stride } else { night.step }
+  match key.key {
+    "ArrowLeft" => (Dial.start, run.start - minutes)
+    "ArrowRight" => (Dial.start, run.start + minutes)
+    "Home" => (Dial.start, 0)
+    "End" => (Dial.start, run.latest_start())
+    else => none
+  }
+}
+
+view Profile(run: Run) {
+  <svg
+    class="plot"
+    viewBox="{run.start} 0 {run.duration()} {max_peak}"
+    preserveAspectRatio="none"
+    aria-hidden="true"
+  >
+    <polygon class="profile" points={shapes.run_outline(run)}/>
+    for i, clash in planner.clashes key i {
+      if clash.involves(run) {
+        <polygon class="clash-part" points={shapes.clashing_part(run, clash)}/>
+      }
+    }
+  </svg>
+}
