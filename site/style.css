@@ -3,6 +3,7 @@
 @import "./styles/timeline.css";
 @import "./styles/lanes.css";
 @import "./styles/sidebar.css";
+@import "./styles/editor.css";
 
 @palette { color: #222222; gray: neutral; buttons: ink }
 

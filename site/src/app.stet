@@ -1,4 +1,6 @@
+import widgets/tooltips
 import ./clash_list { ClashList }
+import ./editor { Editor }
 import ./lanes { Lanes }
 import ./planner
 import ./strips { Strips }
@@ -18,5 +20,7 @@ view Page() {
     <aside class="sidebar">
       <ClashList/>
     </aside>
+    <Editor/>
+    <tooltips.Tooltips/>
   </div>
 }

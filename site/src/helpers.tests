@@ -25,6 +25,8 @@ pub fn open_with(runs: Runs) -> BrowserTab {
 
 pub fn sentences(tab: BrowserTab) -> List<Text> { tab.texts(css(".clash-card p")) }
 
+pub fn names(tab: BrowserTab) -> List<Text> { tab.texts(css(".lane strong")) }
+
 // When each run starts and ends, as in "01:20–02:20".
 pub fn hours(tab: BrowserTab) -> List<Text> { tab.texts(css(".lane .span")) }
 

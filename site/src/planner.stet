@@ -7,6 +7,7 @@ import ./grip { Grip }
 import ./night { Stepped }
 import ./plan { Plan }
 import ./sample { sample_plan }
+import ./services { Service }
 
 live saved = storage.slot("plan", sample_plan, on.outside_change: follow_other_tab())
 
@@ -25,6 +26,7 @@ pub live chosen: Size? = if @choice is some(index) and index < @plan.runs.size {
   none
 }
 
+pub live is_dragging = @grip is not none
 pub live clashes = find_clashes(@plan.runs)
 
 pub live underlined: List<Stepped> = if @chosen is some(index) {
@@ -48,6 +50,22 @@ pub fn preview(dial: Dial, wanted: Int) {
 
 pub fn adjust(dial: Dial, wanted: Int) {
   preview(dial, wanted)
+  keep_draft()
+}
+
+// This starts from the saved name each time, so that clearing the field brings that back.
+pub fn preview_name(typed: Str) {
+  index = @chosen else return
+  var changed = @saved.value
+  changed.rename(index, typed)
+  @draft = changed
+}
+
+pub fn aim_at(target: Service) {
+  index = @chosen else return
+  var changed = @plan
+  changed.runs[index].target = target
+  @draft = changed
   keep_draft()
 }
 

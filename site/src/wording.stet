@@ -1,8 +1,10 @@
 // The sentences that the page builds from the plan.
 import ./clashes { Clash }
-import ./load { Runs, highest }
-import ./night { clock }
-import ./run { requests }
+import ./dials { Dial }
+import ./load { Runs, highest, limit }
+import ./night { Stepped, clock }
+import ./run { Run, requests }
+import ./services { Service }
 
 pub fn clash_sentence(clash: Clash, runs: Runs) -> Text {
   names = runs.filter(run => clash.involves(run)).map(run => run.name)
@@ -18,6 +20,46 @@ pub fn clash_detail(clash: Clash, runs: Runs) -> Text {
 
 pub fn clash_count(count: Int) -> Text {
   if count == 0 { "No clashes" } else { count.with_noun("clash", "clashes") }
+}
+
+pub fn dial_reading(dial: Dial, run: Run) -> Text {
+  match dial {
+    :start => clock(run.start)
+    :ramp | :hold => "{dial.read(run)} min"
+    :peak => "{run.peak.with_commas()} req/s"
+  }
+}
+
+pub fn fit_sentence(run: Run, starts: [Stepped]) -> Text {
+  if starts.is_empty() { return why_nothing_fits(run) }
+
+  spans = stretches(starts)
+    .map(((from, to)) => if from == to { "at {clock(from)}" } else { night.span(from, to) })
+  "Fits if it starts {listed(spans, "or")}."
+}
+
+fn why_nothing_fits(run: Run) -> Text {
+  for service in Service.all {
+    if run.traffic(service, run.start + run.ramp) > limit(service) {
+      return "No start fits: by itself it takes {service.label} past its ceiling. Lower its peak."
+    }
+  }
+
+  "No start fits. Shorten it, lower its peak or move another run."
+}
+
+// The first and last start of each unbroken underline.
+fn stretches(starts: [Stepped]) -> List<(Int, Int)> {
+  var found = List<(Int, Int)>()
+  for start in starts {
+    if edit found.last() is some(stretch) and stretch.1 + night.step == start {
+      stretch.1 = start
+    } else {
+      found.push((start, start))
+    }
+  }
+
+  found
 }
 
 fn listed(items: [Text], conjunction: Str) -> Text {

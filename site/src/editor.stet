@@ -1,0 +1,105 @@
+// The bar along the bottom, with the chosen run's settings.
+import icons { Icon }
+import ./dials { Dial }
+import ./planner
+import ./run { Run }
+import ./services { Service }
+import ./wording
+
+pub view Editor() {
+  <section class="editor" aria-label="Chosen run" tabindex="-1">
+    if planner.chosen is some(index) {
+      run = planner.plan.runs[index]
+      <div class="editor-top">
+        <NameAndTarget key={index} run={run}/>
+        <FitSummary run={run}/>
+      </div>
+      <div class="dials">
+        for dial in Dial.all { <Slider dial={dial} run={run}/> }
+      </div>
+    } else {
+      <p class="editor-hint">
+        "Choose a run to adjust it, and to underline every start at which it fits."
+      </p>
+    }
+  </section>
+}
+
+view NameAndTarget(run: Run) {
+  // What's in the field while it's being typed, which may be blank or end in a space.
+  var typed: Text? = none
+
+  fn type_name(text: Str) {
+    @typed = text
+    planner.preview_name(text)
+  }
+
+  fn finish() {
+    @typed = none
+
+    // A press on a run keeps the name and begins a drag, before this field loses the focus.
+    if not planner.is_dragging { planner.keep_draft() }
+  }
+
+  <div class="identity">
+    <input
+      aria-label="Name"
+      maxlength="40"
+      autocomplete="off"
+      value={@typed else run.name}
+      on.input={type_name(value)}
+      on.blur={finish()}
+      on.keydown.enter={finish()}
+      on.keydown.escape={@typed = none}
+    />
+    <span aria-hidden="true">"aimed at"</span>
+    <select aria-label="Aimed at" value={run.target} on.change={planner.aim_at(value)}>
+      for service in Service.all { <option value={service.name}>{service.label}</option> }
+    </select>
+  </div>
+}
+
+view FitSummary(run: Run) {
+  live earlier = planner.underlined.filter(start => start < run.start).max()
+  live later = planner.underlined.filter(start => start > run.start).min()
+
+  <div class="fits">
+    <button
+      class="icon small"
+      aria-label="Earlier fit"
+      data-tip="Move to the previous start that fits"
+      disabled={@earlier is none}
+      on.click={planner.adjust(:start, @earlier else return)}
+    >
+      <Icon name={icons.chevron_left}/>
+    </button>
+    <button
+      class="icon small"
+      aria-label="Later fit"
+      data-tip="Move to the next start that fits"
+      disabled={@later is none}
+      on.click={planner.adjust(:start, @later else return)}
+    >
+      <Icon name={icons.chevron_right}/>
+    </button>
+    <p>{wording.fit_sentence(run, planner.underlined)}</p>
+  </div>
+}
+
+view Slider(dial: Dial, run: Run) {
+  <label class="dial">
+    <span>{dial.label}</span>
+    <input
+      type="range"
+      aria-label={dial.label}
+      aria-valuetext={wording.dial_reading(dial, run)}
+      min={dial.least}
+      max={dial.most}
+      step={dial.step}
+      value={dial.read(run)}
+      on.input={planner.preview(dial, value)}
+      on.change={planner.keep_draft()}
+    />
+    <b>{wording.dial_reading(dial, run)}</b>
+  </label>
+}

@@ -1,0 +1,97 @@
+import test_tabs { BrowserTab, css }
+import ./helpers { heavy, hours, names, open_with, other, pull, sentences }
+import ./load { Runs }
+import ./run { Run }
+
+with test_tabs
+
+fn edit_heavy(runs: Runs) -> BrowserTab {
+  tab = open_with(runs)
+  tab.click("Choose Heavy")
+  tab
+}
+
+fn fit_summary(tab: BrowserTab) -> Text { tab.texts(css(".fits p")).join("") }
+
+test "the sliders set the start, ramp, peak and hold, and those are saved" {
+  tab = edit_heavy([heavy, other])
+  tab.type("Start", "100")
+  tab.type("Ramp", "25")
+  tab.type("Peak", "600")
+  tab.type("Hold", "90")
+  expect tab.texts(css(".dial b")) == ["23:40", "25 min", "600 req/s", "90 min"]
+  tab.reload()
+  expect hours(tab) == ["23:40–02:00", "22:00–23:00"]
+}
+
+test "a slider stops where the run would go past morning" {
+  tab = edit_heavy([Run { ..heavy, start: 400 }])
+  tab.type("Hold", "200")
+  tab.type("Hold", "220")
+  expect hours(tab) == ["04:40–06:00"] and tab.value("Hold") == "60"
+}
+
+test "the fitting starts follow the run's peak and target" {
+  tab = edit_heavy([heavy, Run { ..other, start: 100 }])
+  expect fit_summary(tab) == "Fits if it starts 22:00–22:50 or 00:30–05:00."
+  tab.type("Peak", "1200")
+  expect fit_summary(tab)
+    == "No start fits: by itself it takes Database past its ceiling. Lower its peak."
+  tab.type("Aimed at", "Cache")
+  expect fit_summary(tab) == "Fits if it starts 22:00–05:00."
+}
+
+test "a run that's crowded out says so, and a single fitting start is one time" {
+  long = Run { ..other, hold: 240 }
+  tab = edit_heavy([Run { ..heavy, hold: 210 }, long])
+  expect fit_summary(tab) == "Fits if it starts at 02:10."
+  tab.type("Hold", "215")
+  expect fit_summary(tab) == "No start fits. Shorten it, lower its peak or move another run."
+  expect tab.is_disabled("Earlier fit") and tab.is_disabled("Later fit")
+}
+
+test "the arrows jump over the starts that don't fit" {
+  tab = edit_heavy([heavy, Run { ..other, start: 200 }])
+  tab.click("Later fit")
+  expect hours(tab) == ["02:10–03:10", "01:20–02:20"]
+  tab.click("Earlier fit")
+  expect hours(tab) == ["00:30–01:30", "01:20–02:20"]
+}
+
+test "a new name goes into the clash's sentence" {
+  tab = edit_heavy([Run { ..heavy, peak: 751 }])
+  tab.type("Name", "Index rebuild")
+  tab.press("enter")
+  tab.reload()
+  expect sentences(tab)[0].starts_with("Index rebuild alone")
+}
+
+test "a name that's left blank or given up goes back, and one that's taken gets a number" {
+  tab = edit_heavy([heavy, other])
+  tab.type("Name", "H")
+  tab.press("backspace")
+  tab.press("enter")
+  expect tab.value("Name") == "Heavy"
+  tab.type("Name", "Oops")
+  tab.press("escape")
+  expect tab.value("Name") == "Heavy" and names(tab) == ["Heavy", "Other"]
+  tab.type("Name", "Other")
+  tab.press("enter")
+  expect tab.value("Name") == "Other 2" and names(tab) == ["Other 2", "Other"]
+}
+
+test "a half-typed name stays with its run when a drag begins" {
+  for dragged in ["Start of Half", "Start of Other"] {
+    tab = edit_heavy([heavy, other])
+    tab.type("Name", "Half")
+    pull(tab, dragged, minutes: 30)
+    tab.pointer_up()
+    expect names(tab) == ["Half", "Other"]
+    expect hours(tab)
+      == if dragged == "Start of Half" {
+        ["01:50–02:50", "22:00–23:00"]
+      } else {
+        ["01:20–02:20", "22:30–23:30"]
+      }
+  }
+}

@@ -1,0 +1,90 @@
+.editor {
+  grid-column: 1 / -1;
+  position: sticky;
+  bottom: 0.5rem;
+  z-index: 3;
+  display: grid;
+  align-content: center;
+  gap: 0.375rem;
+  min-height: 4.875rem;
+  padding: 0.5rem 1rem;
+  border: 1px solid var(--rule);
+  border-radius: 10px;
+  outline: none;
+  background: var(--paper);
+  box-shadow: 0 2px 16px #0000001a;
+  font-size: 0.8125rem;
+}
+
+.editor p {
+  margin: 0;
+}
+
+.editor-hint {
+  color: var(--faint-ink);
+  text-align: center;
+}
+
+.editor-top, .identity, .fits {
+  display: flex;
+  align-items: center;
+  gap: 0.375rem;
+}
+
+.identity {
+  margin-right: 1rem;
+  white-space: nowrap;
+}
+
+.identity input, .identity select {
+  width: 8rem;
+  height: 1.875rem;
+  min-height: 0;
+  padding-block: 0;
+}
+
+.identity input {
+  width: 11rem;
+  font-weight: 600;
+}
+
+.identity span, .dial span {
+  color: var(--faint-ink);
+  font-weight: 400;
+}
+
+.fits {
+  flex: 1;
+}
+
+.fits p {
+  padding-left: 0.25rem;
+  line-height: 1.2;
+}
+
+.dials {
+  display: grid;
+  grid-template-columns: repeat(4, minmax(0, 1fr));
+  gap: 0.25rem 1.5rem;
+}
+
+.dial {
+  display: flex;
+  align-items: center;
+  gap: 0 0.5rem;
+  font-size: inherit;
+  white-space: nowrap;
+}
+
+.dial b {
+  width: 4.5rem;
+}
+
+.dial input {
+  flex: 1;
+  min-width: 0;
+  height: 1.5rem;
+  min-height: 0;
+  margin: 0;
+  accent-color: var(--ink);
+}
