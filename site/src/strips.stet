@@ -5,14 +5,18 @@ import ./load { highest }
 import ./night
 import ./planner
 import ./run { requests }
-import ./services { Service }
+import ./services { Service, share }
 import ./shapes
+
+// Runs meet on the services that are most shared, so those go nearest to the lanes.
+const most_shared_first: List<Service> =
+  Service.all.sorted_by(service => -Service.all.count(target => share(target, service) > 0))
 
 pub view Strips() {
   <section class="strips">
     <HourAxis title="Services"/>
     <ul>
-      for service in Service.all { <Strip service={service}/> }
+      for service in most_shared_first { <Strip service={service}/> }
     </ul>
   </section>
 }

@@ -5,15 +5,15 @@ with test_tabs
 test "each service shows its highest total against its ceiling" {
   tab = open_tab("/")
   expect tab.texts(css(".strip .caption")) == [
+    "Database peak 851 of 750 req/s",
+    "Cache peak 1,257 of 1,500 req/s",
+    "Catalog peak 1,225 of 1,100 req/s",
+    "Payments peak 550 of 700 req/s",
     "Storefront peak 1,200 of 1,400 req/s",
     "Search peak 1,100 of 1,200 req/s",
     "Checkout peak 780 of 800 req/s",
-    "Catalog peak 1,225 of 1,100 req/s",
-    "Payments peak 550 of 700 req/s",
-    "Cache peak 1,257 of 1,500 req/s",
-    "Database peak 851 of 750 req/s",
   ]
-  expect tab.texts(css(".strip.clashing strong")) == ["Catalog", "Database"]
+  expect tab.texts(css(".strip.clashing strong")) == ["Database", "Catalog"]
   expect tab.attribute(css("#service-database .ceiling"), "y1") == "750"
 }
 
