@@ -1,17 +1,19 @@
+import widgets/toasts
 import widgets/tooltips
 import ./clash_list { ClashList }
+import ./commands { Toolbar }
 import ./editor { Editor }
 import ./lanes { Lanes }
-import ./planner
 import ./strips { Strips }
 
 view Page() {
-  <div class="planner" on.keydown.escape={planner.back_out()}>
+  <div class="planner" on.keydown={commands.press(event)}>
     <header class="masthead">
       <hgroup>
         <h1>"Overnight Load Test Planner"</h1>
         <p>"One night on staging. Drag the runs until no service passes its ceiling."</p>
       </hgroup>
+      <Toolbar/>
     </header>
     <main class="timeline">
       <Lanes/>
@@ -21,6 +23,7 @@ view Page() {
       <ClashList/>
     </aside>
     <Editor/>
+    <toasts.ToastList/>
     <tooltips.Tooltips/>
   </div>
 }

@@ -13,6 +13,7 @@ pub view Editor() {
       <div class="editor-top">
         <NameAndTarget key={index} run={run}/>
         <FitSummary run={run}/>
+        <RunButtons/>
       </div>
       <div class="dials">
         for dial in Dial.all { <Slider dial={dial} run={run}/> }
@@ -83,6 +84,28 @@ view FitSummary(run: Run) {
       <Icon name={icons.chevron_right}/>
     </button>
     <p>{wording.fit_sentence(run, planner.underlined)}</p>
+  </div>
+}
+
+view RunButtons() {
+  <div class="toolbar">
+    <button
+      class="ghost icon small"
+      aria-label="Duplicate"
+      data-tip="Duplicate"
+      disabled={planner.plan.is_full()}
+      on.click={planner.duplicate()}
+    >
+      <Icon name={icons.copy_plus}/>
+    </button>
+    <button
+      class="ghost icon small"
+      aria-label="Remove"
+      data-tip="Remove"
+      on.click={planner.remove()}
+    >
+      <Icon name={icons.trash}/>
+    </button>
   </div>
 }
 

@@ -9,6 +9,9 @@ import ./underlines { Underlines }
 pub view Lanes() {
   <section class="lanes">
     <HourAxis title="Runs"/>
+    if planner.plan.runs.is_empty() {
+      <p class="empty">"The night is empty. Add a run to begin."</p>
+    }
     <ul>
       for index, run in planner.plan.runs key index { <Lane index={index} run={run}/> }
     </ul>

@@ -45,15 +45,14 @@ pub fn Plan.first_to_move(self) -> Size? {
 
 pub fn Plan.is_full(self) -> Bool { @runs.size == max_runs }
 
-// Adds a run at the nearest start that fits, if there is one, and returns its index.
-pub fn Plan.add(edit self, run: Run) -> Size {
+// Adds a run at the nearest start that fits, if there is one.
+pub fn Plan.add(edit self, run: Run) {
   require not @is_full()
 
   index = @runs.size
   @runs.push(run)
   @rename(index, run.name)
   if @nearest_fit(index) is some(start) { @adjust(index, :start, start) }
-  index
 }
 
 // A clash names its runs, so a name that's taken gets a number, and a blank one is ignored.

@@ -16,14 +16,14 @@ test "the sample has a long clash and a brief one, and two moves clear it" {
 
 test "a run is added at the nearest start that fits, under a name of its own" {
   var plan = Plan { runs: [new_run] }
-  expect plan.add(new_run) == 1
+  plan.add(new_run)
   expect plan.runs == [new_run, Run { ..new_run, name: "New run 2", start: 35 }]
 }
 
 test "a run that fits nowhere is added where it is" {
   var plan = Plan { runs: [] }
   huge = Run { ..new_run, start: 50, peak: 1500 }
-  _ = plan.add(huge)
+  plan.add(huge)
   expect plan.runs == [huge]
 }
 

@@ -1,13 +1,18 @@
 // The page's state: the plan, the run that's chosen, and any change that's under way.
 import storage
+import extra/undo { History }
 import ./clashes { find_clashes }
 import ./dials { Dial }
 import ./fit { fitting_starts }
 import ./grip { Grip }
 import ./night { Stepped }
 import ./plan { Plan }
+import ./run { Run }
 import ./sample { sample_plan }
 import ./services { Service }
+
+// Undo brings back the choice too, so that it shows which run it changed.
+data Snapshot { plan: Plan, choice: Size? }
 
 live saved = storage.slot("plan", sample_plan, on.outside_change: follow_other_tab())
 
@@ -18,6 +23,10 @@ var choice: Size? = @saved.value.first_to_move()
 var draft: Plan? = none
 var grip: Grip? = none
 
+var history = History<Snapshot>.new()
+
+pub live can_undo = @history.can_undo()
+pub live can_redo = @history.can_redo()
 pub live plan = @draft else @saved.value
 
 pub live chosen: Size? = if @choice is some(index) and index < @plan.runs.size {
@@ -63,14 +72,69 @@ pub fn preview_name(typed: Str) {
 
 pub fn aim_at(target: Service) {
   index = @chosen else return
+  change(edited => edited.runs[index].target = target)
+}
+
+pub fn move_to_nearest_fit() {
+  index = @chosen else return
+  if @plan.nearest_fit(index) is some(start) { adjust(:start, start) }
+}
+
+pub fn add(take run: Run) {
+  if @plan.is_full() { return }
+
+  index = @plan.runs.size
+  change(edited => edited.add(run))
+  @choice = index
+  Window.focus("run-{index}")
+}
+
+pub fn duplicate() {
+  if @chosen is some(index) { add(@plan.runs[index]) }
+}
+
+pub fn remove() {
+  index = @chosen else return
+  change(edited => _ = edited.runs.remove(index))
+  @choice = none
+}
+
+pub fn start_over(fresh: Plan) {
+  change(edited => edited = fresh)
+  @choice = fresh.first_to_move()
+}
+
+// Makes a change and saves it, as one step to undo.
+fn change(make_change: fn(edit Plan)) {
   var changed = @plan
-  changed.runs[index].target = target
+  make_change(edit changed)
   @draft = changed
   keep_draft()
 }
 
+pub fn undo() {
+  keep_draft()
+  var snapshot = Snapshot { plan: @plan, choice: @choice }
+  if @history.undo(edit snapshot) { restore(snapshot) }
+}
+
+pub fn redo() {
+  keep_draft()
+  var snapshot = Snapshot { plan: @plan, choice: @choice }
+  if @history.redo(edit snapshot) { restore(snapshot) }
+}
+
+fn restore(snapshot: Snapshot) {
+  @saved.set(snapshot.plan)
+  @choice = snapshot.choice
+}
+
 pub fn keep_draft() {
-  if @draft is some(draft) and draft != @saved.value { @saved.set(draft) }
+  if @draft is some(draft) and draft != @saved.value {
+    @history.record(Snapshot { plan: @saved.value, choice: @choice })
+    @saved.set(draft)
+  }
+
   discard_draft()
 }
 
@@ -94,7 +158,9 @@ pub fn drag(pointer: Int, x: F64, y: F64) {
 }
 
 // The other tab may have removed runs, so an index from before could now mean a different one.
+// Going back to a step from before would erase its work.
 fn follow_other_tab() {
+  @history.clear()
   discard_draft()
   @choice = none
 }

@@ -45,6 +45,7 @@ pub view RunShape(index: Size, run: Run) {
     aria-valuemax={run.latest_start()}
     aria-valuenow={run.start}
     aria-valuetext={night.clock(run.start)}
+    on.focus={if planner.chosen != index { planner.choose(index) }}
     on.keydown={press(event)}
     // A handle's press has to bubble to here, or the pointer wouldn't be followed outside the run.
     on.pointerdown={if event.target_is_self { grab(:start, event) }}

@@ -22,6 +22,20 @@ pub fn clash_count(count: Int) -> Text {
   if count == 0 { "No clashes" } else { count.with_noun("clash", "clashes") }
 }
 
+// The plan as plain text, to paste into a runbook or a chat.
+pub fn schedule(runs: Runs, clashes: [Clash]) -> Text {
+  var lines = runs.sorted_by(run => run.start).map(schedule_line)
+  lines.push("\n{clash_count(clashes.size)}")
+  for clash in clashes { lines.push(clash_sentence(clash, runs)) }
+  lines.join("\n")
+}
+
+fn schedule_line(run: Run) -> Text {
+  traffic = "{run.peak.with_commas()} req/s at {run.target.label}"
+  shape = "ramp {run.ramp} min, hold {run.hold} min"
+  "{night.span(run.start, run.end())} {run.name}: {traffic}, {shape}"
+}
+
 pub fn dial_reading(dial: Dial, run: Run) -> Text {
   match dial {
     :start => clock(run.start)

@@ -60,3 +60,13 @@ li {
   color: var(--faint-ink);
   font-size: 0.8125rem;
 }
+
+.toolbar {
+  display: flex;
+  align-items: center;
+  gap: 0.25rem;
+}
+
+.toasts {
+  --toasts-inset: auto 1.25rem 6.5rem auto;
+}

@@ -1,0 +1,94 @@
+// The things that can be done to the whole plan, from the toolbar or by a shortcut.
+import icons { Icon }
+import widgets/menus
+import widgets/shortcuts
+import widgets/toasts
+import ./plan { Plan }
+import ./planner
+import ./sample { new_run, sample_plan }
+import ./wording
+
+pub type Action = add | duplicate | remove | nearest_fit | undo | redo
+
+pub live commands = [
+  shortcuts.Command { id: Action.add, label: "Add a run", keys: "n" },
+  shortcuts.Command {
+    id: Action.nearest_fit,
+    label: "Move the chosen run to its nearest fit",
+    keys: "f",
+  },
+  shortcuts.Command { id: Action.duplicate, label: "Duplicate the chosen run", keys: "d" },
+  shortcuts.Command { id: Action.remove, label: "Remove the chosen run", keys: "delete" },
+  shortcuts.Command { id: Action.undo, label: "Undo", keys: "mod+z" },
+  shortcuts.Command { id: Action.redo, label: "Redo", keys: "mod+shift+z" },
+]
+
+var listener = shortcuts.Listener()
+
+pub fn press(key: KeyEvent) {
+  if key.key == "Escape" { return planner.back_out() }
+
+  pressed = @listener.press(key, @commands) else return
+  match pressed {
+    :add => planner.add(new_run)
+    :duplicate => planner.duplicate()
+    :remove => planner.remove()
+    :nearest_fit => planner.move_to_nearest_fit()
+    :undo => planner.undo()
+    :redo => planner.redo()
+  }
+}
+
+action copy_schedule() {
+  skip if running
+
+  if await Clipboard.write(wording.schedule(planner.plan.runs, planner.clashes)) {
+    toasts.show("The schedule is on your clipboard.")
+  } else {
+    toasts.show("This browser wouldn't copy the schedule.")
+  }
+}
+
+pub view Toolbar() {
+  live is_empty = planner.plan.runs.is_empty()
+
+  <div class="toolbar">
+    <button
+      class="ghost icon"
+      aria-label="Undo"
+      data-tip="Undo"
+      disabled={not planner.can_undo}
+      on.click={planner.undo()}
+    >
+      <Icon name={icons.undo_2}/>
+    </button>
+    <button
+      class="ghost icon"
+      aria-label="Redo"
+      data-tip="Redo"
+      disabled={not planner.can_redo}
+      on.click={planner.redo()}
+    >
+      <Icon name={icons.redo_2}/>
+    </button>
+    <menus.Menu class="ghost icon" aria-label="More">
+      view label() { <Icon name={icons.ellipsis}/> }
+      <menus.MenuItem disabled={@is_empty} on.click={copy_schedule()}>
+        "Copy the schedule"
+      </menus.MenuItem>
+      <menus.MenuItem on.click={planner.start_over(sample_plan)}>
+        "Restore the sample night"
+      </menus.MenuItem>
+      <menus.MenuItem disabled={@is_empty} on.click={planner.start_over(Plan { runs: [] })}>
+        "Remove every run"
+      </menus.MenuItem>
+    </menus.Menu>
+    <button class="primary" disabled={planner.plan.is_full()} on.click={planner.add(new_run)}>
+      if planner.plan.is_full() {
+        "The night is full"
+      } else {
+        <Icon name={icons.plus}/>"Add a run"
+      }
+    </button>
+  </div>
+}
