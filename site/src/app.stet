@@ -5,6 +5,7 @@ import ./commands { Toolbar }
 import ./editor { Editor }
 import ./lanes { Lanes }
 import ./strips { Strips }
+import ./traffic_map { TrafficMap }
 
 view Page() {
   <div class="planner" on.keydown={commands.press(event)}>
@@ -21,6 +22,7 @@ view Page() {
     </main>
     <aside class="sidebar">
       <ClashList/>
+      <TrafficMap/>
     </aside>
     <Editor/>
     <toasts.ToastList/>

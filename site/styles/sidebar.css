@@ -55,3 +55,60 @@
   width: 1.75rem;
   height: 1.75rem;
 }
+
+.traffic-map svg {
+  display: block;
+  width: 100%;
+  max-width: 24rem;
+  margin-bottom: 0.5rem;
+  fill: var(--faint-ink);
+  font-size: 11px;
+  text-anchor: middle;
+}
+
+.traffic-map text {
+  dominant-baseline: central;
+}
+
+.traffic-map small {
+  display: block;
+  line-height: 1.4;
+  overflow-wrap: anywhere;
+}
+
+.traffic-map .used {
+  fill: var(--ink);
+}
+
+.call line, .node rect {
+  stroke: var(--shade-0);
+}
+
+.call.used line, .node.used rect {
+  stroke: var(--chosen);
+}
+
+/* The thick outline clears the arrow from behind the number. */
+.call text {
+  stroke: var(--desk);
+  stroke-width: 7;
+  stroke-linejoin: round;
+  paint-order: stroke;
+}
+
+.node rect {
+  fill: var(--paper);
+}
+
+.node .name {
+  font-size: 12px;
+  font-weight: 600;
+}
+
+.node.target rect {
+  fill: var(--chosen);
+}
+
+.node.target text {
+  fill: var(--paper);
+}
