@@ -1,10 +1,14 @@
-// A sentence for each clash.
+// A sentence for each clash, and the nearest way out for each of its runs.
 import icons { Icon }
 import ./clashes { Clash }
+import ./night { Stepped }
 import ./planner
 import ./wording
 
 pub view ClashList() {
+  live nearest_fits =
+    List.filled_by(planner.plan.runs.size, index => planner.plan.nearest_fit(index))
+
   <section class="clash-list">
     <h2 aria-live="polite">{wording.clash_count(planner.clashes.size)}</h2>
     if planner.clashes.is_empty() {
@@ -14,15 +18,33 @@ pub view ClashList() {
       </p>
     }
     <ul tabindex="-1">
-      for i, clash in planner.clashes key i { <ClashCard clash={clash}/> }
+      for i, clash in planner.clashes key i {
+        <ClashCard clash={clash} nearest_fits={@nearest_fits}/>
+      }
     </ul>
   </section>
 }
 
-view ClashCard(clash: Clash) {
+view ClashCard(clash: Clash, nearest_fits: List<Stepped?>) {
   <li class="clash-card">
     <h3>{clash.service.label} <span>"{clash.duration()} min"</span></h3>
     <p>{wording.clash_sentence(clash, planner.plan.runs)}</p>
     <small>{wording.clash_detail(clash, planner.plan.runs)}</small>
+    <div class="fixes">
+      for index, run in planner.plan.runs key index {
+        if clash.involves(run) and nearest_fits[index] is some(start) {
+          <Fix index={index} name={run.name} start={start}/>
+        }
+      }
+    </div>
   </li>
+}
+
+view Fix(index: Size, name: Str, start: Stepped) {
+  fn move_run() {
+    planner.choose(index)
+    planner.adjust(:start, start)
+  }
+
+  <button class="small" on.click={move_run()}>"Move {name} to {night.clock(start)}"</button>
 }

@@ -1,5 +1,5 @@
 import test_tabs { css, open_tab }
-import ./helpers { heavy, open_with, sentences }
+import ./helpers { heavy, hours, open_with, sentences }
 import ./run { Run }
 
 with test_tabs
@@ -37,4 +37,19 @@ test "a third of a request over, for under a second in the middle of a ramp, is 
   expect tab.texts(css(".clash-card > small")) == ["Up to 751 req/s, which is 1 over."]
   expect tab.attribute(css(".clash-line"), "x1") == "19"
   expect tab.attribute(css(".clash-line"), "x2") == "21"
+}
+
+test "the moves that are offered clear the sample night" {
+  tab = open_tab("/")
+  tab.double_click("Move Checkout rush to 00:40")
+  expect hours(tab) == ["22:15–01:15", "00:40–01:50", "01:10–03:30", "01:40–02:10", "04:40–05:45"]
+
+  // The spike's tip needs 550 of Catalog, which the crawl leaves from 02:54 on.
+  tab.click("Move Search spike to 02:40")
+  expect sentences(tab) == [] and tab.texts(css(".clash-list h2")) == ["No clashes"]
+}
+
+test "no move is offered for a run that fits nowhere, or that isn't in the clash" {
+  tab = open_with([Run { ..heavy, peak: 751 }, Run { ..heavy, name: "Bystander", start: 0 }])
+  expect sentences(tab).size == 1 and tab.count(css(".fixes button")) == 0
 }

@@ -2,6 +2,8 @@ import json
 import test_tabs { BrowserTab, css, open_tab }
 import ./helpers { heavy, hours, open_with, other, pull, sentences, underlined }
 import ./plan { Plan }
+import ./run { Run }
+import ./services { Service }
 
 with test_tabs
 
@@ -99,4 +101,19 @@ test "the keys move the run that has the focus" {
   tab.press("home")
   tab.press("left")
   expect hours(tab) == ["22:00–23:00", "22:00–23:00"]
+}
+
+test "a run is dragged through a full night" {
+  runs = List.filled_by(16, i => Run {
+    name: "Run {i}",
+    target: Service.all[i % 3],
+    start: 20 * i,
+    ramp: 35,
+    peak: 400,
+    hold: 60,
+  })
+
+  tab = open_with(runs)
+  pull(tab, "Start of Run 1", minutes: 100)
+  expect hours(tab)[..3] == ["22:00–00:10", "00:00–02:10", "22:40–00:50"]
 }

@@ -42,6 +42,19 @@
   margin: 0.125rem 0;
 }
 
+.fixes {
+  display: grid;
+  justify-items: start;
+}
+
+.fixes button {
+  height: auto;
+  margin-top: 0.3125rem;
+  font-size: 0.75rem;
+  text-align: start;
+  white-space: normal;
+}
+
 .all-clear {
   display: flex;
   align-items: center;
