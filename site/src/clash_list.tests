@@ -19,7 +19,7 @@ test "each clash has a sentence with its service, its minutes and its runs" {
 test "a run that only touches a ceiling isn't marked" {
   tab = open_with([heavy])
   expect tab.is_visible("Every service stays within its ceiling all night.")
-  expect tab.count(css(".clash-card, .clash-part, .clash-band, .clash-line, .clashing")) == 0
+  expect tab.count(css(".clash-card, .clash-part, .clash-band, .clash-line, .clash-reading")) == 0
 }
 
 test "one more request a second is" {

@@ -8,10 +8,9 @@ import ./wording
 
 pub view Editor() {
   <section class="editor" aria-label="Chosen run" tabindex="-1">
-    if planner.chosen is some(index) {
-      run = planner.plan.runs[index]
+    if planner.chosen_run is some(run) {
       <div class="editor-top">
-        <NameAndTarget key={index} run={run}/>
+        <NameAndTarget key={planner.chosen} run={run}/>
         <FitSummary run={run}/>
         <RunButtons/>
       </div>

@@ -8,7 +8,7 @@ import ./underlines { Underlines }
 
 pub view Lanes() {
   <section class="lanes">
-    <HourAxis title="Runs"/>
+    <HourAxis title="Runs" marked={planner.chosen_run?.start}/>
     if planner.plan.runs.is_empty() {
       <p class="empty">"The night is empty. Add a run to begin."</p>
     }
@@ -18,12 +18,18 @@ pub view Lanes() {
   </section>
 }
 
-pub view HourAxis(title: Str) {
+pub view HourAxis(title: Str, marked: Int?) {
   <header class="axis">
     <h2>{title}</h2>
     <div class="hours" aria-hidden="true">
       for hour in 0..=night.length / 60 {
-        <span style.left="{percent(60 * hour)}%">{night.clock(60 * hour)}</span>
+        is_covered = marked is some(minute) and (minute - 60 * hour).abs() < 30
+        <span class.covered={is_covered} style.left="{percent(60 * hour)}%">
+          {night.clock(60 * hour)}
+        </span>
+      }
+      if marked is some(minute) {
+        <b style.left="{percent(minute)}%">{night.clock(minute)}</b>
       }
     </div>
   </header>

@@ -35,6 +35,7 @@ pub live chosen: Size? = if @choice is some(index) and index < @plan.runs.size {
   none
 }
 
+pub live chosen_run: Run? = @chosen.map(index => @plan.runs[index])
 pub live is_dragging = @grip is not none
 pub live clashes = find_clashes(@plan.runs)
 

@@ -1,7 +1,7 @@
 // The bottom half of the timeline, where each service has a strip of stacked curves.
 import ./clashes { Clash }
 import ./lanes { HourAxis }
-import ./load { highest }
+import ./load { highest, total }
 import ./night
 import ./planner
 import ./run { requests }
@@ -13,27 +13,42 @@ const most_shared_first: List<Service> =
   Service.all.sorted_by(service => -Service.all.count(target => share(target, service) > 0))
 
 pub view Strips() {
+  // The minute that the pointer is on, at which every strip gives its reading.
+  var probed: Int? = none
+
   <section class="strips">
-    <HourAxis title="Services"/>
+    <HourAxis title="Services" marked={@probed}/>
     <ul>
-      for service in most_shared_first { <Strip service={service}/> }
+      for service in most_shared_first { <Strip service={service} probed={edit @probed}/> }
     </ul>
   </section>
 }
 
-view Strip(service: Service) {
+view Strip(service: Service, edit probed: Int?) {
   live peak = requests(highest(planner.plan.runs, service, 0, night.length))
   live clashes = planner.clashes.filter(clash => clash.service == service)
 
   // Every ceiling is at the same height, until a strip has to shrink to keep its peak in view.
   live top = max(service.ceiling * 5 / 4, @peak)
 
-  <li class="strip" id="service-{service.name}" class.clashing={not @clashes.is_empty()}>
+  <li class="strip" id="service-{service.name}">
     <div class="caption">
       <strong>{service.label}</strong>
-      <small><b>"peak {@peak.with_commas()}"</b>" of {service.ceiling.with_commas()} req/s"</small>
+      if @probed is some(minute) {
+        <Reading
+          label=""
+          amount={requests(total(planner.plan.runs, service, minute))}
+          ceiling={service.ceiling}
+        />
+      } else {
+        <Reading label="peak " amount={@peak} ceiling={service.ceiling}/>
+      }
     </div>
-    <div class="track">
+    <div
+      class="track"
+      on.pointermove={@probed = minute_under(event)}
+      on.pointerleave={@probed = none}
+    >
       <svg
         class="plot"
         viewBox="0 0 {night.length} {@top}"
@@ -47,8 +62,20 @@ view Strip(service: Service) {
         for clash in @clashes key clash.from { <Excess clash={clash} top={@top}/> }
         <line class="ceiling" x1="0" x2={night.length} y1={service.ceiling} y2={service.ceiling}/>
       </svg>
+      if @probed is some(minute) { <i class="probe" style.left="{shapes.percent(minute)}%"></i> }
     </div>
   </li>
+}
+
+fn minute_under(pointer: PointerEvent) -> Int {
+  (pointer.x / pointer.width * F64(night.length)).round().to_int_clamped(0, night.length)
+}
+
+view Reading(label: Str, amount: Int, ceiling: Int) {
+  <small>
+    <span class.clash-reading={amount > ceiling}>"{label}{amount.with_commas()}"</span>
+    " of {ceiling.with_commas()} req/s"
+  </small>
 }
 
 view Stack(service: Service) {

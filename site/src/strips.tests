@@ -13,7 +13,7 @@ test "each service shows its highest total against its ceiling" {
     "Search peak 1,100 of 1,200 req/s",
     "Checkout peak 780 of 800 req/s",
   ]
-  expect tab.texts(css(".strip.clashing strong")) == ["Database", "Catalog"]
+  expect tab.texts(css(".clash-reading")) == ["peak 851", "peak 1,225"]
   expect tab.attribute(css("#service-database .ceiling"), "y1") == "750"
 }
 
@@ -39,4 +39,17 @@ test "a clash is marked over just its minutes" {
   expect tab.attribute(css("#service-catalog .clash-band"), "width") == "9"
   expect tab.attribute(css("#service-catalog .clash-part"), "points")
     == "232,0 232,1070 235,1225 241,1095 241,0"
+}
+
+test "pointing at a minute reads every service's total there" {
+  tab = open_tab("/")
+  track = css("#service-cache .track")
+  tab.point_at(track, tab.bounding_box(track).width * 235.0 / 480.0, 20.0)
+  expect tab.texts(css(".strips .hours b")) == ["01:55"]
+
+  // The crawl has climbed to 675, and the spike is at its tip.
+  expect tab.texts(css(".strip small span")) == ["490", "613", "1,225", "0", "0", "1,100", "0"]
+  expect tab.texts(css(".clash-reading")) == ["1,225"]
+  tab.hover(css("h1"))
+  expect tab.texts(css(".strip small span"))[0] == "peak 851"
 }

@@ -17,7 +17,7 @@ table center(service: Service) -> (Int, Int) {
 }
 
 pub view TrafficMap() {
-  live run = planner.chosen.map(index => planner.plan.runs[index])
+  live run = planner.chosen_run
 
   <section class="traffic-map">
     <h2>"Where traffic goes"</h2>

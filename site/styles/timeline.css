@@ -28,6 +28,17 @@
   translate: -50%;
 }
 
+.hours .covered {
+  opacity: 0;
+}
+
+.hours b {
+  padding-inline: 0.3125rem;
+  border-radius: 3px;
+  background: var(--ink);
+  color: var(--paper);
+}
+
 .caption {
   display: grid;
   grid-template-columns: minmax(0, 1fr);
@@ -72,16 +83,22 @@
 }
 
 .strip .track {
-  height: clamp(2.5rem, 5.4vh, 4.5rem);
-  margin-top: 0.25rem;
   border-bottom: 1px solid var(--rule);
 }
 
-.strip b {
-  font-weight: inherit;
+.strip .plot {
+  top: 0.25rem;
+  height: calc(100% - 0.25rem);
 }
 
-.strip.clashing b {
+.probe {
+  position: absolute;
+  inset-block: 0 -1px;
+  border-left: 1px solid var(--ink);
+  pointer-events: none;
+}
+
+.clash-reading {
   color: var(--clash);
   font-weight: 600;
 }
