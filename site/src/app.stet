@@ -3,6 +3,7 @@ import widgets/tooltips
 import ./clash_list { ClashList }
 import ./commands { Toolbar }
 import ./editor { Editor }
+import ./help { HelpButton, Legend }
 import ./lanes { Lanes }
 import ./strips { Strips }
 import ./traffic_map { TrafficMap }
@@ -14,7 +15,11 @@ view Page() {
         <h1>"Overnight Load Test Planner"</h1>
         <p>"One night on staging. Drag the runs until no service passes its ceiling."</p>
       </hgroup>
-      <Toolbar/>
+      <Legend/>
+      <div class="toolbar">
+        <HelpButton/>
+        <Toolbar/>
+      </div>
     </header>
     <main class="timeline">
       <Lanes/>

@@ -70,3 +70,33 @@ li {
 .toasts {
   --toasts-inset: auto 1.25rem 6.5rem auto;
 }
+
+.legend, .legend li {
+  display: flex;
+  align-items: center;
+  gap: 0.375rem;
+  color: var(--faint-ink);
+  font-size: 0.75rem;
+}
+
+.legend {
+  gap: 1rem;
+}
+
+.legend i {
+  width: 1.25rem;
+}
+
+.legend-chosen {
+  height: 0.625rem;
+  background: var(--chosen);
+  clip-path: polygon(0 100%, 30% 0, 70% 0, 100% 100%);
+}
+
+.legend-fit {
+  border-top: 3px solid var(--ink);
+}
+
+.legend-ceiling {
+  border-top: 1px dashed var(--faint-ink);
+}
