@@ -1,6 +1,6 @@
 import widgets/toasts
 import widgets/tooltips
-import ./clash_list { ClashList }
+import ./clash_list { ClashLink, ClashList }
 import ./commands { Toolbar }
 import ./editor { Editor }
 import ./help { HelpButton, Legend }
@@ -22,6 +22,7 @@ view Page() {
       </div>
     </header>
     <main class="timeline">
+      <ClashLink/>
       <Lanes/>
       <Strips/>
     </main>

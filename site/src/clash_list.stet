@@ -9,7 +9,7 @@ pub view ClashList() {
   live nearest_fits =
     List.filled_by(planner.plan.runs.size, index => planner.plan.nearest_fit(index))
 
-  <section class="clash-list">
+  <section class="clash-list" id="clashes">
     <h2 aria-live="polite">{wording.clash_count(planner.clashes.size)}</h2>
     if planner.clashes.is_empty() {
       <p class="all-clear">
@@ -23,6 +23,15 @@ pub view ClashList() {
       }
     </ul>
   </section>
+}
+
+// On a narrow screen the sentences are far down the page, so this leads to them from the top.
+pub view ClashLink() {
+  if not planner.clashes.is_empty() {
+    <button class="link clash-link" on.click={Window.scroll_to("clashes")}>
+      "See {wording.clash_count(planner.clashes.size)}"
+    </button>
+  }
 }
 
 view ClashCard(clash: Clash, nearest_fits: List<Stepped?>) {

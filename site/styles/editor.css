@@ -12,7 +12,7 @@
   border-radius: 10px;
   outline: none;
   background: var(--paper);
-  box-shadow: 0 2px 16px #0000001a;
+  box-shadow: 0 -2px 12px #00000012, 0 0.625rem 0 0.125rem var(--desk);
   font-size: 0.8125rem;
 }
 

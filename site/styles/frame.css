@@ -1,6 +1,12 @@
 html, body {
   background: var(--desk);
   font-variant-numeric: tabular-nums;
+  -webkit-tap-highlight-color: transparent;
+}
+
+/* A run that gets the focus is scrolled clear of the editor. */
+html {
+  scroll-padding-bottom: 11rem;
 }
 
 ::selection {
@@ -55,7 +61,7 @@ li {
   letter-spacing: -0.02em;
 }
 
-.masthead p {
+.masthead hgroup p {
   margin: 0;
   color: var(--faint-ink);
   font-size: 0.8125rem;
@@ -99,4 +105,17 @@ li {
 
 .legend-ceiling {
   border-top: 1px dashed var(--faint-ink);
+}
+
+.help h2, .help p {
+  margin: 0 0 0.75rem;
+}
+
+.help p {
+  color: var(--ink);
+  font-size: 0.875rem;
+}
+
+.help::backdrop {
+  background: #00000059;
 }

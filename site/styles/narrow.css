@@ -1,0 +1,111 @@
+.clash-link {
+  display: none;
+}
+
+/* The sidebar goes below the timeline, where a clash that appears can't push a dragged run away. */
+@media (width < 64rem) {
+  .planner {
+    grid-template-columns: minmax(0, 1fr);
+  }
+
+  .sidebar {
+    position: static;
+    grid-template-columns: repeat(auto-fit, minmax(17rem, 1fr));
+    max-height: none;
+  }
+
+  .legend, .fits {
+    order: 1;
+    flex-basis: 100%;
+  }
+
+  .editor-top {
+    flex-wrap: wrap;
+    justify-content: space-between;
+  }
+
+  .dials {
+    grid-template-columns: repeat(2, minmax(0, 1fr));
+  }
+}
+
+/* On a phone each caption goes above its track, which leaves the night the whole width. */
+@media (width < 42rem) {
+  .planner {
+    padding-inline: 0.5rem;
+  }
+
+  .masthead {
+    padding-inline: 0.25rem;
+  }
+
+  .timeline {
+    position: relative;
+  }
+
+  .clash-link {
+    position: absolute;
+    top: 0.25rem;
+    right: 1.25rem;
+    display: block;
+    color: var(--clash);
+    font-size: 0.75rem;
+  }
+
+  .axis {
+    row-gap: 0.375rem;
+  }
+
+  .axis, .lane, .strip {
+    grid-template-columns: minmax(0, 1fr);
+    padding-inline: 1.25rem;
+  }
+
+  .hours span:nth-of-type(even) {
+    display: none;
+  }
+
+  .caption {
+    grid-template-columns: minmax(0, 1fr) auto;
+    padding: 0.375rem 0 0;
+  }
+
+  .track {
+    height: 2.375rem;
+  }
+
+  .editor {
+    padding-inline: 0.75rem;
+  }
+
+  .identity {
+    flex: 1;
+    min-width: 0;
+    margin: 0;
+  }
+
+  .identity span {
+    display: none;
+  }
+
+  .identity input {
+    flex: 1;
+    width: 0;
+    min-width: 0;
+  }
+
+  .dials {
+    grid-template-columns: repeat(4, minmax(0, 1fr));
+    gap: 0.75rem;
+  }
+
+  .dial {
+    flex-wrap: wrap;
+    font-size: 0.75rem;
+    line-height: 1.2;
+  }
+
+  .dial input {
+    flex-basis: 100%;
+  }
+}
