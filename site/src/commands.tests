@@ -1,5 +1,7 @@
+import json
 import test_tabs { css, open_tab }
 import ./helpers { heavy, hours, names, open_with, other, pull, sentences }
+import ./plan { Plan }
 import ./run { Run }
 
 with test_tabs
@@ -89,6 +91,15 @@ test "Undo never erases another tab's work" {
   expect names(first) == ["New run", "New run 2"] and first.is_disabled("Undo")
 }
 
+test "a tab that slept through another's change catches up before it's used" {
+  tab = open_with([heavy])
+  tab.hide()
+  tab.store(:local, "plan", json.encode(Plan { runs: [other] }), is_heard: false)
+  tab.show()
+  tab.click("Add a run")
+  expect names(tab) == ["Other", "New run"]
+}
+
 test "the page still works if the plan can't be read or saved" {
   tab = open_with([])
   tab.store(:local, "plan", "nonsense")
@@ -96,7 +107,9 @@ test "the page still works if the plan can't be read or saved" {
   expect names(tab).size == 5
   tab.set_storage_full(true)
   tab.click("Add a run")
-  expect names(tab).size == 6
+  tab.hide()
+  tab.show()
+  expect names(tab).size == 6 and tab.is_enabled("Undo")
 }
 
 test "the schedule is copied in order of time, with its clashes" {

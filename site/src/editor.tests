@@ -1,4 +1,4 @@
-import test_tabs { BrowserTab, css }
+import test_tabs { BrowserTab, css, open_tab }
 import ./helpers { heavy, hours, names, open_with, other, pull, sentences }
 import ./load { Runs }
 import ./run { Run }
@@ -94,4 +94,24 @@ test "a half-typed name stays with its run when a drag begins" {
         ["01:20–02:20", "22:30–23:30"]
       }
   }
+}
+
+test "a slider that's dragged past its limit is still saved, as one step to undo" {
+  tab = edit_heavy([heavy])
+  box = tab.bounding_box("Start")
+  tab.point_at("Start", box.width * 0.42, box.height / 2.0)
+  tab.pointer_down()
+  for part in [0.6, 0.95, 1.0] { tab.point_at("Start", box.width * part, box.height / 2.0) }
+  tab.pointer_up()
+  expect hours(open_tab("/")) == ["05:00–06:00"]
+  tab.click("Undo")
+  expect hours(tab) == ["01:20–02:20"]
+}
+
+test "so is one that a key sends past its limit" {
+  tab = edit_heavy([heavy])
+  _ = tab.bounding_box("Start")  // This moves the test to Chromium, which has real sliders.
+  tab.press_in("Start", "end")
+  tab.reload()
+  expect hours(tab) == ["05:00–06:00"]
 }

@@ -158,6 +158,14 @@ pub fn drag(pointer: Int, x: F64, y: F64) {
   if @grip is some(grip) and grip.pointer == pointer { preview(grip.dial, grip.wanted_at(x, y)) }
 }
 
+// A tab that the browser has frozen hears nothing of what the others save.
+task catch_up {
+  loop {
+    await Window.wait_for(["visibilitychange", "pageshow"])
+    @saved.read_again()
+  }
+}
+
 // The other tab may have removed runs, so an index from before could now mean a different one.
 // Going back to a step from before would erase its work.
 fn follow_other_tab() {
