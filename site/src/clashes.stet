@@ -46,6 +46,8 @@ fn clashes_on(runs: Runs, service: Service) -> List<Clash> {
     invariant 0 <= from <= minute
     invariant every over in from..minute { is_over(runs, service, over) }
     invariant every clash in found { is_genuine(clash, runs) }
+
+    // Only the stretch that's still open has yet to be marked.
     invariant marks_up_to(found, runs, service, from)
 
     if is_over(runs, service, minute) { continue }

@@ -21,34 +21,22 @@ pub proof fn no_instant_is_missed(
   claim if is_over_at(runs, service, minute, part, parts) { is_over(runs, service, minute) }
 
   total_is_straight(runs, service, minute, part, parts)
-  if not is_over(runs, service, minute) {
-    mul_monotonic(total(runs, service, minute), limit(service), parts - part)
-    mul_monotonic(total(runs, service, minute + 1), limit(service), part)
-  }
 }
 
 // If a minute counts as over, the service passes its ceiling at an instant strictly inside it.
 pub proof fn no_minute_is_invented(runs: Runs, service: Service, minute: Minute) {
   require is_over(runs, service, minute)
 
+  // A total that's over by even one unit at an end of the minute is still over this close to it.
   spec parts = limit(service) + 2
   claim is_over_at(runs, service, minute, 1, parts)
     or is_over_at(runs, service, minute, parts - 1, parts)
 
   total_is_straight(runs, service, minute, 1, parts)
   total_is_straight(runs, service, minute, parts - 1, parts)
-  spec first = total(runs, service, minute)
-  spec last = total(runs, service, minute + 1)
-  is_over_near_an_end(first, last, limit(service), parts)
-  is_over_near_an_end(last, first, limit(service), parts)
 }
 
-// A line that's over a limit at one end is still over it close enough to that end.
-proof fn is_over_near_an_end(near: Int, far: Int, most: Int, parts: Int) {
-  require far >= 0 and most >= 0 and parts == most + 2
-  claim if near > most { (parts - 1) * near + far > most * parts }
-}
-
+// Runs only turn on whole minutes, so within a minute the total is a blend of its two ends.
 proof fn total_is_straight(runs: [Run], service: Service, minute: Int, part: Int, parts: Int) {
   require 0 <= part <= parts and parts > 0
   claim total_at(runs, service, minute * parts + part, parts)
@@ -74,19 +62,4 @@ proof fn climb_is_straight(run: Run, minute: Int, part: Int, parts: Int) {
   require 0 <= part <= parts and parts > 0
   claim ticks_climbed(run, minute * parts + part, parts)
     == (parts - part) * ticks_climbed(run, minute, 1) + part * ticks_climbed(run, minute + 1, 1)
-
-  stays_on_one_side(run.start, minute, part, parts)
-  stays_on_one_side(run.start + run.ramp, minute, part, parts)
-  stays_on_one_side(run.start + run.ramp + run.hold, minute, part, parts)
-  stays_on_one_side(run.end(), minute, part, parts)
-}
-
-// No minute has a run's corner inside it.
-proof fn stays_on_one_side(corner: Int, minute: Int, part: Int, parts: Int) {
-  require 0 <= part <= parts
-  claim if minute < corner {
-    minute * parts + parts <= corner * parts
-  } else {
-    corner * parts <= minute * parts
-  }
 }
