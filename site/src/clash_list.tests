@@ -53,3 +53,9 @@ test "no move is offered for a run that fits nowhere, or that isn't in the clash
   tab = open_with([Run { ..heavy, peak: 751 }, Run { ..heavy, name: "Bystander", start: 0 }])
   expect sentences(tab).size == 1 and tab.count(css(".fixes button")) == 0
 }
+
+test "two clashes on one service each give their own peak" {
+  tab = open_with([Run { ..heavy, peak: 900 }, Run { ..heavy, start: 0, peak: 800 }])
+  expect tab.texts(css(".clash-card > small"))
+    == ["Up to 800 req/s, which is 50 over.", "Up to 900 req/s, which is 150 over."]
+}

@@ -1,4 +1,6 @@
 import test_tabs { css, open_tab }
+import ./helpers { heavy, open_with }
+import ./run { Run }
 
 with test_tabs
 
@@ -30,4 +32,14 @@ test "a run lines up with the hours above it" {
   minute = track.width / 480.0
   expect (midnight.x + midnight.width / 2.0 - (rush.x + 20.0 * minute)).abs() < 1.0
   expect (rush.width - 70.0 * minute).abs() < 1.0
+}
+
+test "a run that's only going on at the time of a clash isn't colored" {
+  tab = open_with([Run { ..heavy, peak: 800 }, Run { ..heavy, name: "Bystander", target: :cache }])
+  expect tab.count(css(".lane:nth-child(1) .clash-part")) == 1
+  expect tab.count(css(".lane:nth-child(2) .clash-part")) == 0
+}
+
+test "the axis gives the chosen run's start" {
+  expect open_tab("/").texts(css(".lanes .hours b")) == ["23:40"]
 }

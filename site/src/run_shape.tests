@@ -117,3 +117,17 @@ test "a run is dragged through a full night" {
   pull(tab, "Start of Run 1", minutes: 100)
   expect hours(tab)[..3] == ["22:00–00:10", "00:00–02:10", "22:40–00:50"]
 }
+
+test "the underlines follow a handle before it's let go" {
+  tab = open_with([heavy])
+  tab.click("Choose Heavy")
+  pull(tab, css(".handle.hold"), minutes: 30)
+  expect underlined(tab).last() == "04:30"
+}
+
+test "a right click doesn't take hold of a run" {
+  tab = open_with([heavy])
+  tab.right_click("Start of Heavy")
+  tab.point_at("Start of Heavy", 5.0, 30.0)
+  expect hours(tab) == ["01:20–02:20"]
+}

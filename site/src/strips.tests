@@ -1,4 +1,5 @@
 import test_tabs { css, open_tab }
+import ./helpers { heavy, open_with }
 
 with test_tabs
 
@@ -52,4 +53,14 @@ test "pointing at a minute reads every service's total there" {
   expect tab.texts(css(".clash-reading")) == ["1,225"]
   tab.hover(css("h1"))
   expect tab.texts(css(".strip small span"))[0] == "peak 851"
+}
+
+test "a strip keeps a tall total in view, and colors just what's above the ceiling" {
+  tab = open_with([heavy, heavy])
+  expect tab.attribute(css("#service-database .plot"), "viewBox") == "0 0 480 1500"
+  crop = css("#service-database .plot svg")
+  expect tab.attribute(crop, "viewBox") == "205 750 50 1500"
+  for (name, value) in [("x", "205"), ("y", "750"), ("width", "50"), ("height", "1500")] {
+    expect tab.attribute(crop, name) == value
+  }
 }
