@@ -47,6 +47,9 @@ These hold for every plan. Traffic is counted in whole units that are fine enoug
 | A drop at such a start lands just there. Neither it nor a change of ramp, peak or hold alters another run. | drops.stet, plan.stet |
 | A night with no clashes has no instant over a ceiling, and a drop at an underlined start makes no overload worse. | harms.stet |
 
+The claims take a few short definitions as given, which are only tested: the table of ceilings and
+its conversion to units, and when a run ends.
+
 ## What's only tested
 
 No proof covers what's drawn, or the handlers. These are tested:

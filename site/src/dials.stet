@@ -22,6 +22,7 @@ pub fn Dial.read(self, run: Run) -> Int {
 pub fn Dial.turn(self, run: Run, wanted: Int) -> Run {
   claim every other: Dial { other == self or other.read(result) == other.read(run) }
   claim result.name == run.name and result.target == run.target
+  claim if @allows(run, wanted) { @read(result) == wanted }
 
   value = nearest_multiple(wanted.clamp(@least, @most), @step)
   spare_steps = (night.length - run.end()) / night.step
@@ -31,6 +32,17 @@ pub fn Dial.turn(self, run: Run, wanted: Int) -> Run {
     :peak => Run { ..run, peak: value }
     :hold => Run { ..run, hold: min(value, run.hold + spare_steps * night.step) }
   }
+}
+
+spec fn Dial.allows(self, run: Run, value: Int) -> Bool {
+  end = match self {
+    :start => value + 2 * run.ramp + run.hold
+    :ramp => run.start + 2 * value + run.hold
+    :peak => run.start + 2 * run.ramp + run.hold
+    :hold => run.start + 2 * run.ramp + value
+  }
+
+  @least <= value <= @most and value % @step == 0 and end <= night.length
 }
 
 fn nearest_multiple(value: Int, step: Int) -> Int { (value + step / 2) / step * step }
