@@ -16,6 +16,11 @@
   font-size: 0.8125rem;
 }
 
+/* With no run to edit, it has no reason to cover anything. */
+.editor:has(.editor-hint) {
+  position: static;
+}
+
 .editor p {
   margin: 0;
 }

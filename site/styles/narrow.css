@@ -11,7 +11,6 @@
   .sidebar {
     position: static;
     grid-template-columns: repeat(auto-fit, minmax(17rem, 1fr));
-    max-height: none;
   }
 
   .legend, .fits {
@@ -45,7 +44,7 @@
 
   .clash-link {
     position: absolute;
-    top: 0.25rem;
+    top: 0.5rem;
     right: 1.25rem;
     display: block;
     color: var(--clash);

@@ -3,9 +3,7 @@
   gap: 1.25rem;
   position: sticky;
   top: 0.5rem;
-  max-height: calc(100dvh - 10.375rem);
   padding-top: 0.25rem;
-  overflow-y: auto;
 }
 
 .sidebar h2 {
