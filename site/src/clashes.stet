@@ -34,18 +34,30 @@ pub fn find_clashes(runs: Runs) -> List<Clash> {
   // and none is missed.
   claim every service: Service { marks_up_to(result, runs, service, night.length) }
 
+  // Each clash is a whole stretch, and is given once, so its sentence has the right minutes.
+  claim every clash in result { is_whole(clash, runs) }
+  claim are_all_apart(result)
+
+  claim every i in 1..result.size { result[i - 1].from <= result[i].from }
+
   Service.all.flat_map(service => clashes_on(runs, service)).sorted_by(clash => clash.from)
 }
 
 fn clashes_on(runs: Runs, service: Service) -> List<Clash> {
   claim every clash in result { is_genuine(clash, runs) }
   claim marks_up_to(result, runs, service, night.length)
+  claim every clash in result { clash.service == service and is_whole(clash, runs) }
+  claim are_all_apart(result)
 
   var found = List<Clash>(), from = 0
   for minute in 0..night.length {
     invariant 0 <= from <= minute
     invariant every over in from..minute { is_over(runs, service, over) }
+    invariant from == 0 or not is_over(runs, service, from - 1)
     invariant every clash in found { is_genuine(clash, runs) }
+    invariant every clash in found { clash.service == service and is_whole(clash, runs) }
+    invariant every clash in found { clash.to < from }
+    invariant are_all_apart(found)
 
     // Only the stretch that's still open has yet to be marked.
     invariant marks_up_to(found, runs, service, from)
@@ -61,6 +73,23 @@ fn clashes_on(runs: Runs, service: Service) -> List<Clash> {
 
 pub spec fn is_genuine(clash: Clash, runs: Runs) -> Bool {
   every minute in clash.from..clash.to { is_over(runs, clash.service, minute) }
+}
+
+// The service is within its ceiling in the minute before the clash, and in the minute after it.
+spec fn is_whole(clash: Clash, runs: Runs) -> Bool {
+  (clash.from == 0 or not is_over(runs, clash.service, clash.from - 1))
+    and (clash.to == night.length or not is_over(runs, clash.service, clash.to))
+}
+
+// No two clashes on one service overlap, or even touch.
+spec fn are_all_apart(clashes: [Clash]) -> Bool {
+  every later in 0..clashes.size {
+    every earlier in 0..later { are_apart(clashes[earlier], clashes[later]) }
+  }
+}
+
+spec fn are_apart(a: Clash, b: Clash) -> Bool {
+  a.service != b.service or a.to < b.from or b.to < a.from
 }
 
 pub spec fn marks_up_to(clashes: [Clash], runs: Runs, service: Service, end: Minute) -> Bool {
