@@ -9,6 +9,7 @@ import ./services { Service }
 pub fn fitting_starts(runs: Runs, index: Size) -> List<Stepped> {
   require index < runs.size
   claim every start: Stepped { result.has(start) == fits(runs, index, start) }
+  claim every i in 1..result.size { result[i - 1] < result[i] }
 
   run = runs[index]
   rooms = Service.all.map(service => room_left(runs, index, service))
@@ -17,6 +18,7 @@ pub fn fitting_starts(runs: Runs, index: Size) -> List<Stepped> {
     invariant every start: Stepped {
       starts.has(start) == (start < steps * night.step and fits(runs, index, start))
     }
+    invariant every i in 1..starts.size { starts[i - 1] < starts[i] }
 
     moved = run.starting_at(steps * night.step)
     if Service.all.all(service => stays_within(moved, service, rooms[Int(service)])) {
@@ -64,6 +66,19 @@ pub spec fn fits(runs: Runs, index: Size, start: Stepped) -> Bool {
 
   start <= runs[index].latest_start() and every service: Service {
     fits_on(runs, index, runs[index].starting_at(start), service)
+  }
+}
+
+// It fits, and no start that fits is closer to the run's own, or as close and earlier.
+pub spec fn is_nearest_fit(runs: Runs, index: Size, start: Stepped) -> Bool {
+  require index < runs.size
+
+  own = runs[index].start
+  fits(runs, index, start) and every other: Stepped {
+    if fits(runs, index, other) {
+      (start - own).abs() < (other - own).abs()
+        or ((start - own).abs() == (other - own).abs() and start <= other)
+    }
   }
 }
 

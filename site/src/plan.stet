@@ -4,7 +4,7 @@ import unicode
 import ./clashes { find_clashes }
 import ./dials { Dial }
 import ./drops { dropped }
-import ./fit { fitting_starts }
+import ./fit { fitting_starts, is_nearest_fit }
 import ./load { Runs, max_runs }
 import ./night { Stepped }
 import ./run { Run }
@@ -32,6 +32,7 @@ pub fn Plan.nearest_fit(self, index: Size) -> Stepped? {
   require index < @runs.size
   claim (result is none) == fitting_starts(@runs, index).is_empty()
   claim if result is some(start) { fitting_starts(@runs, index).has(start) }
+  claim if result is some(start) { is_nearest_fit(@runs, index, start) }
 
   fitting_starts(@runs, index).min_by(start => (start - @runs[index].start).abs())
 }

@@ -14,6 +14,14 @@ test "the sample has a long clash and a brief one, and two moves clear it" {
   expect find_clashes(plan.runs) == []
 }
 
+test "the nearest fit may be either way or where the run is, and a tie goes to the earlier" {
+  // Another run like this one fits up to minute 165, and from minute 235.
+  fixed = Run { ..new_run, start: 200 }
+  for (start, nearest) in [(100, 100), (195, 165), (200, 165), (205, 235)] {
+    expect Plan { runs: [fixed, Run { ..new_run, start }] }.nearest_fit(1) == nearest
+  }
+}
+
 test "a run is added at the nearest start that fits, under a name of its own" {
   var plan = Plan { runs: [new_run] }
   plan.add(new_run)
