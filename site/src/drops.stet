@@ -36,6 +36,22 @@ pub proof fn underlines_are_exact(runs: Runs, index: Size, start: Stepped) {
   blames_unless_clear(find_clashes(after), after, after[index])
 }
 
+// A run's underlines don't shift as it's moved, so one that she aims for is there when she arrives.
+pub proof fn underlines_stay_put(runs: Runs, index: Size, start: Stepped) {
+  require index < runs.size and start <= runs[index].latest_start()
+
+  spec after = dropped(runs, index, start)
+  claim every other: Stepped { fits(after, index, other) == fits(runs, index, other) }
+
+  prove every service: Service {
+    every minute in 0..=night.length {
+      room_at(after, index, service, minute) == room_at(runs, index, service, minute)
+    }
+  } by {
+    sum_with(runs, index, after[index], run => traffic_at(run, service, minute, 1))
+  }
+}
+
 // Whether a service stays within its ceiling for as long as a run sends it anything.
 spec fn is_clear_on(runs: Runs, run: Run, service: Service) -> Bool {
   if run.reaches(service) {

@@ -18,6 +18,7 @@ pub fn fitting_starts(runs: Runs, index: Size) -> List<Stepped> {
     invariant every start: Stepped {
       starts.has(start) == (start < steps * night.step and fits(runs, index, start))
     }
+
     invariant every i in 1..starts.size { starts[i - 1] < starts[i] }
 
     moved = run.starting_at(steps * night.step)

@@ -3,9 +3,10 @@ import json { Json }
 import unicode
 import ./clashes { find_clashes }
 import ./dials { Dial }
-import ./drops { dropped }
-import ./fit { fitting_starts, is_nearest_fit }
+import ./drops { dropped, underlines_stay_put }
+import ./fit { fits, fitting_starts, is_nearest_fit }
 import ./load { Runs, max_runs }
+import ./naming { free_name, is_blank, is_taken }
 import ./night { Stepped }
 import ./run { Run }
 
@@ -13,11 +14,15 @@ pub data Plan { runs: Runs }
 
 pub Plan is Json
 
+pub spec fn Plan.differs_only_at(self, before: Plan, index: Size) -> Bool {
+  @runs.size == before.runs.size
+    and every other in 0..@runs.size { other == index or @runs[other] == before.runs[other] }
+}
+
 // Dragging, the sliders and the keys all change a run through this.
 pub fn Plan.adjust(edit self, index: Size, dial: Dial, wanted: Int) {
   require index < @runs.size
-  claim @runs.size == old @runs.size
-  claim every other in 0..@runs.size { other == index or @runs[other] == (old @runs)[other] }
+  claim @differs_only_at(old self, index)
   claim every start: Stepped {
     if dial == :start and wanted == start and start <= (old @runs)[index].latest_start() {
       @runs == dropped(old @runs, index, start)
@@ -50,26 +55,40 @@ pub fn Plan.is_full(self) -> Bool { @runs.size == max_runs }
 pub fn Plan.add(edit self, run: Run) {
   require not @is_full()
 
+  // It goes last, with its own target and shape, and the others stay as they were.
+  spec added = old @runs.size
+  claim @runs.size == added + 1
+  claim every other in 0..added { @runs[other] == (old @runs)[other] }
+  claim Run { ..@runs[added], name: run.name, start: run.start } == run
+
+  // If the new plan has any underline for it, it's on the one that's nearest to where it asked for.
+  claim if fitting_starts(@runs, added).is_empty() { @runs[added].start == run.start }
+  claim every start: Stepped {
+    if fits(@runs, added, start) {
+      fits(@runs, added, @runs[added].start)
+        and (@runs[added].start - run.start).abs() <= (start - run.start).abs()
+    }
+  }
+
   index = @runs.size
   @runs.push(run)
   @rename(index, run.name)
-  if @nearest_fit(index) is some(start) { @adjust(index, :start, start) }
+  if @nearest_fit(index) is some(start) {
+    proof underlines_stay_put(@runs, index, start)
+    @adjust(index, :start, start)
+  }
 }
 
 // A clash names its runs, so a name that's taken gets a number, and a blank one is ignored.
 pub fn Plan.rename(edit self, index: Size, typed: Str) {
   require index < @runs.size
+  claim @differs_only_at(old self, index)
+  claim @runs[index] == Run { ..(old @runs)[index], name: @runs[index].name }
+
+  spec trimmed = unicode.trim(typed)
+  claim if is_blank(trimmed) { self == old self }
+  claim if not is_blank(trimmed) { @runs[index].name == free_name(trimmed, old @runs, index) }
 
   wanted = unicode.trim(typed)
-  if unicode.name_key(wanted).is_empty() { return }
-
-  var taken = @runs.map(run => unicode.name_key(run.name))
-  _ = taken.remove(index)
-  var name: Text = wanted, number = 1
-  while taken.has(unicode.name_key(name)) {
-    number += 1
-    name = "{wanted} {number}"
-  }
-
-  @runs[index].name = name
+  if not is_blank(wanted) { @runs[index].name = free_name(wanted, @runs, index) }
 }
