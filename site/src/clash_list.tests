@@ -1,5 +1,7 @@
+import json
 import test_tabs { css, open_tab }
-import ./helpers { heavy, hours, open_with, sentences }
+import ./helpers { heavy, hours, names, open_with, other, sentences }
+import ./plan { Plan }
 import ./run { Run }
 
 with test_tabs
@@ -58,4 +60,23 @@ test "two clashes on one service each give their own peak" {
   tab = open_with([Run { ..heavy, peak: 900 }, Run { ..heavy, start: 0, peak: 800 }])
   expect tab.texts(css(".clash-card > small"))
     == ["Up to 800 req/s, which is 50 over.", "Up to 900 req/s, which is 150 over."]
+}
+
+test "runs that were saved under one name are told apart, here or from another tab" {
+  tab = open_with([heavy, heavy])
+  expect sentences(tab) == ["Heavy and Heavy 2 push Database past its ceiling from 01:25 to 02:15."]
+  tab.click("Start of Heavy")
+  expect tab.is_disabled("Undo")
+
+  tab.store(:local, "plan", json.encode(Plan { runs: [other, other] }))
+  expect sentences(tab) == ["Other and Other 2 push Database past its ceiling from 22:05 to 22:55."]
+}
+
+test "renaming one of two runs that were saved under one name doesn't rename the other" {
+  tab = open_with([heavy, heavy])
+  tab.click("Choose Heavy")
+  tab.type("Name", "Light")
+  tab.press("enter")
+  tab.reload()
+  expect names(tab) == ["Light", "Heavy 2"]
 }

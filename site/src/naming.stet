@@ -2,10 +2,20 @@
 import unicode
 import ./run { Run }
 
-// Two names count as the same if they have the same key.
-pub fn name_key(name: Str) -> Text { unicode.name_key(name) }
+// Two names count as the same if they have the same key. A page shows several spaces as one.
+pub fn name_key(name: Str) -> Text { unicode.name_key(name.words().list().join(" ")) }
 
 pub fn is_blank(name: Str) -> Bool { name_key(name).is_empty() }
+
+pub fn or_unnamed(name: Str) -> Text {
+  if is_blank(name) { "Unnamed run" } else { name }
+}
+
+pub spec fn are_named_apart(runs: [Run]) -> Bool {
+  every later in 0..runs.size {
+    every earlier in 0..later { name_key(runs[earlier].name) != name_key(runs[later].name) }
+  }
+}
 
 // Whether any run but the one at `index` goes by this name.
 pub fn is_taken(name: Str, runs: [Run], index: Size) -> Bool {

@@ -6,7 +6,7 @@ import ./dials { Dial }
 import ./drops { dropped, underlines_stay_put }
 import ./fit { fits, fitting_starts, is_nearest_fit }
 import ./load { Runs, max_runs }
-import ./naming { free_name, is_blank, is_taken }
+import ./naming { are_named_apart, free_name, is_blank, is_taken, or_unnamed }
 import ./night { Stepped }
 import ./run { Run }
 
@@ -60,6 +60,7 @@ pub fn Plan.add(edit self, run: Run) {
   claim @runs.size == added + 1
   claim every other in 0..added { @runs[other] == (old @runs)[other] }
   claim Run { ..@runs[added], name: run.name, start: run.start } == run
+  claim not is_taken(@runs[added].name, @runs, added)
 
   // If the new plan has any underline for it, it's on the one that's nearest to where it asked for.
   claim if fitting_starts(@runs, added).is_empty() { @runs[added].start == run.start }
@@ -71,8 +72,7 @@ pub fn Plan.add(edit self, run: Run) {
   }
 
   index = @runs.size
-  @runs.push(run)
-  @rename(index, run.name)
+  @runs.push(Run { ..run, name: free_name(or_unnamed(run.name), @runs, index) })
   if @nearest_fit(index) is some(start) {
     proof underlines_stay_put(@runs, index, start)
     @adjust(index, :start, start)
@@ -91,4 +91,32 @@ pub fn Plan.rename(edit self, index: Size, typed: Str) {
 
   wanted = unicode.trim(typed)
   if not is_blank(wanted) { @runs[index].name = free_name(wanted, @runs, index) }
+}
+
+// A saved plan may have any names at all. Refusing it would lose the night, so this mends them.
+pub fn Plan.named_apart(self) -> Plan {
+  claim are_named_apart(result.runs)
+  claim result.differs_only_in_names(self)
+  claim if are_named_apart(@runs) and @runs.all(run => not is_blank(run.name)) { result == self }
+
+  var runs = @runs
+  for index, run in @runs {
+    invariant Plan { runs }.differs_only_in_names(self)
+    invariant every later in index..runs.size { runs[later] == @runs[later] }
+    invariant are_named_apart(runs[..index])
+    invariant if are_named_apart(@runs) and @runs.all(each => not is_blank(each.name)) {
+      runs == @runs
+    }
+
+    if is_blank(run.name) or is_taken(run.name, runs[..index], index) {
+      runs[index].name = free_name(or_unnamed(run.name), runs, index)
+    }
+  }
+
+  Plan { runs }
+}
+
+pub spec fn Plan.differs_only_in_names(self, before: Plan) -> Bool {
+  @runs.size == before.runs.size
+    and every i in 0..@runs.size { @runs[i] == Run { ..before.runs[i], name: @runs[i].name } }
 }

@@ -45,6 +45,23 @@ test "names are trimmed, never blank and never shared" {
     == ["Warm-up", "Checkout rush", "WARM-UP 2", "Search spike"]
 }
 
+test "names that differ only in the spaces inside them count as the same" {
+  var plan = sample_plan
+  plan.rename(0, "Search  spike")
+  expect plan.runs[0].name == "Search  spike 2"
+}
+
+fn mended(names: [Str]) -> List<Text> {
+  Plan { runs: names.map(name => Run { ..new_run, name }) }.named_apart().runs.map(run => run.name)
+}
+
+test "in a saved plan, only a name that's blank or repeats an earlier one is changed" {
+  expect mended([]) == []
+  expect mended(["Heavy", "HEAVY", "Heavy"]) == ["Heavy", "HEAVY 2", "Heavy 3"]
+  expect mended(["Heavy", "Heavy", "Heavy 2"]) == ["Heavy", "Heavy 3", "Heavy 2"]
+  expect mended(["", " ", "Unnamed run"]) == ["Unnamed run 2", "Unnamed run 3", "Unnamed run"]
+}
+
 test "a saved run that goes past morning is refused" {
   saved = json.encode(Plan { runs: [new_run] })
   expect json.try_decode<Plan>(saved) == Plan { runs: [new_run] }

@@ -16,6 +16,8 @@ data Snapshot { plan: Plan, choice: Size? }
 
 live saved = storage.slot("plan", sample_plan, on.outside_change: follow_other_tab())
 
+live kept = @saved.value.named_apart()
+
 // The page opens on a run that needs moving, so that its underlines show from the start.
 var choice: Size? = @saved.value.first_to_move()
 
@@ -27,7 +29,7 @@ var history = History<Snapshot>.new()
 
 pub live can_undo = @history.can_undo()
 pub live can_redo = @history.can_redo()
-pub live plan = @draft else @saved.value
+pub live plan = @draft else @kept
 
 pub live chosen: Size? = if @choice is some(index) and index < @plan.runs.size {
   index
@@ -66,7 +68,7 @@ pub fn adjust(dial: Dial, wanted: Int) {
 // This starts from the saved name each time, so that clearing the field brings that back.
 pub fn preview_name(typed: Str) {
   index = @chosen else return
-  var changed = @saved.value
+  var changed = @kept
   changed.rename(index, typed)
   @draft = changed
 }
@@ -131,8 +133,8 @@ fn restore(snapshot: Snapshot) {
 }
 
 pub fn keep_draft() {
-  if @draft is some(draft) and draft != @saved.value {
-    @history.record(Snapshot { plan: @saved.value, choice: @choice })
+  if @draft is some(draft) and draft != @kept {
+    @history.record(Snapshot { plan: @kept, choice: @choice })
     @saved.set(draft)
   }
 
