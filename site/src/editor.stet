@@ -14,7 +14,8 @@ pub view Editor() {
         <FitSummary run={run}/>
         <RunButtons/>
       </div>
-      <div class="dials">
+      // Each run gets new sliders, or one that's still held would go on to change the next run.
+      <div class="dials" key={run.name}>
         for dial in Dial.all { <Slider dial={dial} run={run}/> }
       </div>
     } else {

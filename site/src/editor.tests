@@ -115,3 +115,47 @@ test "so is one that a key sends past its limit" {
   tab.reload()
   expect hours(tab) == ["05:00–06:00"]
 }
+
+// Points this much of the way along the Start slider.
+fn point_along_start(tab: BrowserTab, part: F64) {
+  box = tab.bounding_box("Start")
+  tab.point_at("Start", box.width * part, box.height / 2.0)
+}
+
+test "a slider that's held doesn't go on to move a run that a key adds" {
+  tab = edit_heavy([heavy])
+  point_along_start(tab, 0.42)
+  tab.pointer_down()
+  point_along_start(tab, 0.5)
+  tab.press("d")
+  point_along_start(tab, 0.8)
+  tab.pointer_up()
+  expect hours(tab) == ["02:00–03:00", "01:10–02:10"]
+}
+
+test "nor one that Undo puts back in the same lane" {
+  tab = open_with([other, heavy])
+  tab.press_in("Start of Other", "delete")
+  tab.click("Choose Heavy")
+  point_along_start(tab, 0.42)
+  tab.pointer_down()
+  tab.press("ctrl+z")
+  point_along_start(tab, 0.8)
+  tab.pointer_up()
+  expect tab.value("Name") == "Other" and hours(tab) == ["22:00–23:00", "01:20–02:20"]
+}
+
+test "nor one that a second finger chooses" {
+  tab = edit_heavy([heavy, other])
+  box = tab.bounding_box("Start")
+  tab.finger_down("Start", box.width * 0.42, box.height / 2.0)
+  tab.finger_move("Start", box.width * 0.6, box.height / 2.0)
+  slid_to = hours(tab)[0]
+  expect slid_to != "01:20–02:20"
+
+  tab.finger_down("Start of Other", 30.0, 28.0, finger: 2)
+  tab.finger_up(finger: 2)
+  tab.finger_move("Start", box.width * 0.8, box.height / 2.0)
+  tab.finger_up()
+  expect tab.value("Name") == "Other" and hours(tab) == [slid_to, "22:00–23:00"]
+}
