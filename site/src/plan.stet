@@ -61,6 +61,7 @@ pub fn Plan.add(edit self, run: Run) {
   claim every other in 0..added { @runs[other] == (old @runs)[other] }
   claim Run { ..@runs[added], name: run.name, start: run.start } == run
   claim not is_taken(@runs[added].name, @runs, added)
+  claim if are_named_apart(old @runs) { are_named_apart(@runs) }
 
   // If the new plan has any underline for it, it's on the one that's nearest to where it asked for.
   claim if fitting_starts(@runs, added).is_empty() { @runs[added].start == run.start }

@@ -15,9 +15,9 @@ pub view RunShape(index: Size, run: Run) {
     if pointer.button != 0 { return }
 
     track = page.rect(".lane .track") else return
-    planner.choose(index)
     planner.grab(Grip {
       pointer: pointer.id,
+      index,
       dial,
       value: dial.read(run),
       x: pointer.client_x,
