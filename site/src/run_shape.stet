@@ -55,19 +55,19 @@ pub view RunShape(index: Size, run: Run) {
   >
     <Profile run={run}/>
     if planner.chosen == index {
-      top = 100.0 * F64(run.peak) / F64(max_peak)
+      peak_fraction = F64(run.peak) / F64(max_peak)
       shoulder = 100.0 * F64(run.ramp) / F64(run.duration())
       <i
         class="handle ramp"
         title="Ramp"
         style.left="{shoulder}%"
-        style.bottom="{top}%"
+        style.--peak-fraction="{peak_fraction}"
         on.pointerdown={grab(:ramp, event)}
       ></i>
       <i
         class="handle peak"
         title="Peak"
-        style.bottom="{top}%"
+        style.--peak-fraction="{peak_fraction}"
         on.pointerdown={grab(:peak, event)}
       ></i>
       <i class="handle hold" title="Hold" on.pointerdown={grab(:hold, event)}></i>

@@ -40,14 +40,21 @@
   touch-action: none;
 }
 
+/* This unseen margin makes a handle easier to hit. It never reaches down, where it would cover
+   the run, an underline or another handle. */
 .handle::before {
   content: "";
   position: absolute;
-  inset: -4px;
+  inset: -4px -4px 50%;
 }
 
 .handle:hover {
   background: var(--ink);
+}
+
+/* Over a low run these stop short, and leave room to take hold of the run itself. */
+.handle.ramp, .handle.peak {
+  bottom: max(var(--peak-fraction) * 100%, 0.75rem);
 }
 
 .handle.peak {
@@ -58,9 +65,19 @@
   cursor: ns-resize;
 }
 
+/* Over the tallest runs this margin shrinks, or it would cover a low run in the lane above. */
+.handle.peak::before {
+  top: max(-6px, (var(--peak-fraction) - 1) * 2rem - 2px);
+}
+
 .handle.hold {
-  bottom: 2px;
+  bottom: 0;
   left: 100%;
+  translate: none;
+}
+
+.handle.hold::before {
+  inset: -4px -4px 0 0;
 }
 
 /* Where the handles would cover the run, the sliders do their job. */
