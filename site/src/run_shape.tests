@@ -131,3 +131,13 @@ test "a right click doesn't take hold of a run" {
   tab.point_at("Start of Heavy", 5.0, 30.0)
   expect hours(tab) == ["01:20–02:20"]
 }
+
+// A test's right click lets go at once, so its hold would only show by ending another's.
+test "nor take it from the finger that's dragging it" {
+  tab = open_with([heavy, other])
+  slide_finger(tab)
+  tab.right_click("Start of Other")
+  expect tab.is_disabled("Undo")
+  tab.cancel_touch()
+  expect hours(tab) == ["01:20–02:20", "22:00–23:00"]
+}
