@@ -1,12 +1,12 @@
-// Two things that would cost an engineer her night, and the proofs that they can't happen.
-import ./clashes { find_clashes }
+// Things that would cost an engineer her night, and the proofs that they can't happen.
+import ./clashes { Clash, find_clashes }
 import ./drops { dropped }
 import ./fit { fits_on, fitting_starts }
 import ./instants { is_over_at, no_instant_is_missed }
-import ./load { Runs, limit, total }
+import ./load { Runs, is_over, limit, total }
 import ./night { Minute, Stepped }
-import ./run { traffic_at }
-import ./services { Service }
+import ./run { Run, traffic_at }
+import ./services { Service, share, whole_share }
 
 // She's never told that a night is clear when a service would be overloaded at some instant.
 pub proof fn a_clear_night_is_safe(
@@ -39,4 +39,35 @@ pub proof fn a_drop_makes_nothing_worse(
   spec moved = runs[index].starting_at(start)
   prove fits_on(runs, index, moved, service)
   sum_with(runs, index, moved, run => traffic_at(run, service, minute, 1))
+}
+
+// The units never shift a ceiling. In the figures that she reads, a run that's alone is in a clash
+// just when some service's share of its peak is more than that service's ceiling.
+pub proof fn a_ceiling_means_what_it_says(run: Run, service: Service) {
+  claim find_clashes([run]).any(clash => clash.service == service)
+    == (run.peak * share(run.target, service) > service.ceiling * whole_share)
+
+  spec top = run.slope(service) * run.ramp
+  prove (top > limit(service))
+    == (run.peak * share(run.target, service) > service.ceiling * whole_share)
+  prove every minute in 0..=night.length { total([run], service, minute) <= top }
+  prove is_over([run], service, run.start + run.ramp) == (top > limit(service))
+}
+
+// She's never shown a clash that has no run to move.
+pub proof fn every_clash_names_a_run(runs: Runs) {
+  claim every clash in find_clashes(runs) {
+    any run in runs { clash.involves(run) }
+  }
+
+  prove every clash in find_clashes(runs) {
+    any run in runs { clash.involves(run) }
+  } by {
+    some_run_sends(runs, clash)
+  }
+}
+
+proof fn some_run_sends(runs: Runs, clash: Clash) {
+  require is_over(runs, clash.service, clash.from)
+  claim any run in runs { clash.involves(run) }
 }

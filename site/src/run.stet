@@ -40,12 +40,21 @@ pub fn requests(traffic: Int) -> Int {
 
 pub fn Run.duration(self) -> Int { 2 * @ramp + @hold }
 
-pub fn Run.end(self) -> Int { @start + @duration() }
+pub fn Run.end(self) -> Int {
+  claim result == @start + @ramp + @hold + @ramp
+
+  @start + @duration()
+}
 
 // The minutes at which its traffic changes direction.
 pub fn Run.corners(self) -> List<Int> { [@start, @start + @ramp, @end() - @ramp, @end()] }
 
-pub fn Run.latest_start(self) -> Int { night.length - @duration() }
+pub fn Run.latest_start(self) -> Int {
+  // Started then, it would end just as the night does.
+  claim result + @ramp + @hold + @ramp == night.length
+
+  night.length - @duration()
+}
 
 // The same run at another time.
 pub fn Run.starting_at(self, start: Stepped) -> Run {
