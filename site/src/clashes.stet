@@ -51,13 +51,11 @@ fn clashes_on(runs: Runs, service: Service) -> List<Clash> {
 
   var found = List<Clash>(), from = 0
   for minute in 0..night.length {
+    // The stretch that's still open began at `from`, and no sooner.
     invariant 0 <= from <= minute
     invariant every over in from..minute { is_over(runs, service, over) }
     invariant from == 0 or not is_over(runs, service, from - 1)
-    invariant every clash in found { is_genuine(clash, runs) }
-    invariant every clash in found { clash.service == service and is_whole(clash, runs) }
     invariant every clash in found { clash.to < from }
-    invariant are_all_apart(found)
 
     // Only the stretch that's still open has yet to be marked.
     invariant marks_up_to(found, runs, service, from)

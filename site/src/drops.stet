@@ -47,8 +47,6 @@ pub proof fn underlines_stay_put(runs: Runs, index: Size, start: Stepped) {
     every minute in 0..=night.length {
       room_at(after, index, service, minute) == room_at(runs, index, service, minute)
     }
-  } by {
-    sum_with(runs, index, after[index], run => traffic_at(run, service, minute, 1))
   }
 }
 

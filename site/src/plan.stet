@@ -102,7 +102,6 @@ pub fn Plan.named_apart(self) -> Plan {
 
   var runs = @runs
   for index, run in @runs {
-    invariant Plan { runs }.differs_only_in_names(self)
     invariant every later in index..runs.size { runs[later] == @runs[later] }
     invariant are_named_apart(runs[..index])
     invariant if are_named_apart(@runs) and @runs.all(each => not is_blank(each.name)) {
