@@ -30,7 +30,9 @@ are experimental, and it has only been tried in Chromium.
 - Every run that sends the service anything during a clash is responsible for it. So a run doesn't
   fit where it would add to other runs' clash, but a clash that it has no part in doesn't stop it.
 - A run may be dropped where it doesn't fit. A new or duplicated one goes to a fit, if there is one.
-- A name that's taken gets a number, so that a sentence is never ambiguous.
+- A name that's taken gets a number, so no two runs in a sentence have the same one. Case and extra
+  spaces don't count. A saved plan is mended as it's read, and a blank name there is "Unnamed run".
+- Choosing another run ends any drag or slide, and keeps what that has done so far.
 - A change in another tab replaces this tab's plan, ends any drag, and clears its Undo.
 
 ## What's proved
@@ -42,30 +44,61 @@ These hold for every plan. Traffic is counted in whole units that are fine enoug
 | A service gets what's aimed at it, and the stated share of what each of its callers gets. | services.stet |
 | A run's traffic climbs evenly to exactly that share of its peak, holds, and falls. | run.stet |
 | A minute is in a clash exactly when the service passes its ceiling at some instant of it, however brief. | instants.stet, clashes.stet |
-| A run is held responsible exactly when it sends that service traffic during the clash. | clashes.stet |
-| A start is among those to underline exactly when a run that's dropped there ends by morning and is in no clash. | fit.stet, drops.stet |
+| A clash is never split in two or given twice, and the earliest comes first. | clashes.stet |
+| A run is held responsible exactly when it sends that service traffic during the clash, and every clash has such a run. | clashes.stet, harms.stet |
+| A start is among those to underline exactly when a run that's dropped there ends by morning and is in no clash. Moving the run doesn't change them. | fit.stet, drops.stet |
 | A drop at such a start lands just there. Neither it nor a change of ramp, peak or hold alters another run. | drops.stet, plan.stet |
+| The nearest fit is the nearest, or the earlier of a tie, and it's found whenever any start fits. | plan.stet |
+| Adding a run alters no other, and puts it at the nearest fit if there is one. Renaming alters only that run's name. | plan.stet |
 | A night with no clashes has no instant over a ceiling, and a drop at an underlined start makes no overload worse. | harms.stet |
+| A run that's alone clashes exactly when a service's share of its peak is more than the ceiling, in requests a second. | harms.stet |
 
-The claims take a few short definitions as given, which are only tested: the table of ceilings and
-its conversion to units, and when a run ends.
+The views draw from one `Board`, which only board.stet can build or change. So these hold of it
+whatever the handlers do, and in whatever order:
+
+- Its clashes and underlines are those of its plan and chosen run, even in the middle of a drag.
+- A drag turns only the dial that it holds, of the run that it took hold of, and follows only its
+  own pointer. Any other change alters only the chosen run, or adds or removes one.
+- Giving up a change brings back the plan from before it.
+- A run that's put within half a step of one of its underlines lands on it, and is in no clash.
+- No two of its runs have the same name, whatever was saved. Mending names alters nothing else.
+
+Where the proofs stop:
+
+- They take as given the tables of ceilings and shares, and which names count as the same or blank.
+- A drag's pixels become minutes in floating point, which is only tested.
+- Undo, starting over and another tab's change each replace the board. The rules hold of the new
+  one, but that it has the right plan is only tested.
+- They're about calls that return. No claim rules out a panic, or says that the search for a free
+  name ends.
+
+## What's checked as it runs
+
+A saved plan is checked against the limits on runs as it's read, and the sample night stands in for
+one that fails. Indexes and `require` lines that the compiler can't prove are checked at each call.
 
 ## What's only tested
 
-No proof covers what's drawn, or the handlers. These are tested:
+No proof covers what's drawn, or which change a handler asks the board for. These are tested:
 
-- That the sentences, figures, curves, red marks and underlines show what the rules worked out.
-- Turning a drag, a slider or a key into a change, and gestures that are interrupted.
-- That clashes come in order, that none is split in two, and the peaks that are reported.
-- Names, adding and removing, Undo, saving, two tabs at once, and narrow screens.
-- That the page's own style sheets use color only for a clash's marks.
+- That the sentences, figures, curves, red marks and underlines show what's on the board.
+- Turning a drag, a slider or a key into a change, and gestures that are interrupted. A slider lets
+  go when another run is chosen, and the right button takes hold of nothing.
+- That the handles leave a run's middle, its underlines and each other free to press, at several
+  peaks, in Chromium.
+- The peaks that are reported, the number that a taken name gets, and that no name is left blank.
+- Undo, two tabs at once, narrow screens, and saving. A `tested claim` checks after every event of
+  every test that each finished change has been saved, and no unfinished one.
+- That the page's own style sheets and views use color only for a clash's marks, however the color
+  is written. The styles that come with Stet's look aren't checked.
 
-The clashes are also compared with a slow floating-point model, on generated nights.
+The clashes are also compared with a slow floating-point model, on generated nights, and the whole
+page with a plain list of runs, after generated steps.
 
 ## The code
 
-The files in the table have the rules, with no state or views. planner.stet has the state, app.stet
-puts the views together, and the styles are in site/styles.
+The files that are named above have the rules, with no vars or views. planner.stet holds the board
+and saves it, app.stet puts the views together, and the styles are in site/styles.
 
 The page uses Stet's look, icons, dialog, menus, tooltips, toasts, shortcuts and extra/undo. It
 leaves out three parts that might seem to fit. extra/sortable puts rows in order, and a run is
