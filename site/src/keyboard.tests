@@ -1,5 +1,6 @@
 // These move the focus only with Tab, as someone with no mouse has to. `press_in` would jump there.
-import test_tabs { BrowserTab, open_tab }
+import test_tabs { BrowserTab, css, open_tab }
+import ./helpers { names }
 
 with test_tabs
 
@@ -18,4 +19,21 @@ test "a run that's chosen by the keyboard is the one whose sliders Tab reaches" 
   tab.press("enter")
   tab_to(tab, "Peak")
   expect tab.value("Name") == "Catalog crawl" and tab.value("Peak") == "900"
+}
+
+test "going across the page with Tab, either way, changes neither the plan nor the choice" {
+  set_time_limit(120s)
+  tab = open_tab("/")
+  tab.press("escape")
+  if names(tab).get(each(0..=5)) is some(name) { tab.click("Choose {name}") }
+  choice = tab.texts(css(".lane.chosen strong"))
+
+  last = if choice.is_empty() { "Move Search spike to 01:30" } else { "Hold" }
+  always(
+    () => tab.texts(css(".lane.chosen strong")) == choice and tab.is_disabled("Undo"),
+    () => {
+      tab_to(tab, last)
+      tab_to(tab, "Help", key: "shift+tab")
+    },
+  )
 }
