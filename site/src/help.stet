@@ -31,8 +31,8 @@ pub view HelpButton() {
         "Every run that's sending it traffic then is named."
       </p>
       <p>
-        "The left and right arrows move a run by {night.step} minutes, and further with Shift. "
-        "Escape cancels a drag."
+        "Choose a run by its name, and Tab goes on to it. The left and right arrows then move it "
+        "by {night.step} minutes, and further with Shift. Escape cancels a drag."
       </p>
       <shortcuts.Sheet commands={commands.commands}/>
       <button on.click={@is_open = false}>"Close"</button>

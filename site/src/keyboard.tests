@@ -1,5 +1,5 @@
 // These move the focus only with Tab, as someone with no mouse has to. `press_in` would jump there.
-import test_tabs { BrowserTab, css, open_tab }
+import test_tabs { BrowserTab, css, open_tab, role }
 import ./helpers { names }
 
 with test_tabs
@@ -33,7 +33,7 @@ test "going across the page with Tab, either way, changes neither the plan nor t
     () => tab.texts(css(".lane.chosen strong")) == choice and tab.is_disabled("Undo"),
     () => {
       tab_to(tab, last)
-      tab_to(tab, "Help", key: "shift+tab")
+      tab_to(tab, role(:button, "Help"), key: "shift+tab")
     },
   )
 }

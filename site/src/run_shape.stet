@@ -38,7 +38,8 @@ pub view RunShape(index: Size, run: Run) {
     class="run shade-{shapes.shade(index)}"
     style.left="{percent(run.start)}%"
     style.width="{percent(run.duration())}%"
-    tabindex="0"
+    // The focus chooses a run, so Tab has to pass the others by on its way to the editor.
+    tabindex={if planner.chosen == index { 0 } else { -1 }}
     role="slider"
     aria-label="Start of {run.name}"
     aria-valuemin={0}
