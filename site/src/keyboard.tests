@@ -37,3 +37,14 @@ test "going across the page with Tab, either way, changes neither the plan nor t
     },
   )
 }
+
+test "the keys read every service's total at a minute" {
+  tab = open_tab("/")
+  tab_to(tab, "Minute to read")
+  tab.type("Minute to read", "234")
+  tab.press("right")
+  expect tab.texts(css(".strips .hours b")) == ["01:55"]
+  expect tab.texts(css(".strip small span")) == ["490", "613", "1,225", "0", "0", "1,100", "0"]
+  tab.press("tab")
+  expect tab.texts(css(".strip small span"))[0] == "peak 851"
+}
