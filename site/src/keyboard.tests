@@ -1,6 +1,7 @@
 // These move the focus only with Tab, as someone with no mouse has to. `press_in` would jump there.
 import test_tabs { BrowserTab, css, open_tab, role }
 import ./helpers { names }
+import ./services { Service }
 
 with test_tabs
 
@@ -47,4 +48,21 @@ test "the keys read every service's total at a minute" {
   expect tab.texts(css(".strip small span")) == ["490", "613", "1,225", "0", "0", "1,100", "0"]
   tab.press("tab")
   expect tab.texts(css(".strip small span"))[0] == "peak 851"
+}
+
+test "whatever pointing at a strip shows, the keys can show too" {
+  set_time_limit(120s)
+  tab = open_tab("/")
+  minute = each(0, 113, 236, 480)
+  tab_to(tab, "Minute to read")
+  tab.type("Minute to read", "{minute}")
+  by_keys = tab.texts(css(".timeline"))
+
+  for service in Service.all {
+    tab.click(css("h1"))
+    track = css("#service-{service.name} .track")
+    width = tab.bounding_box(track).width
+    tab.point_at(track, min(width * F64(minute) / 480.0, width - 0.6), 5.0)
+    expect tab.texts(css(".timeline")) == by_keys
+  }
 }
