@@ -34,6 +34,7 @@ pub view HelpButton() {
         "Choose a run by its name, and Tab goes on to it. The left and right arrows then move it "
         "by {night.step} minutes, and further with Shift. Escape cancels a drag."
       </p>
+      <p>"To read a minute's totals, point at the services, or Tab to them and use the arrows."</p>
       <shortcuts.Sheet commands={commands.commands}/>
       <button on.click={@is_open = false}>"Close"</button>
     </dialog.Dialog>

@@ -13,15 +13,40 @@ const most_shared_first: List<Service> =
   Service.all.sorted_by(service => -Service.all.count(target => share(target, service) > 0))
 
 pub view Strips() {
-  // The minute that the pointer is on, at which every strip gives its reading.
+  // The minute that the pointer or the keys are on, at which every strip gives its reading.
   var probed: Int? = none
 
-  <section class="strips">
+  <section class="strips" id="strips">
+    <ProbeKeys probed={edit @probed}/>
     <HourAxis title="Services" marked={@probed}/>
     <ul>
       for service in most_shared_first { <Strip service={service} probed={edit @probed}/> }
     </ul>
   </section>
+}
+
+// An unseen slider, by which the keys do what pointing at a strip does.
+view ProbeKeys(edit probed: Int?) {
+  var minute = 0
+
+  <input
+    type="range"
+    class="sr-only"
+    aria-label="Minute to read"
+    aria-valuetext={night.clock(@minute)}
+    min="0"
+    max={night.length}
+    value={@minute}
+    on.focus={
+      @probed = @minute
+      Window.scroll_into_view("strips")
+    }
+    on.input={
+      @minute = value
+      @probed = value
+    }
+    on.blur={@probed = none}
+  />
 }
 
 view Strip(service: Service, edit probed: Int?) {

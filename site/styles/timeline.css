@@ -82,6 +82,11 @@
   border-top: 1px solid var(--rule);
 }
 
+.strips input:focus-visible + .axis .hours b {
+  outline: 1px dashed var(--ink);
+  outline-offset: 2px;
+}
+
 .strip .track {
   border-bottom: 1px solid var(--rule);
 }
