@@ -1,6 +1,6 @@
 // A change that's under way is on show but isn't saved. These try each way in which one can end.
-import test_tabs { BrowserTab }
-import ./helpers { heavy, names, open_with }
+import test_tabs { BrowserTab, css, open_tab }
+import ./helpers { heavy, names, open_with, pull }
 
 with test_tabs
 
@@ -10,9 +10,40 @@ fn edit_heavy() -> BrowserTab {
   tab
 }
 
+// The run's name, its hours and its four dials.
+fn settings(tab: BrowserTab) -> List<Text> { tab.texts(css(".lane .caption, .dial b")) }
+
+fn saved_settings() -> List<Text> {
+  tab = open_tab("/")
+  tab.click(css(".lane .caption"))
+  settings(tab)
+}
+
 test "a name that's typed outlasts a reload, even without Enter" {
   tab = edit_heavy()
   tab.type("Name", "Index rebuild")
   tab.reload()
   expect names(tab) == ["Index rebuild"]
+}
+
+test "whatever is on show when she leaves is there when she comes back" {
+  set_time_limit(120s)
+  tab = edit_heavy()
+  before = settings(tab)
+  match each("name", "run", "handle", "slider") {
+    "name" => tab.type("Name", "Light")
+    "run" => pull(tab, "Start of Heavy", minutes: 30)
+    "handle" => pull(tab, css(".handle.hold"), minutes: 30)
+    else => pull(tab, "Peak", minutes: 30)
+  }
+
+  shown = settings(tab)
+  expect shown != before
+  match each("reload", "hide", "close") {
+    "reload" => tab.reload()
+    "hide" => tab.hide()
+    else => tab.close()
+  }
+
+  expect saved_settings() == shown
 }
