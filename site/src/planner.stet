@@ -118,6 +118,14 @@ task catch_up {
   }
 }
 
+// A page that's hidden may never run again, so any change that's under way is kept as it stands.
+task keep_on_leaving {
+  loop {
+    await Window.wait_for(["visibilitychange", "pagehide"])
+    keep_draft()
+  }
+}
+
 // The other tab may have removed runs, so an index from before could now mean a different one.
 // Going back to a step from before would erase its work.
 fn follow_other_tab() {
