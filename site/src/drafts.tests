@@ -1,6 +1,6 @@
 // A change that's under way is on show but isn't saved. These try each way in which one can end.
 import test_tabs { BrowserTab, css, open_tab }
-import ./helpers { heavy, names, open_with, pull }
+import ./helpers { heavy, hours, names, open_with, pull }
 
 with test_tabs
 
@@ -46,4 +46,22 @@ test "whatever is on show when she leaves is there when she comes back" {
   }
 
   expect saved_settings() == shown
+}
+
+test "a slide that's interrupted changes nothing" {
+  tab = edit_heavy()
+  box = tab.bounding_box("Start")
+  tab.finger_down("Start", box.width * 0.42, box.height / 2.0)
+  tab.finger_move("Start", box.width * 0.6, box.height / 2.0)
+  tab.cancel_touch()
+  expect hours(tab) == ["01:20–02:20"]
+}
+
+test "Escape puts a slider back, and the pointer no longer moves it" {
+  tab = edit_heavy()
+  pull(tab, "Start", minutes: 30)
+  tab.press("escape")
+  tab.point_at("Start", 150.0, 10.0)
+  tab.pointer_up()
+  expect hours(tab) == ["01:20–02:20"]
 }
