@@ -65,3 +65,54 @@ test "Escape puts a slider back, and the pointer no longer moves it" {
   tab.pointer_up()
   expect hours(tab) == ["01:20–02:20"]
 }
+
+type Ending = dropped | brought_back | escaped | interrupted
+
+// Takes hold of a control this much of the way across it, and moves it. Returns what that showed.
+fn make_gesture(tab: BrowserTab, control: Str, across: F64, ending: Ending) -> List<Text> {
+  box = tab.bounding_box(control)
+  (x, y) = (box.width * across, box.height * 0.7)
+  if ending == :interrupted {
+    tab.finger_down(control, x, y)
+    tab.finger_move(control, x + 50.0, y)
+  } else {
+    tab.point_at(control, x, y)
+    tab.pointer_down()
+    tab.point_at(control, x + 50.0, y)
+  }
+
+  moved = settings(tab)
+  match ending {
+    :dropped => {}
+    :brought_back => tab.point_at(control, x + box.x - tab.bounding_box(control).x, y)
+    :escaped => {
+      tab.press("escape")
+      tab.point_at(control, x + 60.0, y)
+    }
+    :interrupted => tab.cancel_touch()
+  }
+
+  if ending != :interrupted { tab.pointer_up() }
+  moved
+}
+
+test "however a gesture ends, it's either saved or taken back, and it's over" {
+  set_time_limit(120s)
+  tab = edit_heavy()
+  before = settings(tab)
+  holds: List<(Text, F64)> = [
+    ("Start of Heavy", 0.5), (css(".handle.hold"), 0.5), ("Start", 0.424), ("Ramp", 0.13),
+  ]
+  (control, across) = holds[each(0..holds.size)]
+  ending = each(Ending.all)
+  moved = make_gesture(tab, control, across, ending)
+  expect moved != before
+
+  outcome = if ending == :dropped { moved } else { before }
+  expect settings(tab) == outcome and tab.is_enabled("Undo") == (ending == :dropped)
+
+  // With nothing left to give up, Escape lets go of the run.
+  tab.press("escape")
+  expect tab.count(css(".lane.chosen")) == 0
+  expect saved_settings() == outcome
+}
