@@ -116,3 +116,10 @@ test "however a gesture ends, it's either saved or taken back, and it's over" {
   expect tab.count(css(".lane.chosen")) == 0
   expect saved_settings() == outcome
 }
+
+test "an interrupted slide doesn't take back a name that was typed before it" {
+  tab = edit_heavy()
+  tab.type("Name", "Light")
+  _ = make_gesture(tab, "Start", 0.424, :interrupted)
+  expect names(tab) == ["Light"] and hours(tab) == ["01:20–02:20"]
+}

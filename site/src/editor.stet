@@ -110,9 +110,13 @@ view RunButtons() {
 }
 
 view Slider(dial: Dial, run: Run) {
+  // Only replacing a slider takes it from the pointer, so each Escape brings a new one.
+  var escapes = 0
+
   <label class="dial">
     <span>{dial.label}</span>
     <input
+      key={@escapes}
       type="range"
       aria-label={dial.label}
       aria-valuetext={wording.dial_reading(dial, run)}
@@ -122,6 +126,12 @@ view Slider(dial: Dial, run: Run) {
       value={dial.read(run)}
       on.input={planner.preview(dial, value)}
       on.change={planner.keep_draft()}
+      // A finger leaves the focus in the name, which mustn't be taken back along with the slide.
+      on.pointerdown={planner.keep_draft()}
+      // There's no change event if a slide ends where it began, or is interrupted.
+      on.pointerup={planner.keep_draft()}
+      on.pointercancel={planner.discard_draft()}
+      on.keydown.escape={@escapes += 1}
     />
     <b>{wording.dial_reading(dial, run)}</b>
   </label>
