@@ -159,3 +159,16 @@ test "nor one that a second finger chooses" {
   tab.finger_up()
   expect tab.value("Name") == "Other" and hours(tab) == [slid_to, "22:00–23:00"]
 }
+
+// Stet's look draws an invalid field in red, which would mean a clash.
+test "a long name that the page has numbered isn't marked as a mistake" {
+  name = "Checkout rush with the new fraud checks!"
+  tab = open_with([Run { ..heavy, name }])
+  tab.click("Choose {name}")
+  tab.click("Duplicate")
+  _ = tab.bounding_box("Name")  // This moves the test to Chromium, which checks a field's length.
+  tab.press_in("Name", "home")
+  tab.press("delete")
+  tab.press("tab")
+  expect names(tab)[1] == "{name[1..]} 2" and tab.count(css(":invalid")) == 0
+}
