@@ -1,5 +1,6 @@
 // Color means a clash, so the style sheets and the views may use it for nothing else.
 import colors
+import palette
 
 // These take whole folders, so that a new file is checked too.
 const theme: Str = embed "../style.css"
@@ -111,6 +112,16 @@ test "each of a clash's marks has the clash's color, and no other" {
     values = colored.filter(it => it.selector == mark).map(it => it.value)
     expect values == ["var(--clash)"] or values == ["var(--clash-wash)"]
   }
+}
+
+// The look uses these unasked, as for an invalid field. Once they're declared here, they have to be
+// gray like everything else.
+test "each of the red, green and amber tones of Stet's look is replaced" {
+  tones = palette.Role.all
+    .filter(role => ["destructive", "success", "warning"].any(tone => role.name.starts_with(tone)))
+    .map(role => role.variable())
+  declared = declarations(theme).filter(it => it.selector == ":root").map(it => it.property)
+  expect tones.has("--destructive") and tones.filter(tone => not declared.has(tone)) == []
 }
 
 test "a stray color is found however it's written" {
