@@ -31,4 +31,17 @@
   --radius: 6px;
   --font-size: 14px;
   --spacing: 3.5px;
+
+  /* Stet's look would make these red, green and amber. */
+  --destructive: var(--ink);
+  --destructive-fill: var(--ink);
+  --destructive-foreground: var(--paper);
+  --destructive-hover: var(--chosen);
+  --destructive-soft: var(--desk);
+  --success: var(--ink);
+  --success-mark: var(--ink);
+  --success-soft: var(--desk);
+  --warning: var(--ink);
+  --warning-mark: var(--ink);
+  --warning-soft: var(--desk);
 }

@@ -6,6 +6,8 @@ import ./run { Run }
 import ./services { Service }
 import ./wording
 
+const max_typed_length = 40
+
 pub view Editor() {
   <section class="editor" aria-label="Chosen run" tabindex="-1">
     if planner.chosen_run is some(run) {
@@ -29,6 +31,7 @@ pub view Editor() {
 view NameAndTarget(run: Run) {
   // What's in the field while it's being typed, which may be blank or end in a space.
   var typed: Text? = none
+  live name: Text = @typed else run.name
 
   fn type_name(text: Str) {
     @typed = text
@@ -45,9 +48,10 @@ view NameAndTarget(run: Run) {
   <div class="identity">
     <input
       aria-label="Name"
-      maxlength="40"
+      // The number that a taken name gets may make it longer than one that's typed.
+      maxlength={max(max_typed_length, @name.utf16_size())}
       autocomplete="off"
-      value={@typed else run.name}
+      value={@name}
       on.input={type_name(value)}
       on.blur={finish()}
       on.keydown.enter={finish()}
