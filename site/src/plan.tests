@@ -67,3 +67,20 @@ test "a saved run that goes past morning is refused" {
   expect json.try_decode<Plan>(saved) == Plan { runs: [new_run] }
   expect json.try_decode<Plan>(saved.replace(`"start":0`, `"start":425`)) is none
 }
+
+test "names that differ only in a kind of space, or by an unseen character, count as the same" {
+  pasted = each(
+    "Index\u{a0}rebuild",
+    "Index \u{202f}rebuild",
+    "Index\u{3000}rebuild",
+    "Index rebuild\u{200b}",
+    "Index \u{200b} rebuild",
+    "Index re\u{ad}build",
+    "\u{200e}Index rebuild",
+  )
+  expect mended(["Index rebuild", pasted]) == ["Index rebuild", "{pasted} 2"]
+}
+
+test "a name with nothing to see in it is blank" {
+  expect mended([each("\u{200b}", "\u{3164}", "\u{2060}\u{a0}\u{200d}")]) == ["Unnamed run"]
+}
