@@ -2,8 +2,12 @@
 import unicode
 import ./run { Run }
 
-// Two names count as the same if they have the same key. A page shows several spaces as one.
-pub fn name_key(name: Str) -> Text { unicode.name_key(name.words().list().join(" ")) }
+// Two names count as the same if they have the same key. A reader can't tell one kind of space from
+// another, or one from several, and some characters don't show at all.
+pub fn name_key(name: Str) -> Text {
+  visible = unicode.split_where(name, unicode.is_default_ignorable).join("")
+  unicode.name_key(unicode.words(visible).join(" "))
+}
 
 pub fn is_blank(name: Str) -> Bool { name_key(name).is_empty() }
 
