@@ -43,3 +43,10 @@ test "a run that's only going on at the time of a clash isn't colored" {
 test "the axis gives the chosen run's start" {
   expect open_tab("/").texts(css(".lanes .hours b")) == ["23:40"]
 }
+
+test "a lane shows the whole of a long name, so that its duplicate can be told from it" {
+  tab = open_with([Run { ..heavy, name: "Checkout rush with fraud checks" }])
+  tab.click("Choose Checkout rush with fraud checks")
+  tab.click("Duplicate")
+  expect not tab.overflows_horizontally(css(".lane strong"))
+}
