@@ -13,6 +13,18 @@ test "the page fits a phone, a tablet and a laptop, even with a long name in a c
   }
 }
 
+test "no name, time or figure is cut off, with the longest names and the highest totals" {
+  set_time_limit(120s)
+  widest = Run { ..heavy, name: "W".repeat(40), target: :storefront, peak: 1500 }
+  tab = open_with(List.filled(16, widest))
+  for width in [340, 390, 700, 1024, 1280] {
+    tab.resize(width, 800)
+    for part in [".lane .caption", ".strip .caption", ".clash-card", ".dial", ".fits"] {
+      expect not tab.overflows_horizontally(css("{part}, {part} > *"))
+    }
+  }
+}
+
 test "on a phone, a link at the top leads to the sentences" {
   tab = open_tab("/")
   tab.resize(390, 800)
