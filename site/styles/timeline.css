@@ -43,17 +43,16 @@
   display: grid;
   grid-template-columns: minmax(0, 1fr);
   align-content: center;
-  gap: 0;
-  padding-right: 0.75rem;
+  gap: 0 0.5rem;
+  padding: 0.25rem 0.75rem 0.25rem 0;
   font-size: 0.8125rem;
   line-height: 1.25;
   text-align: start;
 }
 
 .caption > * {
-  overflow: hidden;
-  text-overflow: ellipsis;
-  white-space: nowrap;
+  overflow-wrap: anywhere;
+  white-space: normal;
 }
 
 /* The background has a line for each of the night's eight hours. */
