@@ -1,0 +1,25 @@
+import json
+import test_tabs { BrowserTab, open_blank_tab, role }
+import ./helpers { heavy, names, other }
+import ./plan { Plan }
+
+with test_tabs
+
+fn open_saved(text: Str) -> BrowserTab {
+  tab = open_blank_tab()
+  tab.store(:local, "plan", text)
+  tab.visit("/")
+  tab
+}
+
+fn says_unreadable(tab: BrowserTab) -> Bool {
+  tab.texts(role(:alert)).any(text => text.contains("couldn't be read"))
+}
+
+test "she's told if the sample stands in for her plan, until she changes it" {
+  unreadable = json.encode(Plan { runs: [heavy, other] }).replace("750", "1750")
+  tab = open_saved(unreadable)
+  expect names(tab).size == 5 and says_unreadable(tab)
+  tab.click("Add a run")
+  expect not says_unreadable(tab) and tab.stored(:local, "plan.unread") == unreadable
+}
