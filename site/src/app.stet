@@ -5,6 +5,7 @@ import ./commands { Toolbar }
 import ./editor { Editor }
 import ./help { HelpButton, Legend }
 import ./lanes { Lanes }
+import ./planner
 import ./strips { Strips }
 import ./traffic_map { TrafficMap }
 
@@ -21,6 +22,12 @@ view Page() {
         <Toolbar/>
       </div>
     </header>
+    if planner.is_saved_plan_unreadable {
+      <p class="alert" role="alert">
+        "Your saved plan couldn't be read, so this is the sample night. "
+        "If you change it, it's saved in place of yours."
+      </p>
+    }
     <main class="timeline">
       <ClashLink/>
       <Lanes/>

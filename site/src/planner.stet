@@ -19,6 +19,7 @@ var board = Board(@saved.value, @saved.value.first_to_move())
 
 var history = History<Snapshot>.new()
 
+pub live is_saved_plan_unreadable = @saved.is_unreadable
 pub live can_undo = @history.can_undo()
 pub live can_redo = @history.can_redo()
 pub live plan = @board.plan

@@ -47,6 +47,12 @@ li {
   padding: 0.75rem 1.25rem;
 }
 
+.planner > .alert {
+  grid-column: 1 / -1;
+  margin: 0;
+  border: 1px solid var(--ink);
+}
+
 .masthead {
   grid-column: 1 / -1;
   display: flex;
