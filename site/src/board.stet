@@ -48,6 +48,8 @@ pub type Board {
 
 pub fn Board.new(saved: Plan, choice: Size?) -> Board {
   claim result.plan == saved.named_apart() and result.is_at_rest()
+  claim result.chosen
+    == if choice is some(index) and index < saved.runs.size { choice } else { none }
 
   board_at_rest(saved.named_apart(), choice)
 }
@@ -188,6 +190,7 @@ pub fn Board.add(edit self, run: Run) {
   spec added = old @plan.runs.size
   claim @kept.runs.size == added + 1 and @chosen == added and @is_at_rest()
   claim every other in 0..added { @kept.runs[other] == (old @plan).runs[other] }
+  claim Run { ..@kept.runs[added], name: run.name, start: run.start } == run
   claim @underlined.is_empty() or @underlined.has(@plan.runs[added].start)
 
   var longer = @plan

@@ -24,6 +24,12 @@ pub fn Dial.turn(self, run: Run, wanted: Int) -> Run {
   claim result.name == run.name and result.target == run.target
   claim if @allows(run, wanted) { @read(result) == wanted }
 
+  // Otherwise it stops at the closest value that's allowed, and never jumps elsewhere.
+  claim @allows(run, @read(result))
+  claim every value: Int {
+    if @allows(run, value) { (@read(result) - wanted).abs() <= (value - wanted).abs() }
+  }
+
   value = nearest_multiple(wanted.clamp(@least, @most), @step)
   spare_steps = (night.length - run.end()) / night.step
   match self {
