@@ -108,6 +108,7 @@ pub fn Board.grab(edit self, grip: Grip) {
 
 pub fn Board.drag(edit self, pointer: Int, x: F64, y: F64) {
   claim @kept == old @kept and identical(@grip, old @grip)
+  claim never panics
 
   // It turns just the dial that this pointer holds. Any other pointer does nothing.
   claim if @grip is some(grip) and grip.pointer == pointer {

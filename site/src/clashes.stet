@@ -39,6 +39,7 @@ pub fn find_clashes(runs: Runs) -> List<Clash> {
   claim are_all_apart(result)
 
   claim every i in 1..result.size { result[i - 1].from <= result[i].from }
+  claim never panics
 
   Service.all.flat_map(service => clashes_on(runs, service)).sorted_by(clash => clash.from)
 }

@@ -20,6 +20,7 @@ pub fn Dial.read(self, run: Run) -> Int {
 
 // The run with this dial as near to `wanted` as it can go, given that a run has to end by morning.
 pub fn Dial.turn(self, run: Run, wanted: Int) -> Run {
+  claim never panics
   claim every other: Dial { other == self or other.read(result) == other.read(run) }
   claim result.name == run.name and result.target == run.target
   claim if @allows(run, wanted) { @read(result) == wanted }

@@ -10,6 +10,7 @@ pub fn fitting_starts(runs: Runs, index: Size) -> List<Stepped> {
   require index < runs.size
   claim every start: Stepped { result.has(start) == fits(runs, index, start) }
   claim every i in 1..result.size { result[i - 1] < result[i] }
+  claim never panics
 
   run = runs[index]
   rooms = Service.all.map(service => room_left(runs, index, service))
