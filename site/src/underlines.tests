@@ -50,3 +50,21 @@ test "an underline is centered on the start that it stands for" {
   mark = tab.bounding_box("Start at 01:20")
   expect (mark.x + mark.width / 2.0 - tab.bounding_box(css(".run")).x).abs() < 1.0
 }
+
+// It's the only fit for two hours, so a step to either side is a clash.
+test "a run whose left edge is dropped near either end of a lone underline lands on it" {
+  set_time_limit(120s)
+  tab = open_tab("/")
+  tab.resize(each(390, 1024, 1920), 900)
+  for across in [0.2, 0.8] {
+    mark = tab.bounding_box("Start at 00:40")
+    body = tab.bounding_box("Start of Checkout rush")
+    (x, y) = (body.width / 2.0, body.height * 0.8)
+    tab.point_at("Start of Checkout rush", x, y)
+    tab.pointer_down()
+    tab.point_at("Start of Checkout rush", x + mark.x + across * mark.width - body.x, y)
+    tab.pointer_up()
+    expect hours(tab)[1] == "00:40–01:50" and sentences(tab).size == 1
+    tab.click("Undo")
+  }
+}
