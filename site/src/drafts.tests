@@ -123,3 +123,13 @@ test "an interrupted slide doesn't take back a name that was typed before it" {
   _ = make_gesture(tab, "Start", 0.424, :interrupted)
   expect names(tab) == ["Light"] and hours(tab) == ["01:20–02:20"]
 }
+
+// When the browser's own menu takes the release, all that the page hears is that it lost the
+// pointer.
+test "a run stops following a mouse whose release the page never heard" {
+  tab = edit_heavy()
+  pull(tab, "Start of Heavy", minutes: 30)
+  tab.fire_event("Start of Heavy", "lostpointercapture")
+  tab.point_at("Start of Heavy", 5.0, 30.0)
+  expect hours(tab) == ["01:50–02:50"] and tab.is_enabled("Undo")
+}
