@@ -133,3 +133,16 @@ test "a run stops following a mouse whose release the page never heard" {
   tab.point_at("Start of Heavy", 5.0, 30.0)
   expect hours(tab) == ["01:50–02:50"] and tab.is_enabled("Undo")
 }
+
+// The sliders are the browser's own, and end such a slide by themselves.
+test "whatever part of a run is held, losing the pointer saves what's on show" {
+  set_time_limit(120s)
+  tab = edit_heavy()
+  before = settings(tab)
+  part = each(".run", ".handle.ramp", ".handle.peak", ".handle.hold")
+  pull(tab, css(part), minutes: 10, pixels_down: 5.0)
+  shown = settings(tab)
+  tab.fire_event("Start of Heavy", "lostpointercapture")
+  tab.point_at("Start of Heavy", 5.0, 30.0)
+  expect shown != before and settings(tab) == shown and saved_settings() == shown
+}
