@@ -53,6 +53,11 @@ pub view RunShape(index: Size, run: Run) {
     on.pointermove={planner.drag(event.id, event.client_x, event.client_y)}
     on.pointerup={if planner.is_held_by(event.id) { planner.keep_draft() }}
     on.pointercancel={if planner.is_held_by(event.id) { planner.discard_draft() }}
+    // If the browser's own menu takes the release, there's no pointerup. A handle loses a finger
+    // too, but only to the run.
+    on.lostpointercapture={
+      if event.target_is_self and planner.is_held_by(event.id) { planner.keep_draft() }
+    }
   >
     <Profile run={run}/>
     if planner.chosen == index {
