@@ -8,11 +8,25 @@ are experimental, and it has only been tried in Chromium.
     stet prove --thorough           # proves the claims
     stet test --thorough --scripts  # runs the tests, some of them in Chromium
 
+## Questions for the owner
+
+1. **Are whole minutes exact enough for a clash?** None is missed, but its red can reach up to a
+   minute past each end. So an overload that ends at 22:19:10 and one that begins at 22:20:50 read as
+   one clash, with the runs of both. The alternative is to mark and split clashes to the second.
+2. **Should a run fit where it only adds a little to other runs' clash?** Today it doesn't, and it's
+   named as responsible even at 10 requests a second. The alternative names only the larger senders,
+   and then a drop on an underline could make a clash worse.
+3. **Should the plan outlast a crash of the browser?** One that's killed can lose up to a minute of
+   changes. Storage's `:unsent` area would keep them, but saved plans would have to move there, and
+   an older version of the page wouldn't see later changes.
+4. **Should "Remove every run" and "Restore the sample night" ask first?** Today they rely on Undo,
+   which a reload or another tab's change clears.
+
 ## Using it
 
 - **Drag a run** along the night. Its handles, or the sliders below, set its ramp, peak and hold.
-- **The strips** stack what each service receives against its dashed ceiling. Point at them to read
-  a minute's totals. The map gives the share that each service passes on.
+- **The strips** stack what each service receives against its dashed ceiling. To read a minute's
+  totals, point at them, or Tab to them and use the arrows. The map gives each service's shares.
 - **Red is a clash,** and nothing else has a color. A sentence names its service, minutes and runs,
   and a button offers the nearest start that fits for each run that has one.
 - **The underlines** in the chosen run's lane are the starts at which it fits. Drop its left edge on
@@ -30,9 +44,11 @@ are experimental, and it has only been tried in Chromium.
 - Every run that sends the service anything during a clash is responsible for it. So a run doesn't
   fit where it would add to other runs' clash, but a clash that it has no part in doesn't stop it.
 - A run may be dropped where it doesn't fit. A new or duplicated one goes to a fit, if there is one.
-- A name that's taken gets a number, so no two runs in a sentence have the same one. Case and extra
-  spaces don't count. A saved plan is mended as it's read, and a blank name there is "Unnamed run".
-- Choosing another run ends any drag or slide, and keeps what that has done so far.
+- A name that's taken gets a number, so no two runs in a sentence have the same one. Case, the kind
+  and number of spaces, and characters that don't show don't count. You can type 40 characters. A
+  saved plan is mended as it's read, and a blank name there is "Unnamed run".
+- Choosing another run, or hiding or leaving the page, keeps what a drag, a slide or typing has done
+  so far. Escape takes it back, and so does an interrupted touch. Tab alone never chooses a run.
 - A change in another tab replaces this tab's plan, ends any drag, and clears its Undo.
 
 ## What's proved
@@ -48,6 +64,7 @@ These hold for every plan. Traffic is counted in whole units that are fine enoug
 | A run is held responsible exactly when it sends that service traffic during the clash, and every clash has such a run. | clashes.stet, harms.stet |
 | A start is among those to underline exactly when a run that's dropped there ends by morning and is in no clash. Moving the run doesn't change them. | fit.stet, drops.stet |
 | A drop at such a start lands just there. Neither it nor a change of ramp, peak or hold alters another run. | drops.stet, plan.stet |
+| A start, ramp, peak or hold goes to the closest value that its limits and the morning allow. | dials.stet |
 | The nearest fit is the nearest, or the earlier of a tie, and it's found whenever any start fits. | plan.stet |
 | Adding a run alters no other, and puts it at the nearest fit if there is one. Renaming alters only that run's name. | plan.stet |
 | A night with no clashes has no instant over a ceiling, and a drop at an underlined start makes no overload worse. | harms.stet |
@@ -69,28 +86,33 @@ Where the proofs stop:
 - A drag's pixels become minutes in floating point, which is only tested.
 - Undo, starting over and another tab's change each replace the board. The rules hold of the new
   one, but that it has the right plan is only tested.
-- They're about calls that return. No claim rules out a panic, or says that the search for a free
+- They're about calls that return. Finding the clashes and the fits, and a drag's change to the
+  board, are proved never to panic. Nothing else is, and no claim says that the search for a free
   name ends.
 
 ## What's checked as it runs
 
 A saved plan is checked against the limits on runs as it's read, and the sample night stands in for
-one that fails. Indexes and `require` lines that the compiler can't prove are checked at each call.
+one that fails. The page says so, and at the next change the old text is kept in the browser's
+storage as "plan.unread". Indexes and `require` lines that aren't proved are checked at each call.
 
 ## What's only tested
 
 No proof covers what's drawn, or which change a handler asks the board for. These are tested:
 
 - That the sentences, figures, curves, red marks and underlines show what's on the board.
-- Turning a drag, a slider or a key into a change, and gestures that are interrupted. A slider lets
+- Turning a drag, a slider or a key into a change, and the ways in which one can end. A slider lets
   go when another run is chosen, and the right button takes hold of nothing.
+- That Tab reaches the chosen run's settings and a minute's totals, and changes nothing on its way.
 - That the handles leave a run's middle, its underlines and each other free to press, at several
   peaks, in Chromium.
-- The peaks that are reported, the number that a taken name gets, and that no name is left blank.
+- The peaks that are reported, the number that a taken name gets, and that no name is left blank
+  or is cut off in its lane.
 - Undo, two tabs at once, narrow screens, and saving. A `tested claim` checks after every event of
   every test that each finished change has been saved, and no unfinished one.
 - That the page's own style sheets and views use color only for a clash's marks, however the color
-  is written. The styles that come with Stet's look aren't checked.
+  is written, and that the red, green and amber of Stet's look are replaced by grays. The look's
+  other styles aren't checked, and nor is what the browser draws, such as a select's open list.
 
 The clashes are also compared with a slow floating-point model, on generated nights, and the whole
 page with a plain list of runs, after generated steps.
