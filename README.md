@@ -8,31 +8,38 @@ are experimental, and it has only been tried in Chromium.
     stet prove --thorough           # proves the claims
     stet test --thorough --scripts  # runs the tests, some of them in Chromium
 
-## Questions for the owner
-
-1. **Are whole minutes exact enough for a clash?** None is missed, but its red can reach up to a
-   minute past each end. So an overload that ends at 22:19:10 and one that begins at 22:20:50 read as
-   one clash, with the runs of both. The alternative is to mark and split clashes to the second.
-2. **Should a run fit where it only adds a little to other runs' clash?** Today it doesn't, and it's
-   named as responsible even at 10 requests a second. The alternative names only the larger senders,
-   and then a drop on an underline could make a clash worse.
-3. **Should the plan outlast a crash of the browser?** One that's killed can lose up to a minute of
-   changes. Storage's `:unsent` area would keep them, but saved plans would have to move there, and
-   an older version of the page wouldn't see later changes.
-4. **Should "Remove every run" and "Restore the sample night" ask first?** Today they rely on Undo,
-   which a reload or another tab's change clears.
-
 ## Using it
 
 - **Drag a run** along the night. Its handles, or the sliders below, set its ramp, peak and hold.
+  You can also type those three.
 - **The strips** stack what each service receives against its dashed ceiling. To read a minute's
   totals, point at them, or Tab to them and use the arrows. The map gives each service's shares.
 - **Red is a clash,** and nothing else has a color. A sentence names its service, minutes and runs,
-  and a button offers the nearest start that fits for each run that has one.
+  and its card gives what each of them sends at the highest point. A button offers the nearest start
+  that fits for each run that has one.
 - **The underlines** in the chosen run's lane are the starts at which it fits. Drop its left edge on
   one, click one, or step through them with the arrow buttons.
+- **Edit the system** opens its services and calls below the timeline. Each edit shows at once, is
+  saved, and is one step to undo.
 - You can add, rename, duplicate and remove runs, undo a change, and copy the schedule as text. The
   Help button lists the keys.
+
+## The system
+
+- It has 1 to 12 services, each with a whole ceiling from 1 to 100,000 requests a second. A new one
+  is "New service", with a ceiling of 1,000. Removing a service removes its calls, in and out.
+- It has up to 24 calls, and at most one from any service to another. Each passes on a whole share
+  from 1% to 500%. A service receives what's aimed at it, and its share of all that each caller
+  receives, with nothing rounded.
+- No route is a loop, or has more than four calls. Every run is aimed at a service that exists.
+- An edit that would break one of those rules is refused. It says why, and changes nothing.
+- Editing a service or a call never moves, reshapes, re-aims or removes a run.
+- A new run is aimed at the service named Search, or else at the oldest.
+- "Remove every run" keeps the system, "Restore the sample night" restores the sample's too, and
+  "Start a new system" leaves one new service and no runs. None asks first. Each can be undone, until
+  a reload or another tab's change clears Undo.
+- A plan that was saved before systems could be edited opens on the sample system. A saved plan that
+  breaks these rules is unreadable, except that its names are mended.
 
 ## Choices where the brief is silent
 
@@ -40,16 +47,24 @@ are experimental, and it has only been tried in Chromium.
   A ramp is 5 to 60 minutes, a hold up to 240, and a peak 10 to 1,500 requests a second.
 - A run ramps down as it ramped up. It stops moving or growing where it would pass 06:00.
 - Traffic that equals a ceiling is no clash.
-- A clash is given in whole minutes, rounded outward, and the totals that are shown are rounded up.
-- Every run that sends the service anything during a clash is responsible for it. So a run doesn't
-  fit where it would add to other runs' clash, but a clash that it has no part in doesn't stop it.
+- A clash is given in whole minutes, rounded outward. So an overload that ends at 22:19:10 and one
+  that begins at 22:20:50 are one clash, with the runs of both.
+- Traffic is shown rounded up to whole requests, and the map's shares up to two decimals. A clash's
+  highest point is the earliest, if there's a tie.
+- Every run that sends the service anything during a clash is responsible for it, however little. So
+  a run doesn't fit where it would add to other runs' clash, but a clash that it has no part in
+  doesn't stop it.
+- A typed ramp, peak or hold goes to the closest allowed value. Anything but a number changes nothing.
 - A run may be dropped where it doesn't fit. A new or duplicated one goes to a fit, if there is one.
 - A name that's taken gets a number, so no two runs in a sentence have the same one. Case, the kind
   and number of spaces, and characters that don't show don't count. You can type 40 characters. A
-  saved plan is mended as it's read, and a blank name there is "Unnamed run".
+  saved plan is mended as it's read, and a blank name there is "Unnamed run". Services' names follow
+  the same rules among themselves, with "Unnamed service".
 - Choosing another run, or hiding or leaving the page, keeps what a drag, a slide or typing has done
   so far. Escape takes it back, and so does an interrupted touch. Tab alone never chooses a run.
 - A change in another tab replaces this tab's plan, ends any drag, and clears its Undo.
+- The plan is kept in the browser's ordinary storage, so a browser that's killed can lose up to a
+  minute of changes.
 
 ## What's proved
 
