@@ -39,6 +39,11 @@ view ClashCard(clash: Clash, nearest_fits: List<Stepped?>) {
     <h3>{clash.service.label} <span>"{clash.duration()} min"</span></h3>
     <p>{wording.clash_sentence(clash, planner.plan.runs)}</p>
     <small>{wording.clash_detail(clash, planner.plan.runs)}</small>
+    <dl class="senders" aria-label="What each run sends at the highest point">
+      for i, (name, amount) in wording.clash_senders(clash, planner.plan.runs) key i {
+        <div><dt>{name}</dt><dd>{amount}</dd></div>
+      }
+    </dl>
     <div class="fixes">
       for index, run in planner.plan.runs key index {
         if clash.involves(run) and nearest_fits[index] is some(start) {

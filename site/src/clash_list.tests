@@ -80,3 +80,19 @@ test "renaming one of two runs that were saved under one name doesn't rename the
   tab.reload()
   expect names(tab) == ["Light", "Heavy 2"]
 }
+
+test "a card gives what each of its runs sends at the highest point, rounded up" {
+  expect open_tab("/").texts(css(".senders div")) == [
+    "Browse soak 336 req/s",
+    "Checkout rush 515 req/s",
+    "Catalog crawl 675 req/s",
+    "Search spike 550 req/s",
+  ]
+}
+
+test "of two points that are as high, it takes the earlier, even if a run sends nothing then" {
+  long = Run { ..heavy, start: 0, peak: 800, hold: 200 }
+  late = Run { ..heavy, name: "Late", start: 100, peak: 100 }
+  tab = open_with([long, late, Run { ..late, name: "Early", start: 20 }])
+  expect tab.texts(css(".senders div")) == ["Heavy 800 req/s", "Late 0 req/s", "Early 100 req/s"]
+}

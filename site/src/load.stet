@@ -39,7 +39,12 @@ pub fn corners(runs: Runs, service: Service, from: Int, to: Int) -> List<Int> {
   minutes
 }
 
+// The earliest minute from `from` to `to` at which a service's total is at its highest.
+pub fn highest_point(runs: Runs, service: Service, from: Int, to: Int) -> Int {
+  corners(runs, service, from, to).min_by(minute => -total(runs, service, minute))
+    else panic("both ends are always among the corners")
+}
+
 pub fn highest(runs: Runs, service: Service, from: Int, to: Int) -> Int {
-  totals = corners(runs, service, from, to).map(minute => total(runs, service, minute))
-  totals.max() else panic("both ends are always among the corners")
+  total(runs, service, highest_point(runs, service, from, to))
 }

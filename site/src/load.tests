@@ -30,8 +30,12 @@ test "a few seconds over, in the middle of a ramp, count for the minutes on both
   }
 }
 
-test "the highest total is the highest of any minute" (seeds: List<Seed>, service: Service) {
+test "the highest point is the first minute that no other tops" (
+  seeds: List<Seed>,
+  service: Service,
+) {
   runs = model.runs_from(seeds)
   totals = List.filled_by(night.length + 1, minute => total(runs, service, minute))
-  expect totals.max() == highest(runs, service, 0, night.length)
+  top = highest(runs, service, 0, night.length)
+  expect totals.max() == top and totals.find(top) == highest_point(runs, service, 0, night.length)
 }

@@ -1,7 +1,7 @@
 // The sentences that the page builds from the plan.
 import ./clashes { Clash }
 import ./dials { Dial }
-import ./load { Runs, highest, limit }
+import ./load { Runs, highest, highest_point, limit }
 import ./night { Stepped, clock }
 import ./run { Run, requests }
 import ./services { Service }
@@ -16,6 +16,14 @@ pub fn clash_sentence(clash: Clash, runs: Runs) -> Text {
 pub fn clash_detail(clash: Clash, runs: Runs) -> Text {
   peak = requests(highest(runs, clash.service, clash.from, clash.to))
   "Up to {peak.with_commas()} req/s, which is {(peak - clash.service.ceiling).with_commas()} over."
+}
+
+// Each of a clash's runs by name, with what it sends the service at the clash's highest point.
+pub fn clash_senders(clash: Clash, runs: Runs) -> List<(Text, Text)> {
+  minute = highest_point(runs, clash.service, clash.from, clash.to)
+  runs
+    .filter(run => clash.involves(run))
+    .map(run => (run.name, "{requests(run.traffic(clash.service, minute)).with_commas()} req/s"))
 }
 
 pub fn clash_count(count: Int) -> Text {

@@ -44,6 +44,29 @@
   margin: 0.125rem 0;
 }
 
+.senders {
+  display: block;
+  margin: 0.25rem 0 0;
+  font-size: 0.75rem;
+}
+
+.senders div {
+  display: flex;
+  justify-content: space-between;
+  gap: 0.75rem;
+  border-top: 1px solid var(--grid);
+}
+
+.senders dt, .senders dd {
+  margin: 0;
+  color: var(--ink);
+  font: inherit;
+}
+
+.senders dd {
+  flex: none;
+}
+
 .fixes {
   display: grid;
   justify-items: start;
