@@ -153,6 +153,21 @@ pub fn Board.preview_name(edit self, typed: Str) {
   @show_draft(draft, index)
 }
 
+// So does this, so that a number which goes on to be spoiled changes nothing.
+pub fn Board.preview_typed(edit self, dial: Dial, number: Int?) {
+  claim @continues(old self)
+  claim if @chosen is some(index) and number is some(wanted) {
+    @plan.runs[index] == dial.turn(@kept.runs[index], wanted)
+  } else {
+    @plan == @kept
+  }
+
+  index = @chosen else return
+  var draft = @kept
+  if number is some(wanted) { draft.adjust(index, dial, wanted) }
+  @show_draft(draft, index)
+}
+
 // It's still the same gesture, and nothing has been kept.
 spec fn Board.continues(self, before: Board) -> Bool {
   @kept == before.kept and @chosen == before.chosen and identical(@grip, before.grip)

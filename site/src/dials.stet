@@ -1,5 +1,6 @@
 // The four numbers of a run that can be adjusted, and the values that each may take.
 import ./night
+import ./numbers { read_number }
 import ./run { Run, max_hold, max_peak, max_ramp, min_peak }
 
 pub table Dial | label: Str | least: Int | most: Int    | step: Int {
@@ -39,6 +40,12 @@ pub fn Dial.turn(self, run: Run, wanted: Int) -> Run {
     :peak => Run { ..run, peak: value }
     :hold => Run { ..run, hold: min(value, run.hold + spare_steps * night.step) }
   }
+}
+
+// The step that's closest to a typed number. Rounding it twice would take a peak of 14.6 to 20.
+pub fn Dial.wanted_by(self, typed: Str) -> Int? {
+  number = try read_number(typed)
+  ((number / F64(@step)).round() * F64(@step)).to_int_clamped(@least, @most)
 }
 
 spec fn Dial.allows(self, run: Run, value: Int) -> Bool {

@@ -1,6 +1,6 @@
 // A change that's under way is on show but isn't saved. These try each way in which one can end.
 import test_tabs { BrowserTab, css, open_tab }
-import ./helpers { heavy, hours, names, open_with, pull }
+import ./helpers { dial_readings, heavy, hours, names, open_with, pull }
 
 with test_tabs
 
@@ -11,7 +11,7 @@ fn edit_heavy() -> BrowserTab {
 }
 
 // The run's name, its hours and its four dials.
-fn settings(tab: BrowserTab) -> List<Text> { tab.texts(css(".lane .caption, .dial b")) }
+fn settings(tab: BrowserTab) -> List<Text> { tab.texts(css(".lane .caption")) + dial_readings(tab) }
 
 fn saved_settings() -> List<Text> {
   tab = open_tab("/")
@@ -30,8 +30,9 @@ test "whatever is on show when she leaves is there when she comes back" {
   set_time_limit(120s)
   tab = edit_heavy()
   before = settings(tab)
-  match each("name", "run", "handle", "slider") {
+  match each("name", "number", "run", "handle", "slider") {
     "name" => tab.type("Name", "Light")
+    "number" => tab.type("Peak in req/s", "300")
     "run" => pull(tab, "Start of Heavy", minutes: 30)
     "handle" => pull(tab, css(".handle.hold"), minutes: 30)
     else => pull(tab, "Peak", minutes: 30)

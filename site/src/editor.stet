@@ -40,9 +40,7 @@ view NameAndTarget(run: Run) {
 
   fn finish() {
     @typed = none
-
-    // A press on a run keeps the name and begins a drag, before this field loses the focus.
-    if not planner.is_dragging { planner.keep_draft() }
+    planner.finish_typing()
   }
 
   <div class="identity">
@@ -117,9 +115,10 @@ view Slider(dial: Dial, run: Run) {
   // Only replacing a slider takes it from the pointer, so each Escape brings a new one.
   var escapes = 0
 
-  <label class="dial">
-    <span>{dial.label}</span>
+  <div class="dial">
+    <label for="dial-{dial.name}">{dial.label}</label>
     <input
+      id="dial-{dial.name}"
       key={@escapes}
       type="range"
       aria-label={dial.label}
@@ -137,6 +136,42 @@ view Slider(dial: Dial, run: Run) {
       on.pointercancel={planner.discard_draft()}
       on.keydown.escape={@escapes += 1}
     />
-    <b>{wording.dial_reading(dial, run)}</b>
-  </label>
+    if dial == :start {
+      <b>{wording.dial_reading(dial, run)}</b>
+    } else {
+      <b><DialField dial={dial} run={run}/>{wording.dial_unit(dial)}</b>
+    }
+  </div>
+}
+
+view DialField(dial: Dial, run: Run) {
+  // What's being typed, and the run as that left it. A finger may change the run again
+  // without taking the focus, and then the text is out of date.
+  var typed: (Text, Run?)? = none
+  live shown: Text = if @typed is some((text, left)) and left == run {
+    text
+  } else {
+    dial.read(run).with_commas()
+  }
+
+  fn type_number(text: Str) {
+    planner.preview_typed(dial, text)
+    @typed = (text, planner.chosen_run)
+  }
+
+  fn finish() {
+    @typed = none
+    planner.finish_typing()
+  }
+
+  <input
+    aria-label="{dial.label} in {wording.dial_unit(dial)}"
+    inputmode="numeric"
+    autocomplete="off"
+    value={@shown}
+    on.input={type_number(value)}
+    on.blur={finish()}
+    on.keydown.enter={finish()}
+    on.keydown.escape={@typed = none}
+  />
 }

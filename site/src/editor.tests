@@ -1,5 +1,5 @@
 import test_tabs { BrowserTab, css, open_tab }
-import ./helpers { heavy, hours, names, open_with, other, pull, sentences }
+import ./helpers { dial_readings, heavy, hours, names, open_with, other, pull, sentences }
 import ./load { Runs }
 import ./run { Run }
 
@@ -19,7 +19,7 @@ test "the sliders set the start, ramp, peak and hold, and those are saved" {
   tab.type("Ramp", "25")
   tab.type("Peak", "600")
   tab.type("Hold", "90")
-  expect tab.texts(css(".dial b")) == ["23:40", "25 min", "600 req/s", "90 min"]
+  expect dial_readings(tab) == ["23:40", "25 min", "600 req/s", "90 min"]
   tab.reload()
   expect hours(tab) == ["23:40–02:00", "22:00–23:00"]
 }
@@ -171,4 +171,55 @@ test "a long name that the page has numbered isn't marked as a mistake" {
   tab.press("delete")
   tab.press("tab")
   expect names(tab)[1] == "{name[1..]} 2" and tab.count(css(":invalid")) == 0
+}
+
+test "a typed number goes to the closest allowed value, as one step to undo" {
+  tab = edit_heavy([heavy])
+  cases: List<(Text, Text, Text)> = [
+    ("Peak in req/s", "9999", "1,500"),
+    ("Peak in req/s", "1,204", "1,200"),
+    ("Peak in req/s", "14.6", "10"),
+    ("Peak in req/s", "9".repeat(30), "1,500"),
+    ("Hold in min", "33", "35"),
+    ("Hold in min", "32.6", "35"),
+    ("Ramp in min", "-3", "5"),
+  ]
+  for (field, typed, reading) in cases {
+    tab.type(field, typed)
+    expect tab.value(field) == typed
+    tab.press("enter")
+    expect tab.value(field) == reading
+    tab.click("Undo")
+    expect dial_readings(tab) == ["01:20", "10 min", "750 req/s", "40 min"]
+    expect tab.is_disabled("Undo")
+  }
+}
+
+test "a typed number stops where the run would go past morning" {
+  tab = edit_heavy([Run { ..heavy, start: 400 }])
+  tab.type("Hold in min", "200")
+  tab.press("tab")
+  expect hours(tab) == ["04:40–06:00"] and tab.value("Hold in min") == "60"
+}
+
+test "anything but a number changes nothing, even if it began as one, and nor does Escape" {
+  tab = edit_heavy([Run { ..heavy, peak: 637 }])
+  tab.type("Peak in req/s", "12")
+  (typed, key) = each(("soon", "enter"), ("12x", "tab"), ("", "enter"), ("120", "escape"))
+  tab.type("Peak in req/s", typed)
+  tab.press(key)
+  expect tab.value("Peak in req/s") == "637" and tab.is_disabled("Undo")
+}
+
+test "a number that's being typed stays with its run, and gives way to its slider" {
+  tab = edit_heavy([heavy, other])
+  tab.type("Peak in req/s", "300")
+  box = tab.bounding_box("Peak")
+  tab.finger_down("Peak", box.width * 0.22, box.height / 2.0)
+  tab.finger_move("Peak", box.width, box.height / 2.0)
+  tab.finger_up()
+  expect tab.value("Peak in req/s") == "1,500"
+  tab.type("Hold in min", "100")
+  tab.click("Start of Other")
+  expect hours(tab) == ["01:20–03:20", "22:00–23:00"] and tab.value("Hold in min") == "40"
 }

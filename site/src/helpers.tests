@@ -32,6 +32,16 @@ pub fn hours(tab: BrowserTab) -> List<Text> { tab.texts(css(".lane .span")) }
 
 pub fn underlined(tab: BrowserTab) -> List<Text> { tab.texts(css(".underline")) }
 
+// What the chosen run's start, ramp, peak and hold read.
+pub fn dial_readings(tab: BrowserTab) -> List<Text> {
+  var readings = tab.texts(css(".dial b"))
+  for i in 1..readings.size {
+    readings[i] = "{tab.value(css(".dial:nth-child({i + 1}) b input"))} {readings[i]}"
+  }
+
+  readings
+}
+
 // Presses low in the target and drags from there, without letting go.
 pub fn pull(tab: BrowserTab, target: Str, minutes: Int = 0, pixels_down: F64 = 0.0) {
   pixels_across = F64(minutes) * tab.bounding_box(css(".lane:first-child .track")).width / 480.0

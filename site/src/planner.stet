@@ -25,7 +25,6 @@ pub live can_redo = @history.can_redo()
 pub live plan = @board.plan
 pub live chosen = @board.chosen
 pub live chosen_run: Run? = @chosen.map(index => @plan.runs[index])
-pub live is_dragging = @board.grip is not none
 pub live clashes = @board.clashes
 pub live underlined = @board.underlined
 
@@ -42,6 +41,13 @@ pub fn adjust(dial: Dial, wanted: Int) {
 }
 
 pub fn preview_name(typed: Str) { @board.preview_name(typed) }
+
+pub fn preview_typed(dial: Dial, typed: Str) { @board.preview_typed(dial, dial.wanted_by(typed)) }
+
+// A press on a run keeps what was typed and begins a drag, before the field loses the focus.
+pub fn finish_typing() {
+  if @board.grip is none { keep_draft() }
+}
 
 pub fn aim_at(target: Service) { change(it => it.aim_at(target)) }
 

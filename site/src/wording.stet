@@ -45,11 +45,14 @@ fn schedule_line(run: Run) -> Text {
 }
 
 pub fn dial_reading(dial: Dial, run: Run) -> Text {
-  match dial {
-    :start => clock(run.start)
-    :ramp | :hold => "{dial.read(run)} min"
-    :peak => "{run.peak.with_commas()} req/s"
-  }
+  if dial == :start { return clock(run.start) }
+
+  "{dial.read(run).with_commas()} {dial_unit(dial)}"
+}
+
+pub table dial_unit(dial: Dial) -> Str {
+  :peak => "req/s"
+  else  => "min"
 }
 
 pub fn fit_sentence(run: Run, starts: [Stepped]) -> Text {

@@ -53,8 +53,9 @@
   font-weight: 600;
 }
 
-.identity span, .dial span {
+.identity span, .dial label {
   color: var(--faint-ink);
+  font-size: inherit;
   font-weight: 400;
 }
 
@@ -82,10 +83,22 @@
 }
 
 .dial b {
-  width: 4.5rem;
+  display: flex;
+  align-items: center;
+  gap: 0.25rem;
+  min-height: 1.5rem;
 }
 
-.dial input {
+.dial b input {
+  width: 3.8em;
+  height: 1.5rem;
+  min-height: 0;
+  padding: 0 0.25rem;
+  font: inherit;
+  text-align: end;
+}
+
+.dial > input {
   flex: 1;
   min-width: 0;
   height: 1.5rem;

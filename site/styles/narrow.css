@@ -94,8 +94,8 @@
   }
 
   .dials {
-    grid-template-columns: repeat(4, minmax(0, 1fr));
-    gap: 0.75rem;
+    grid-template-columns: minmax(0, 1fr) repeat(3, minmax(4.875rem, 1fr));
+    gap: 0.375rem;
   }
 
   .dial {
@@ -104,7 +104,7 @@
     line-height: 1.2;
   }
 
-  .dial input {
+  .dial > input {
     flex-basis: 100%;
   }
 }
