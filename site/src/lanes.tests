@@ -50,3 +50,11 @@ test "a lane shows the whole of a long name, so that its duplicate can be told f
   tab.click("Duplicate")
   expect not tab.overflows_horizontally(css(".lane strong"))
 }
+
+test "even the lowest run is plain to see, and a higher peak is always taller" {
+  peaks: List<run.Peak> = [10, 20, 300, 1500]
+  tab = open_with(peaks.map(peak => Run { ..heavy, peak }))
+  heights = tab.bounding_boxes(css(".profile")).map(box => box.height)
+  expect heights[0] >= 10.0
+  for i in 1..peaks.size { expect heights[i - 1] < heights[i] }
+}

@@ -4,7 +4,7 @@ import ./dials { Dial }
 import ./grip { Grip }
 import ./night
 import ./planner
-import ./run { Run, max_peak }
+import ./run { Run }
 import ./shapes { percent }
 
 // How far Shift and an arrow move a run, in minutes.
@@ -61,7 +61,7 @@ pub view RunShape(index: Size, run: Run) {
   >
     <Profile run={run}/>
     if planner.chosen == index {
-      peak_fraction = F64(run.peak) / F64(max_peak)
+      peak_fraction = shapes.peak_fraction(run)
       shoulder = 100.0 * F64(run.ramp) / F64(run.duration())
       <i
         class="handle ramp"
@@ -97,7 +97,7 @@ fn adjustment_for(key: KeyEvent, run: Run) -> (Dial, Int)? {
 view Profile(run: Run) {
   <svg
     class="plot"
-    viewBox="{run.start} 0 {run.duration()} {max_peak}"
+    viewBox="{run.start} 0 {run.duration()} {F64(run.peak) / shapes.peak_fraction(run)}"
     preserveAspectRatio="none"
     aria-hidden="true"
   >

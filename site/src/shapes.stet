@@ -3,7 +3,7 @@
 import ./clashes { Clash }
 import ./load { Runs, corners, total }
 import ./night
-import ./run { Run, units_per_request }
+import ./run { Run, max_peak, units_per_request }
 import ./services { Service }
 
 // How far across the timeline this many minutes reach, as a percentage.
@@ -11,6 +11,14 @@ pub fn percent(minutes: Int) -> F64 { 100.0 * F64(minutes) / F64(night.length) }
 
 // Which of three grays a run has, in its lane and in every stack.
 pub fn shade(index: Size) -> Int { index % 3 }
+
+// A run is drawn at least this much of its lane's height, so that a low one is plain to see.
+const least_height = 0.3
+
+// How much of its lane's height a run fills.
+pub fn peak_fraction(run: Run) -> F64 {
+  least_height + (1.0 - least_height) * F64(run.peak) / F64(max_peak)
+}
 
 pub fn run_outline(run: Run) -> Text { area([run], run.target, run.start, run.end()) }
 

@@ -11,6 +11,14 @@
   pointer-events: none;
 }
 
+/* The palest gray needs an edge. */
+.profile {
+  stroke: var(--faint-ink);
+  stroke-width: 0.75;
+  stroke-linejoin: round;
+  vector-effect: non-scaling-stroke;
+}
+
 .run:active {
   cursor: grabbing;
 }
