@@ -4,9 +4,8 @@ import ./clash_list { ClashLink, ClashList }
 import ./commands { Toolbar }
 import ./editor { Editor }
 import ./help { HelpButton, Legend }
-import ./lanes { Lanes }
 import ./planner
-import ./strips { Strips }
+import ./strips { LanesAndStrips }
 import ./traffic_map { TrafficMap }
 
 view Page() {
@@ -30,8 +29,7 @@ view Page() {
     }
     <main class="timeline">
       <ClashLink/>
-      <Lanes/>
-      <Strips/>
+      <LanesAndStrips/>
     </main>
     <aside class="sidebar">
       <ClashList/>

@@ -1,5 +1,5 @@
 import test_tabs { css, open_tab }
-import ./helpers { heavy, open_with }
+import ./helpers { heavy, hours, open_with, pull }
 import ./run { Run }
 
 with test_tabs
@@ -31,6 +31,25 @@ test "on a phone, a link at the top leads to the sentences" {
   expect tab.bounding_box(css(".clash-list")).y > 800.0
   tab.click("See 2 clashes")
   expect tab.bounding_box(css(".clash-list")).y < 200.0
+}
+
+test "on a laptop, the top three strips are in view while any of 16 runs is dragged" {
+  set_time_limit(120s)
+  tab = open_with(List.filled_by(16, i => Run { ..heavy, name: "Run {i}" }))
+  tab.resize(1366, 768)
+  for i in [0, 8, 15, 1] {
+    pull(tab, "Start of Run {i}", minutes: 30)
+    expect hours(tab)[i] == "01:50–02:50"
+
+    lane = tab.bounding_box(css(".lane.chosen .track"))
+    editor = tab.bounding_box(css(".editor"))
+    for strip in tab.bounding_boxes(css(".strip .track"))[..3] {
+      expect 0.0 <= lane.y < strip.y and strip.y + strip.height <= editor.y < 768.0
+      expect strip.x == lane.x and strip.width == lane.width
+    }
+
+    tab.pointer_up()
+  }
 }
 
 test "nothing that's done at random breaks the page" {

@@ -1,6 +1,6 @@
 // The bottom half of the timeline, where each service has a strip of stacked curves.
 import ./clashes { Clash }
-import ./lanes { HourAxis }
+import ./lanes { HourAxis, Lanes }
 import ./load { highest, total }
 import ./night
 import ./planner
@@ -12,17 +12,31 @@ import ./shapes
 const most_shared_first: List<Service> =
   Service.all.sorted_by(service => -Service.all.count(target => share(target, service) > 0))
 
-pub view Strips() {
+// The lanes scroll, if they have to, to keep this many strips on the screen.
+const strips_in_view = 3
+
+pub view LanesAndStrips() {
   // The minute that the pointer or the keys are on, at which every strip gives its reading.
   var probed: Int? = none
+  top = min(strips_in_view, most_shared_first.size)
 
-  <section class="strips" id="strips">
-    <ProbeKeys probed={edit @probed}/>
-    <HourAxis title="Services" marked={@probed}/>
-    <ul>
-      for service in most_shared_first { <Strip service={service} probed={edit @probed}/> }
-    </ul>
-  </section>
+  <div class="in-view">
+    <Lanes/>
+    <section class="strips" id="strips">
+      <ProbeKeys probed={edit @probed}/>
+      <HourAxis title="Services" marked={@probed}/>
+      <StripList services={most_shared_first[..top]} probed={edit @probed}/>
+    </section>
+  </div>
+  <div id="lower-strips">
+    <StripList services={most_shared_first[top..]} probed={edit @probed}/>
+  </div>
+}
+
+view StripList(services: [Service], edit probed: Int?) {
+  <ul>
+    for service in services { <Strip service={service} probed={edit @probed}/> }
+  </ul>
 }
 
 // An unseen slider, by which the keys do what pointing at a strip does.
@@ -39,6 +53,7 @@ view ProbeKeys(edit probed: Int?) {
     value={@minute}
     on.focus={
       @probed = @minute
+      Window.scroll_into_view("lower-strips")
       Window.scroll_into_view("strips")
     }
     on.input={

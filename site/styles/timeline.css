@@ -1,7 +1,41 @@
 .timeline {
+  padding-bottom: 0.625rem;
   border: 1px solid var(--rule);
   border-radius: 10px;
   background: var(--paper);
+}
+
+/* The lanes and the top strips share what the masthead and the editor leave of the window. */
+@media (width >= 64rem) {
+  .in-view, .lanes {
+    display: flex;
+    flex-direction: column;
+    min-height: 0;
+  }
+
+  .in-view {
+    max-height: max(28rem, 100dvh - 10rem);
+    container-type: inline-size;
+  }
+
+  /* The padding has room for the first run's handles and the last one's underlines. */
+  .lanes ul {
+    margin-top: -0.5rem;
+    padding-block: 0.5rem 0.125rem;
+    overflow: hidden auto;
+    scrollbar-width: thin;
+    scrollbar-color: var(--shade-1) transparent;
+  }
+
+  /* A scroll bar mustn't take a lane out of line with the hours. */
+  .lane {
+    width: 100cqw;
+  }
+
+  .lane:last-child .underline span {
+    top: auto;
+    bottom: 100%;
+  }
 }
 
 .axis, .lane, .strip {
@@ -77,7 +111,6 @@
 }
 
 .strips {
-  padding-bottom: 0.625rem;
   border-top: 1px solid var(--rule);
 }
 
