@@ -52,6 +52,15 @@ test "on a laptop, the top three strips are in view while any of 16 runs is drag
   }
 }
 
+test "typing a run's settings doesn't scroll the page" {
+  tab = open_with(List.filled(16, heavy))
+  tab.resize(1366, 768)
+  tab.click("Peak in req/s")
+  before = tab.bounding_box(css("h1")).y
+  for key in ["backspace", "1", "tab"] { tab.press(key) }
+  expect tab.bounding_box(css("h1")).y == before
+}
+
 test "nothing that's done at random breaks the page" {
   set_time_limit(120s)
   open_tab("/").run_random_steps(60)

@@ -4,8 +4,9 @@ html, body {
   -webkit-tap-highlight-color: transparent;
 }
 
-/* A run that gets the focus is scrolled clear of the editor. */
-html {
+/* A run that gets the focus is scrolled clear of the editor. The editor's own fields never could
+   be, so each key that's typed there would scroll the page. */
+html:not(:has(.editor :focus)) {
   scroll-padding-bottom: 11rem;
 }
 
