@@ -1,0 +1,60 @@
+// The staging system as she describes it.
+import json { Json }
+import ./calls { Calls, ServiceId, are_routes_short, max_services }
+
+pub const max_ceiling = 100_000
+
+// In requests a second.
+pub type Ceiling = Int where 1 <= it <= max_ceiling
+
+// What she enters for a service.
+pub data Entry { key id: ServiceId, name: Text, ceiling: Ceiling }
+
+pub Entry is Json
+
+// The oldest comes first.
+pub type Entries = List<Entry> where 1 <= it.size <= max_services
+
+pub type System { pub readonly entries: Entries, pub readonly calls: Calls }
+  claim are_ids_distinct(@entries)
+  claim are_ends_listed(@calls, @entries)
+  claim are_calls_distinct(@calls)
+  claim are_routes_short(@calls)
+
+pub System is Json { entries as "services" }
+
+pub fn System.of(entries: Entries, calls: Calls) -> System? {
+  is_sound = are_ids_distinct(entries)
+    and are_ends_listed(calls, entries)
+    and are_calls_distinct(calls)
+    and are_routes_short(calls)
+  if is_sound { System { entries, calls } } else { none }
+}
+
+fn are_ids_distinct(entries: Entries) -> Bool {
+  every later in 0..entries.size {
+    every earlier in 0..later { entries[earlier].id != entries[later].id }
+  }
+}
+
+fn are_ends_listed(calls: Calls, entries: Entries) -> Bool {
+  calls.all(call => is_listed(call.caller, entries) and is_listed(call.callee, entries))
+}
+
+fn is_listed(id: ServiceId, entries: Entries) -> Bool { entries.any(entry => entry.id == id) }
+
+fn are_calls_distinct(calls: Calls) -> Bool {
+  every later in 0..calls.size {
+    every earlier in 0..later {
+      not calls[earlier].joins(calls[later].caller, calls[later].callee)
+    }
+  }
+}
+
+pub fn System.has(self, id: ServiceId) -> Bool { is_listed(id, @entries) }
+
+pub fn System.name_of(self, id: ServiceId) -> Text { @entries[@position_of(id)].name }
+
+fn System.position_of(self, id: ServiceId) -> Size {
+  @entries.find_where(entry => entry.id == id) else panic("there's no such service")
+}
