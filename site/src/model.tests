@@ -1,5 +1,7 @@
 // A slow, plain model for the tests to compare with, and a way to generate busy nights. The model
 // follows each call one by one, in floating point, and shares only the tables with the real code.
+import ./calls { Call, ServiceId }
+import ./system { Entry, System }
 import ./load { Runs, max_runs }
 import ./night
 import ./run { Run }
@@ -18,6 +20,33 @@ pub fn Seed.run(self) -> Run {
 pub fn runs_from(seeds: [Seed]) -> Runs {
   seeds[..min(seeds.size, max_runs)].map(seed => seed.run())
 }
+
+// Any values at all make a valid system, since a call that would break a rule is left out.
+pub data SystemSeed { size: u8, ceilings: [u16; 12], calls: [(u8, u8, u16); 40] }
+
+pub fn SystemSeed.system(self) -> System {
+  size = 12 - Int(@size) % 12
+  entries = List.filled_by(size, i => Entry {
+    id: id_at(i),
+    name: "Service {i}{" of many".repeat(i % 3)}",
+    ceiling: 1 + (900 + Int(@ceilings[i]) * 97) % 4000,
+  })
+
+  var system = System.of(entries, []) else panic("the ids differ")
+  for i, (caller, callee, percent) in @calls {
+    call = Call {
+      caller: id_at((Int(caller) + i / 3) % size),
+      callee: id_at((Int(callee) + i) % size),
+      percent: 1 + (60 + Int(percent) * 37) % 500,
+    }
+    if system.calls.size < 24 { system = System.of(entries, system.calls + [call]) else continue }
+  }
+
+  system
+}
+
+// Ids aren't in order once services have been removed.
+fn id_at(position: Int) -> ServiceId { (5 * position + 3) % 12 }
 
 fn sent(run: Run, second: Int) -> F64 {
   ramp = F64(60 * run.ramp)
