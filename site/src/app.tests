@@ -1,6 +1,7 @@
 import test_tabs { css, open_tab }
 import ./helpers { heavy, hours, open_with, pull }
 import ./run { Run }
+import ./sample
 
 with test_tabs
 
@@ -15,7 +16,7 @@ test "the page fits a phone, a tablet and a laptop, even with a long name in a c
 
 test "no name, time or figure is cut off, with the longest names and the highest totals" {
   set_time_limit(120s)
-  widest = Run { ..heavy, name: "W".repeat(40), target: :storefront, peak: 1500 }
+  widest = Run { ..heavy, name: "W".repeat(40), target: sample.storefront, peak: 1500 }
   tab = open_with(List.filled(16, widest))
   for width in [340, 390, 700, 1024, 1280] {
     tab.resize(width, 800)

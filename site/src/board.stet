@@ -1,4 +1,5 @@
 // All that's on show: a plan, its marks, the run that's chosen, and any change that's under way.
+import ./calls { ServiceId }
 import ./clashes { Clash, find_clashes }
 import ./dials { Dial }
 import ./drops { underlines_are_exact }
@@ -8,7 +9,7 @@ import ./naming { are_named_apart }
 import ./night { Stepped }
 import ./plan { Plan }
 import ./run { Run }
-import ./services { Service }
+import ./services { Services }
 
 // No other file can write these fields, so the claims hold whatever a handler does.
 pub type Board {
@@ -19,13 +20,15 @@ pub type Board {
   pub readonly has_draft: Bool = false,
   pub readonly grip: Grip? = none,
   pub readonly chosen: Size?,
+  pub readonly services: Services,
   pub readonly clashes: List<Clash>,
   pub readonly underlined: List<Stepped>,
 }
   // The marks are those of the plan on show.
-  claim @clashes == find_clashes(@plan.runs)
+  claim @services == @plan.services()
+  claim @clashes == find_clashes(@plan.runs, @services)
   claim if @chosen is some(index) {
-    index < @plan.runs.size and @underlined == fitting_starts(@plan.runs, index)
+    index < @plan.runs.size and @underlined == fitting_starts(@plan.runs, @services, index)
   } else {
     @underlined.is_empty()
   }
@@ -57,8 +60,9 @@ pub fn Board.new(saved: Plan, choice: Size?) -> Board {
 fn board_at_rest(take plan: Plan, choice: Size?) -> Board {
   proved require are_named_apart(plan.runs)
 
-  clashes = find_clashes(plan.runs)
-  var board = Board { kept: plan, plan, chosen: none, clashes, underlined: [] }
+  services = plan.services()
+  clashes = find_clashes(plan.runs, services)
+  var board = Board { kept: plan, plan, chosen: none, services, clashes, underlined: [] }
   board.choose(choice)
   board
 }
@@ -90,7 +94,7 @@ pub fn Board.choose(edit self, choice: Size?) {
   if choice == @chosen { return }
 
   if choice is some(index) and index < @plan.runs.size {
-    @underlined = fitting_starts(@plan.runs, index)
+    @underlined = fitting_starts(@plan.runs, @services, index)
     @chosen = index
   } else {
     @underlined = []
@@ -139,7 +143,7 @@ pub fn Board.preview(edit self, dial: Dial, wanted: Int) {
   index = @chosen else return
   var draft = @plan
   draft.adjust(index, dial, wanted)
-  proof underlines_are_exact(@plan.runs, index, draft.runs[index].start)
+  proof underlines_are_exact(@plan.runs, @services, index, draft.runs[index].start)
   @show_draft(draft, index)
 }
 
@@ -183,12 +187,13 @@ fn Board.show_draft(edit self, take draft: Plan, index: Size) {
   // Most moves of a pointer stay within one step.
   if draft == @plan { return }
 
-  @clashes = find_clashes(draft.runs)
-  @underlined = fitting_starts(draft.runs, index)
+  @clashes = find_clashes(draft.runs, @services)
+  @underlined = fitting_starts(draft.runs, @services, index)
   @plan = draft
 }
 
-pub fn Board.aim_at(edit self, target: Service) {
+pub fn Board.aim_at(edit self, target: ServiceId) {
+  require @plan.system.has(target)
   claim if old @chosen is some(index) {
     @kept.runs[index] == Run { ..(old @plan).runs[index], target }
   }

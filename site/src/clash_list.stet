@@ -36,7 +36,7 @@ pub view ClashLink() {
 
 view ClashCard(clash: Clash, nearest_fits: List<Stepped?>) {
   <li class="clash-card">
-    <h3>{clash.service.label} <span>"{clash.duration()} min"</span></h3>
+    <h3>{clash.service.name} <span>"{clash.duration()} min"</span></h3>
     <p>{wording.clash_sentence(clash, planner.plan.runs)}</p>
     <small>{wording.clash_detail(clash, planner.plan.runs)}</small>
     <dl class="senders" aria-label="What each run sends at the highest point">

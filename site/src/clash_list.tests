@@ -1,8 +1,8 @@
 import json
 import test_tabs { css, open_tab }
-import ./helpers { heavy, hours, names, open_with, other, sentences }
-import ./plan { Plan }
+import ./helpers { heavy, hours, names, on_sample, open_with, other, sentences }
 import ./run { Run }
+import ./sample
 
 with test_tabs
 
@@ -33,7 +33,7 @@ test "one more request a second is" {
 test "a third of a request over, for under a second in the middle of a ramp, is marked" {
   slow = Run { ..heavy, name: "Slow", start: 0, ramp: 60, peak: 700 }
   spike = Run { ..heavy, name: "Spike", start: 15, ramp: 5, peak: 517, hold: 0 }
-  bystander = Run { ..heavy, name: "Bystander", target: :cache, start: 0 }
+  bystander = Run { ..heavy, name: "Bystander", target: sample.cache, start: 0 }
   tab = open_with([slow, bystander, spike])
   expect sentences(tab) == ["Slow and Spike push Database past its ceiling from 22:19 to 22:21."]
   expect tab.texts(css(".clash-card > small")) == ["Up to 751 req/s, which is 1 over."]
@@ -68,7 +68,7 @@ test "runs that were saved under one name are told apart, here or from another t
   tab.click("Start of Heavy")
   expect tab.is_disabled("Undo")
 
-  tab.store(:local, "plan", json.encode(Plan { runs: [other, other] }))
+  tab.store(:local, "plan", json.encode(on_sample([other, other])))
   expect sentences(tab) == ["Other and Other 2 push Database past its ceiling from 22:05 to 22:55."]
 }
 

@@ -2,7 +2,7 @@
 import ./load { Runs, is_over }
 import ./night { Minute }
 import ./run { Run }
-import ./services { Service }
+import ./services { Service, Services }
 
 // An unbroken stretch of minutes, in each of which a service passes its ceiling.
 pub data Clash { service: Service, from: Minute, to: Minute } where from < to
@@ -27,12 +27,12 @@ spec fn sends_during(run: Run, service: Service, minute: Int) -> Bool {
 }
 
 // Every clash of the night, earliest first.
-pub fn find_clashes(runs: Runs) -> List<Clash> {
+pub fn find_clashes(runs: Runs, services: Services) -> List<Clash> {
   // No minute is marked in error,
   claim every clash in result { is_genuine(clash, runs) }
 
   // and none is missed.
-  claim every service: Service { marks_up_to(result, runs, service, night.length) }
+  claim every service in services { marks_up_to(result, runs, service, night.length) }
 
   // Each clash is a whole stretch, and is given once, so its sentence has the right minutes.
   claim every clash in result { is_whole(clash, runs) }
@@ -41,7 +41,7 @@ pub fn find_clashes(runs: Runs) -> List<Clash> {
   claim every i in 1..result.size { result[i - 1].from <= result[i].from }
   claim never panics
 
-  Service.all.flat_map(service => clashes_on(runs, service)).sorted_by(clash => clash.from)
+  services.flat_map(service => clashes_on(runs, service)).sorted_by(clash => clash.from)
 }
 
 fn clashes_on(runs: Runs, service: Service) -> List<Clash> {

@@ -42,7 +42,7 @@ pub fn press(key: KeyEvent) {
 action copy_schedule() {
   skip if running
 
-  if await Clipboard.write(wording.schedule(planner.plan.runs, planner.clashes)) {
+  if await Clipboard.write(wording.schedule(planner.plan, planner.clashes)) {
     toasts.show("The schedule is on your clipboard.")
   } else {
     toasts.show("This browser wouldn't copy the schedule.")
@@ -79,7 +79,10 @@ pub view Toolbar() {
       <menus.MenuItem on.click={planner.start_over(sample_plan)}>
         "Restore the sample night"
       </menus.MenuItem>
-      <menus.MenuItem disabled={@is_empty} on.click={planner.start_over(Plan { runs: [] })}>
+      <menus.MenuItem
+        disabled={@is_empty}
+        on.click={planner.start_over(Plan { system: planner.system, runs: [] })}
+      >
         "Remove every run"
       </menus.MenuItem>
     </menus.Menu>

@@ -1,7 +1,6 @@
 import json
 import test_tabs { css, open_tab }
-import ./helpers { heavy, hours, names, open_with, other, pull, sentences }
-import ./plan { Plan }
+import ./helpers { heavy, hours, names, on_sample, open_with, other, pull, sentences }
 import ./run { Run }
 
 with test_tabs
@@ -94,7 +93,7 @@ test "Undo never erases another tab's work" {
 test "a tab that slept through another's change catches up before it's used" {
   tab = open_with([heavy])
   tab.hide()
-  tab.store(:local, "plan", json.encode(Plan { runs: [other] }), is_heard: false)
+  tab.store(:local, "plan", json.encode(on_sample([other])), is_heard: false)
   tab.show()
   tab.click("Add a run")
   expect names(tab) == ["Other", "New run"]

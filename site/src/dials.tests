@@ -1,6 +1,7 @@
 import ./model { Seed }
+import ./sample
 
-const late = Run { name: "Late", target: :search, start: 400, ramp: 10, peak: 500, hold: 35 }
+const late = Run { name: "Late", target: sample.search, start: 400, ramp: 10, peak: 500, hold: 35 }
 
 test "a dial goes to the nearest step" {
   expect Dial.start.turn(late, 62).start == 60
@@ -16,5 +17,5 @@ test "a run stops growing or moving at the ends of the night" {
 }
 
 test "any number at all leaves a dial within its range" (seed: Seed, dial: Dial, wanted: Int) {
-  expect dial.least <= dial.read(dial.turn(seed.run(), wanted)) <= dial.most
+  expect dial.least <= dial.read(dial.turn(seed.run(sample.sample_system), wanted)) <= dial.most
 }

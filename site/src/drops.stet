@@ -4,7 +4,7 @@ import ./fit { fits, fits_on, fitting_starts, room_at }
 import ./load { Runs, is_over, limit, total }
 import ./night { Stepped }
 import ./run { Run, traffic_at }
-import ./services { Service }
+import ./services { Service, Services }
 
 // The runs, once the one at `index` has been dropped at `start`.
 pub fn dropped(runs: Runs, index: Size, start: Stepped) -> Runs {
@@ -20,30 +20,32 @@ pub fn dropped(runs: Runs, index: Size, start: Stepped) -> Runs {
 }
 
 // A start is underlined exactly when no clash would name the run after it's dropped there.
-pub proof fn underlines_are_exact(runs: Runs, index: Size, start: Stepped) {
+pub proof fn underlines_are_exact(runs: Runs, services: Services, index: Size, start: Stepped) {
   require index < runs.size and start <= runs[index].latest_start()
 
   spec after = dropped(runs, index, start)
-  claim fitting_starts(runs, index).has(start)
-    == every clash in find_clashes(after) { not clash.involves(after[index]) }
+  claim fitting_starts(runs, services, index).has(start)
+    == every clash in find_clashes(after, services) { not clash.involves(after[index]) }
 
-  prove every service: Service {
+  prove every service in services {
     fits_on(runs, index, after[index], service) == is_clear_on(after, after[index], service)
   } by {
     fitting_is_being_clear(runs, index, start, service)
   }
 
-  blames_unless_clear(find_clashes(after), after, after[index])
+  blames_unless_clear(find_clashes(after, services), after, services, after[index])
 }
 
 // A run's underlines don't shift as it's moved, so one that she aims for is there when she arrives.
-pub proof fn underlines_stay_put(runs: Runs, index: Size, start: Stepped) {
+pub proof fn underlines_stay_put(runs: Runs, services: Services, index: Size, start: Stepped) {
   require index < runs.size and start <= runs[index].latest_start()
 
   spec after = dropped(runs, index, start)
-  claim every other: Stepped { fits(after, index, other) == fits(runs, index, other) }
+  claim every other: Stepped {
+    fits(after, services, index, other) == fits(runs, services, index, other)
+  }
 
-  prove every service: Service {
+  prove every service in services {
     every minute in 0..=night.length {
       room_at(after, index, service, minute) == room_at(runs, index, service, minute)
     }
@@ -71,9 +73,9 @@ proof fn fitting_is_being_clear(runs: Runs, index: Size, start: Stepped, service
   }
 }
 
-proof fn blames_unless_clear(clashes: [Clash], runs: Runs, run: Run) {
+proof fn blames_unless_clear(clashes: [Clash], runs: Runs, services: Services, run: Run) {
   require every clash in clashes { is_genuine(clash, runs) }
-  require every service: Service { marks_up_to(clashes, runs, service, night.length) }
+  require every service in services { marks_up_to(clashes, runs, service, night.length) }
   claim (every clash in clashes { not clash.involves(run) })
-    == every service: Service { is_clear_on(runs, run, service) }
+    == every service in services { is_clear_on(runs, run, service) }
 }

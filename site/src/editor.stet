@@ -3,7 +3,6 @@ import icons { Icon }
 import ./dials { Dial }
 import ./planner
 import ./run { Run }
-import ./services { Service }
 import ./wording
 
 const max_typed_length = 40
@@ -57,7 +56,7 @@ view NameAndTarget(run: Run) {
     />
     <span aria-hidden="true">"aimed at"</span>
     <select aria-label="Aimed at" value={run.target} on.change={planner.aim_at(value)}>
-      for service in Service.all { <option value={service.name}>{service.label}</option> }
+      for service in planner.services { <option value={service.id}>{service.name}</option> }
     </select>
   </div>
 }
@@ -85,7 +84,7 @@ view FitSummary(run: Run) {
     >
       <Icon name={icons.chevron_right}/>
     </button>
-    <p>{wording.fit_sentence(run, planner.underlined)}</p>
+    <p>{wording.fit_sentence(run, planner.services, planner.underlined)}</p>
   </div>
 }
 

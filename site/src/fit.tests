@@ -1,39 +1,54 @@
 import ./clashes { find_clashes }
 import ./drops { dropped }
-import ./model { Seed }
+import ./helpers { sample_services }
+import ./model { Seed, SystemSeed }
+import ./sample
+import ./services { services_of }
 
-const heavy = Run { name: "Heavy", target: :database, start: 200, ramp: 10, peak: 750, hold: 40 }
+const heavy = Run {
+  name: "Heavy",
+  target: sample.database,
+  start: 200,
+  ramp: 10,
+  peak: 750,
+  hold: 40,
+}
 
 fn steps_between(first: Stepped, last: Stepped) -> List<Stepped> {
   List.filled_by((last - first) / 5 + 1, i => first + 5 * i)
 }
 
 test "a run that's alone fits wherever it ends by morning" {
-  expect fitting_starts([heavy], 0) == steps_between(0, 420)
+  expect fitting_starts([heavy], sample_services, 0) == steps_between(0, 420)
 }
 
 test "a run that passes a ceiling by itself fits nowhere" {
-  expect fitting_starts([Run { ..heavy, peak: 751 }], 0) == []
+  expect fitting_starts([Run { ..heavy, peak: 751 }], sample_services, 0) == []
 }
 
 test "one run may climb while another falls" {
-  expect fitting_starts([heavy, heavy], 1) == steps_between(0, 150) + steps_between(250, 420)
+  expect fitting_starts([heavy, heavy], sample_services, 1)
+    == steps_between(0, 150) + steps_between(250, 420)
 }
 
 test "a clash between others only keeps out a run that reaches its service" {
   tiny = Run { ..heavy, peak: 10 }
-  expect fitting_starts([heavy, heavy, tiny], 2) == steps_between(0, 145) + steps_between(255, 420)
-  expect fitting_starts([heavy, heavy, Run { ..tiny, target: :cache }], 2) == steps_between(0, 420)
+  expect fitting_starts([heavy, heavy, tiny], sample_services, 2)
+    == steps_between(0, 145) + steps_between(255, 420)
+  expect fitting_starts([heavy, heavy, Run { ..tiny, target: sample.cache }], sample_services, 2)
+    == steps_between(0, 420)
 }
 
 test "a start fits exactly when dropping the run there leaves it out of every clash" (
   seeds: [Seed; 4],
+  system_seed: SystemSeed?,
 ) {
-  runs = model.runs_from(seeds)
-  fitting = fitting_starts(runs, 0)
+  system = system_seed?.system() else sample.sample_system
+  (runs, all) = (model.runs_from(seeds, system), services_of(system))
+  fitting = fitting_starts(runs, all, 0)
   expect fitting == fitting.sorted()
   for start in steps_between(0, runs[0].latest_start()) {
     after = dropped(runs, 0, start)
-    expect fitting.has(start) == not find_clashes(after).any(clash => clash.involves(after[0]))
+    expect fitting.has(start) == not find_clashes(after, all).any(clash => clash.involves(after[0]))
   }
 }

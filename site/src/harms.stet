@@ -1,4 +1,5 @@
 // Things that would cost an engineer her night, and the proofs that they can't happen.
+import ./calls { whole_share }
 import ./clashes { Clash, find_clashes }
 import ./drops { dropped }
 import ./fit { fits_on, fitting_starts }
@@ -6,18 +7,22 @@ import ./instants { is_over_at, no_instant_is_missed }
 import ./load { Runs, is_over, limit, total }
 import ./night { Minute, Stepped }
 import ./run { Run, traffic_at }
-import ./services { Service, share, whole_share }
+import ./services { Service, Services, share }
 
 // She's never told that a night is clear when a service would be overloaded at some instant.
 pub proof fn a_clear_night_is_safe(
   runs: Runs,
+  services: Services,
   service: Service,
   minute: Minute,
   part: Int,
   parts: Int,
 ) {
+  require services.has(service)
   require minute < night.length and 0 <= part <= parts and parts > 0
-  claim if find_clashes(runs).is_empty() { not is_over_at(runs, service, minute, part, parts) }
+  claim if find_clashes(runs, services).is_empty() {
+    not is_over_at(runs, service, minute, part, parts)
+  }
 
   no_instant_is_missed(runs, service, minute, part, parts)
 }
@@ -26,12 +31,14 @@ pub proof fn a_clear_night_is_safe(
 // after the drop, it was at least as far over before.
 pub proof fn a_drop_makes_nothing_worse(
   runs: Runs,
+  services: Services,
   index: Size,
   start: Stepped,
   service: Service,
   minute: Minute,
 ) {
-  require index < runs.size and fitting_starts(runs, index).has(start)
+  require services.has(service)
+  require index < runs.size and fitting_starts(runs, services, index).has(start)
 
   spec after = total(dropped(runs, index, start), service, minute)
   claim after <= limit(service) or after <= total(runs, service, minute)
@@ -43,8 +50,9 @@ pub proof fn a_drop_makes_nothing_worse(
 
 // The units never shift a ceiling. In the figures that she reads, a run that's alone is in a clash
 // just when some service's share of its peak is more than that service's ceiling.
-pub proof fn a_ceiling_means_what_it_says(run: Run, service: Service) {
-  claim find_clashes([run]).any(clash => clash.service == service)
+pub proof fn a_ceiling_means_what_it_says(run: Run, services: Services, service: Service) {
+  require services.has(service)
+  claim find_clashes([run], services).any(clash => clash.service == service)
     == (run.peak * share(run.target, service) > service.ceiling * whole_share)
 
   spec top = run.slope(service) * run.ramp
@@ -55,12 +63,12 @@ pub proof fn a_ceiling_means_what_it_says(run: Run, service: Service) {
 }
 
 // She's never shown a clash that has no run to move.
-pub proof fn every_clash_names_a_run(runs: Runs) {
-  claim every clash in find_clashes(runs) {
+pub proof fn every_clash_names_a_run(runs: Runs, services: Services) {
+  claim every clash in find_clashes(runs, services) {
     any run in runs { clash.involves(run) }
   }
 
-  prove every clash in find_clashes(runs) {
+  prove every clash in find_clashes(runs, services) {
     any run in runs { clash.involves(run) }
   } by {
     some_run_sends(runs, clash)

@@ -1,13 +1,16 @@
 import json
 import test_tabs { BrowserTab, css, open_blank_tab }
+import ./calls { ServiceId }
 import ./load { Runs }
 import ./plan { Plan }
 import ./run { Run }
+import ./sample
+import ./services { Service, services_of }
 
 // It takes the database exactly to its ceiling, from 01:30 to 02:10.
 pub const heavy = Run {
   name: "Heavy",
-  target: :database,
+  target: sample.database,
   start: 200,
   ramp: 10,
   peak: 750,
@@ -16,9 +19,17 @@ pub const heavy = Run {
 
 pub const other = Run { ..heavy, name: "Other", start: 0 }
 
-pub fn open_with(runs: Runs) -> BrowserTab {
+pub const sample_services = services_of(sample.sample_system)
+
+pub fn sample_service(id: ServiceId) -> Service { sample_services[id] }
+
+pub fn on_sample(runs: Runs) -> Plan { Plan { system: sample.sample_system, runs } }
+
+pub fn open_with(runs: Runs) -> BrowserTab { open_plan(on_sample(runs)) }
+
+pub fn open_plan(plan: Plan) -> BrowserTab {
   tab = open_blank_tab()
-  tab.store(:local, "plan", json.encode(Plan { runs }))
+  tab.store(:local, "plan", json.encode(plan))
   tab.visit("/")
   tab
 }

@@ -1,7 +1,6 @@
 // These move the focus only with Tab, as someone with no mouse has to. `press_in` would jump there.
 import test_tabs { BrowserTab, css, open_tab, role }
-import ./helpers { names }
-import ./services { Service }
+import ./helpers { names, sample_services }
 
 with test_tabs
 
@@ -58,9 +57,9 @@ test "whatever pointing at a strip shows, the keys can show too" {
   tab.type("Minute to read", "{minute}")
   by_keys = tab.texts(css(".timeline"))
 
-  for service in Service.all {
+  for service in sample_services {
     tab.click(css("h1"))
-    track = css("#service-{service.name} .track")
+    track = css("#service-{service.id} .track")
     width = tab.bounding_box(track).width
     tab.point_at(track, min(width * F64(minute) / 480.0, width - 0.6), 5.0)
     expect tab.texts(css(".timeline")) == by_keys

@@ -47,7 +47,8 @@ view Lane(index: Size, run: Run) {
     >
       <strong>{run.name}</strong>
       <small>
-        "{run.target.label} · " <span class="span">{night.span(run.start, run.end())}</span>
+        "{planner.target_of(run).name} · "
+        <span class="span">{night.span(run.start, run.end())}</span>
       </small>
     </button>
     <div class="track">

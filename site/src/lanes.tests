@@ -1,6 +1,7 @@
 import test_tabs { css, open_tab }
 import ./helpers { heavy, open_with }
 import ./run { Run }
+import ./sample
 
 with test_tabs
 
@@ -35,7 +36,10 @@ test "a run lines up with the hours above it" {
 }
 
 test "a run that's only going on at the time of a clash isn't colored" {
-  tab = open_with([Run { ..heavy, peak: 800 }, Run { ..heavy, name: "Bystander", target: :cache }])
+  tab = open_with([
+    Run { ..heavy, peak: 800 },
+    Run { ..heavy, name: "Bystander", target: sample.cache },
+  ])
   expect tab.count(css(".lane:nth-child(1) .clash-part")) == 1
   expect tab.count(css(".lane:nth-child(2) .clash-part")) == 0
 }

@@ -9,10 +9,10 @@ pub const max_runs = 16
 pub type Runs = List<Run> where it.size <= max_runs
 
 // A service's ceiling, in units of traffic.
-pub fn limit(service: Service) -> Int { service.ceiling * units_per_request }
+pub fn limit(service: Service) -> i128 { i128(service.ceiling) * units_per_request }
 
 // What `service` gets from all the runs at the moment when `minute` begins.
-pub fn total(runs: Runs, service: Service, minute: Int) -> Int {
+pub fn total(runs: Runs, service: Service, minute: Int) -> i128 {
   claim result == total_at(runs, service, minute, 1) and result >= 0
 
   runs.sum(run => run.traffic(service, minute))
@@ -45,6 +45,6 @@ pub fn highest_point(runs: Runs, service: Service, from: Int, to: Int) -> Int {
     else panic("both ends are always among the corners")
 }
 
-pub fn highest(runs: Runs, service: Service, from: Int, to: Int) -> Int {
+pub fn highest(runs: Runs, service: Service, from: Int, to: Int) -> i128 {
   total(runs, service, highest_point(runs, service, from, to))
 }

@@ -1,24 +1,25 @@
-// A slow, plain model for the tests to compare with, and a way to generate busy nights. The model
-// follows each call one by one, in floating point, and shares only the tables with the real code.
+// A slow, plain model for the tests to compare with, and ways to generate systems and busy nights.
+// The model follows each call one by one, in exact fractions, and shares no sums with the real
+// code.
 import ./calls { Call, ServiceId }
-import ./system { Entry, System }
 import ./load { Runs, max_runs }
 import ./night
 import ./run { Run }
-import ./services { Service, percent_passed }
+import ./system { Entry, System }
 
 // Any values at all make a valid run.
-pub data Seed { target: Service, start: u8, ramp: u8, peak: u8, hold: u8 }
+pub data Seed { target: u8, start: u8, ramp: u8, peak: u8, hold: u8 }
 
-pub fn Seed.run(self) -> Run {
+pub fn Seed.run(self, system: System) -> Run {
   ramp = 5 + 5 * (Int(@ramp) % 12)
   hold = 5 * (Int(@hold) % 49)
   start = min(5 * (Int(@start) % 96), night.length - 2 * ramp - hold)
-  Run { name: "A run", target: @target, start, ramp, peak: 300 + Int(@peak) * 97 % 1201, hold }
+  target = system.entries[Int(@target) % system.entries.size].id
+  Run { name: "A run", target, start, ramp, peak: 300 + Int(@peak) * 97 % 1201, hold }
 }
 
-pub fn runs_from(seeds: [Seed]) -> Runs {
-  seeds[..min(seeds.size, max_runs)].map(seed => seed.run())
+pub fn runs_from(seeds: [Seed], system: System) -> Runs {
+  seeds[..min(seeds.size, max_runs)].map(seed => seed.run(system))
 }
 
 // Any values at all make a valid system, since a call that would break a rule is left out.
@@ -39,7 +40,10 @@ pub fn SystemSeed.system(self) -> System {
       callee: id_at((Int(callee) + i) % size),
       percent: 1 + (60 + Int(percent) * 37) % 500,
     }
-    if system.calls.size < 24 { system = System.of(entries, system.calls + [call]) else continue }
+
+    if system.calls.size < 24 {
+      system = System.of(entries, system.calls + [call]) else continue
+    }
   }
 
   system
@@ -48,32 +52,41 @@ pub fn SystemSeed.system(self) -> System {
 // Ids aren't in order once services have been removed.
 fn id_at(position: Int) -> ServiceId { (5 * position + 3) % 12 }
 
-fn sent(run: Run, second: Int) -> F64 {
-  ramp = F64(60 * run.ramp)
-  elapsed = F64(second - 60 * run.start)
-  rise = (elapsed / ramp).clamp(0.0, 1.0)
-  fall = ((elapsed - ramp - F64(60 * run.hold)) / ramp).clamp(0.0, 1.0)
-  F64(run.peak) * (rise - fall)
+// One request a second. It's 12! times 300 for the ramps' seconds, and 100 for each of four calls.
+const one: i128 = 479_001_600 * 300 * 100_000_000
+
+fn divide_exactly(amount: i128, by: Int) -> i128 {
+  if amount % by != 0 { panic("the model would have to round") }
+  amount / by
 }
 
-// The requests a second that `service` gets from a run, this many seconds into the night.
-pub fn received(run: Run, service: Service, second: Int) -> F64 {
-  var requests = if service == run.target { sent(run, second) } else { 0.0 }
-  for caller in Service.all {
-    percent = percent_passed(caller, service)
-    if percent > 0 {
-      requests += received(run, caller, second) * F64(percent) / 100.0
+fn sent(run: Run, second: Int) -> i128 {
+  ramp = 60 * run.ramp
+  elapsed = second - 60 * run.start
+  rise = elapsed.clamp(0, ramp)
+  fall = (elapsed - ramp - 60 * run.hold).clamp(0, ramp)
+  if rise == fall { 0 } else { divide_exactly(one * run.peak * (rise - fall), ramp) }
+}
+
+// What a service receives, at every 20 seconds of the night.
+fn received(runs: [Run], system: System, service: ServiceId) -> List<i128> {
+  aimed = runs.filter(run => run.target == service)
+  var amounts = List.filled_by(3 * night.length + 1, i => aimed.sum(run => sent(run, 20 * i)))
+  for call in system.calls {
+    if call.callee != service { continue }
+    for i, amount in received(runs, system, call.caller) {
+      if amount > 0 { amounts[i] += divide_exactly(amount * call.percent, 100) }
     }
   }
 
-  requests
+  amounts
 }
 
-// Looks every 20 seconds. The margin is above the floats' error, and below one unit of traffic.
-pub fn passes_ceiling(runs: [Run], service: Service, minute: Int) -> Bool {
-  [0, 20, 40, 60].any(second => {
-    var requests = 0.0
-    for run in runs { requests += received(run, service, 60 * minute + second) }
-    requests > F64(service.ceiling) + 1e-10
-  })
+// Whether a service passes its ceiling, in each minute of the night.
+pub fn minutes_over(runs: [Run], system: System, service: Entry) -> List<Bool> {
+  (amounts, ceiling) = (received(runs, system, service.id), one * service.ceiling)
+  List.filled_by(
+    night.length,
+    minute => amounts[3 * minute..3 * minute + 4].any(it => it > ceiling),
+  )
 }

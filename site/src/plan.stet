@@ -8,14 +8,27 @@ import ./fit { fits, fitting_starts, is_nearest_fit }
 import ./load { Runs, max_runs }
 import ./naming { are_named_apart, free_name, is_blank, is_taken, or_unnamed }
 import ./night { Stepped }
+import ./plan_v1 { PlanV1 }
 import ./run { Run }
+import ./sample { sample_system }
+import ./services { Services, services_of }
+import ./system { System }
 
-pub data Plan { runs: Runs }
+pub data Plan { system: System, runs: Runs } where every run in runs { system.has(run.target) }
 
-pub Plan is Json
+pub Plan is Json {
+  is_saved = true
+  version = 2
+  fn upgrade(take old: PlanV1) -> Plan {
+    Plan { system: sample_system, runs: old.runs.map(run => run.on_sample_system()) }
+  }
+}
+
+pub fn Plan.services(self) -> Services { services_of(@system) }
 
 pub spec fn Plan.differs_only_at(self, before: Plan, index: Size) -> Bool {
-  @runs.size == before.runs.size
+  @system == before.system
+    and @runs.size == before.runs.size
     and every other in 0..@runs.size { other == index or @runs[other] == before.runs[other] }
 }
 
@@ -35,16 +48,16 @@ pub fn Plan.adjust(edit self, index: Size, dial: Dial, wanted: Int) {
 // The fitting start that's closest to the run's own, or the earlier of two that are as close.
 pub fn Plan.nearest_fit(self, index: Size) -> Stepped? {
   require index < @runs.size
-  claim (result is none) == fitting_starts(@runs, index).is_empty()
-  claim if result is some(start) { fitting_starts(@runs, index).has(start) }
-  claim if result is some(start) { is_nearest_fit(@runs, index, start) }
+  claim (result is none) == fitting_starts(@runs, @services(), index).is_empty()
+  claim if result is some(start) { fitting_starts(@runs, @services(), index).has(start) }
+  claim if result is some(start) { is_nearest_fit(@runs, @services(), index, start) }
 
-  fitting_starts(@runs, index).min_by(start => (start - @runs[index].start).abs())
+  fitting_starts(@runs, @services(), index).min_by(start => (start - @runs[index].start).abs())
 }
 
 // The last in the list of the runs that cause the night's first clash.
 pub fn Plan.first_to_move(self) -> Size? {
-  clashes = find_clashes(@runs)
+  clashes = find_clashes(@runs, @services())
   clash = try clashes.first()
   @runs.find_last_where(run => clash.involves(run))
 }
@@ -64,10 +77,10 @@ pub fn Plan.add(edit self, run: Run) {
   claim if are_named_apart(old @runs) { are_named_apart(@runs) }
 
   // If the new plan has any underline for it, it's on the one that's nearest to where it asked for.
-  claim if fitting_starts(@runs, added).is_empty() { @runs[added].start == run.start }
+  claim if fitting_starts(@runs, @services(), added).is_empty() { @runs[added].start == run.start }
   claim every start: Stepped {
-    if fits(@runs, added, start) {
-      fits(@runs, added, @runs[added].start)
+    if fits(@runs, @services(), added, start) {
+      fits(@runs, @services(), added, @runs[added].start)
         and (@runs[added].start - run.start).abs() <= (start - run.start).abs()
     }
   }
@@ -75,7 +88,7 @@ pub fn Plan.add(edit self, run: Run) {
   index = @runs.size
   @runs.push(Run { ..run, name: free_name(or_unnamed(run.name), @runs, index) })
   if @nearest_fit(index) is some(start) {
-    proof underlines_stay_put(@runs, index, start)
+    proof underlines_stay_put(@runs, @services(), index, start)
     @adjust(index, :start, start)
   }
 }
@@ -113,10 +126,11 @@ pub fn Plan.named_apart(self) -> Plan {
     }
   }
 
-  Plan { runs }
+  Plan { ..self, runs }
 }
 
 pub spec fn Plan.differs_only_in_names(self, before: Plan) -> Bool {
-  @runs.size == before.runs.size
+  @system == before.system
+    and @runs.size == before.runs.size
     and every i in 0..@runs.size { @runs[i] == Run { ..before.runs[i], name: @runs[i].name } }
 }

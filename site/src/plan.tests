@@ -1,35 +1,36 @@
 import ./clashes { Clash, find_clashes }
+import ./helpers { on_sample, sample_service, sample_services }
 import ./sample { new_run, sample_plan }
 
 test "the sample has a long clash and a brief one, and two moves clear it" {
   var plan = sample_plan
-  expect find_clashes(plan.runs) == [
-    Clash { service: :database, from: 112, to: 158 },
-    Clash { service: :catalog, from: 232, to: 241 },
+  expect find_clashes(plan.runs, sample_services) == [
+    Clash { service: sample_service(sample.database), from: 112, to: 158 },
+    Clash { service: sample_service(sample.catalog), from: 232, to: 241 },
   ]
   for index in [1, 3] {
     plan.adjust(index, :start, plan.nearest_fit(index) else panic("no fit"))
   }
 
-  expect find_clashes(plan.runs) == []
+  expect find_clashes(plan.runs, sample_services) == []
 }
 
 test "the nearest fit may be either way or where the run is, and a tie goes to the earlier" {
   // Another run like this one fits up to minute 165, and from minute 235.
   fixed = Run { ..new_run, start: 200 }
   for (start, nearest) in [(100, 100), (195, 165), (200, 165), (205, 235)] {
-    expect Plan { runs: [fixed, Run { ..new_run, start }] }.nearest_fit(1) == nearest
+    expect on_sample([fixed, Run { ..new_run, start }]).nearest_fit(1) == nearest
   }
 }
 
 test "a run is added at the nearest start that fits, under a name of its own" {
-  var plan = Plan { runs: [new_run] }
+  var plan = on_sample([new_run])
   plan.add(new_run)
   expect plan.runs == [new_run, Run { ..new_run, name: "New run 2", start: 35 }]
 }
 
 test "a run that fits nowhere is added where it is" {
-  var plan = Plan { runs: [] }
+  var plan = on_sample([])
   huge = Run { ..new_run, start: 50, peak: 1500 }
   plan.add(huge)
   expect plan.runs == [huge]
@@ -52,7 +53,7 @@ test "names that differ only in the spaces inside them count as the same" {
 }
 
 fn mended(names: [Str]) -> List<Text> {
-  Plan { runs: names.map(name => Run { ..new_run, name }) }.named_apart().runs.map(run => run.name)
+  on_sample(names.map(name => Run { ..new_run, name })).named_apart().runs.map(run => run.name)
 }
 
 test "in a saved plan, only a name that's blank or repeats an earlier one is changed" {
@@ -63,8 +64,8 @@ test "in a saved plan, only a name that's blank or repeats an earlier one is cha
 }
 
 test "a saved run that goes past morning is refused" {
-  saved = json.encode(Plan { runs: [new_run] })
-  expect json.try_decode<Plan>(saved) == Plan { runs: [new_run] }
+  saved = json.encode(on_sample([new_run]))
+  expect json.try_decode<Plan>(saved) == on_sample([new_run])
   expect json.try_decode<Plan>(saved.replace(`"start":0`, `"start":425`)) is none
 }
 

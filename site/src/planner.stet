@@ -2,6 +2,7 @@
 import storage
 import extra/undo { History }
 import ./board { Board }
+import ./calls { ServiceId }
 import ./dials { Dial }
 import ./grip { Grip }
 import ./plan { Plan }
@@ -23,6 +24,8 @@ pub live is_saved_plan_unreadable = @saved.is_unreadable
 pub live can_undo = @history.can_undo()
 pub live can_redo = @history.can_redo()
 pub live plan = @board.plan
+pub live system = @board.plan.system
+pub live services = @board.services
 pub live chosen = @board.chosen
 pub live chosen_run: Run? = @chosen.map(index => @plan.runs[index])
 pub live clashes = @board.clashes
@@ -30,6 +33,10 @@ pub live underlined = @board.underlined
 
 // Every finished change is saved, and no draft is.
 tested claim @board.kept == @saved.value.named_apart()
+
+pub fn target_of(run: Run) -> Service {
+  @services.first_where(service => service.id == run.target) else panic("a run's target exists")
+}
 
 pub fn choose(index: Size?) { change(it => it.choose(index)) }
 
@@ -49,7 +56,7 @@ pub fn finish_typing() {
   if @board.grip is none { keep_draft() }
 }
 
-pub fn aim_at(target: Service) { change(it => it.aim_at(target)) }
+pub fn aim_at(target: ServiceId) { change(it => it.aim_at(target)) }
 
 pub fn move_to_nearest_fit() {
   index = @chosen else return

@@ -3,10 +3,13 @@ import json
 import test_tabs { BrowserTab, css }
 import ./clashes { find_clashes }
 import ./fit { fitting_starts }
-import ./helpers { heavy, hours, names, open_with, other, pull, sentences }
+import ./helpers {
+  heavy, hours, names, on_sample, open_with, other, pull, sample_services, sentences,
+}
 import ./load { Runs }
 import ./model { Seed }
 import ./night
+import ./sample
 
 with test_tabs
 
@@ -14,7 +17,7 @@ type Step =
   | pick(u8)
   | click_underline(u8)
   | set_peak(u8)
-  | aim(Service)
+  | aim(u8)
   | delete
   | escape
   | take_back
@@ -39,7 +42,7 @@ fn take_step(step: Step, tab: BrowserTab, edit expected: Expected) {
     }
     :click_underline(number) => {
       index = expected.choice else return
-      starts = fitting_starts(runs, index)
+      starts = fitting_starts(runs, sample_services, index)
       if starts.is_empty() { return }
       runs[index].start = starts[Int(number) % starts.size]
       tab.click("Start at {night.clock(runs[index].start)}")
@@ -54,10 +57,11 @@ fn take_step(step: Step, tab: BrowserTab, edit expected: Expected) {
       if peak != (runs[index].peak + 5) / 10 * 10 { runs[index].peak = peak }
       expected.change_to(runs)
     }
-    :aim(target) => {
+    :aim(number) => {
       index = expected.choice else return
-      runs[index].target = target
-      tab.type("Aimed at", target.label)
+      target = sample_services[Int(number) % sample_services.size]
+      runs[index].target = target.id
+      tab.type("Aimed at", target.name)
       expected.change_to(runs)
     }
     :delete => {
@@ -78,7 +82,7 @@ fn take_step(step: Step, tab: BrowserTab, edit expected: Expected) {
     }
     :other_tab_reverses => if runs.size > 1 {
       runs.reverse()
-      tab.store(:local, "plan", json.encode(Plan { runs }))
+      tab.store(:local, "plan", json.encode(on_sample(runs)))
       expected = Expected { runs }
     }
   }
@@ -86,27 +90,28 @@ fn take_step(step: Step, tab: BrowserTab, edit expected: Expected) {
 
 fn expect_shown(tab: BrowserTab, expected: Expected) {
   runs = expected.runs
-  expect tab.stored(:local, "plan") == json.encode(Plan { runs })
+  expect tab.stored(:local, "plan") == json.encode(on_sample(runs))
   expect tab.is_disabled("Undo") == expected.earlier.is_empty()
   expect names(tab) == runs.map(run => run.name)
   expect hours(tab) == runs.map(run => night.span(run.start, run.end()))
   if expected.choice is some(index) {
     expect tab.texts(css(".lane.chosen strong")) == [runs[index].name]
-    expect helpers.underlined(tab) == fitting_starts(runs, index).map(start => night.clock(start))
+    expect helpers.underlined(tab)
+      == fitting_starts(runs, sample_services, index).map(start => night.clock(start))
   } else {
     expect tab.count(css(".chosen, .underline")) == 0
   }
 
-  found = find_clashes(runs)
+  found = find_clashes(runs, sample_services)
   said = sentences(tab)
   expect said.size == found.size and tab.count(css(".clash-band")) == found.size
   for i, clash in found {
     minutes = "from {night.clock(clash.from)} to {night.clock(clash.to)}."
-    expect said[i].ends_with("{clash.service.label} past its ceiling {minutes}")
+    expect said[i].ends_with("{clash.service.name} past its ceiling {minutes}")
     for run in runs { expect said[i].contains(run.name) == clash.involves(run) }
 
     band = ".clash-band[x='{clash.from}'][width='{clash.to - clash.from}']"
-    expect tab.count(css("#service-{clash.service.name} {band}")) == 1
+    expect tab.count(css("#service-{clash.service.id} {band}")) == 1
   }
 
   for i, run in runs {
@@ -120,7 +125,8 @@ test "after any steps, the page shows and saves what a plain list holds" (
   steps: [Step; 10],
 ) {
   set_time_limit(120s)
-  runs = List.filled_by(seeds.size, i => Run { ..seeds[i].run(), name: "Run {i}" })
+  runs =
+    List.filled_by(seeds.size, i => Run { ..seeds[i].run(sample.sample_system), name: "Run {i}" })
   tab = open_with(runs)
   var expected = Expected { runs }
   take_step(:pick(0), tab, edit expected)
@@ -134,7 +140,7 @@ test "a drag isn't saved until it's dropped, and its marks go if it's given up" 
   tab = open_with([heavy, other])
   pull(tab, "Start of Other", minutes: 180)
   expect sentences(tab).size == 1
-  expect tab.stored(:local, "plan") == json.encode(Plan { runs: [heavy, other] })
+  expect tab.stored(:local, "plan") == json.encode(on_sample([heavy, other]))
   tab.press("escape")
   expect_shown(tab, Expected { runs: [heavy, other], choice: 1 })
 }

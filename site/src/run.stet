@@ -1,7 +1,8 @@
 // One load test. Its traffic climbs evenly to a peak, holds there, and falls as it climbed.
 import json { Json }
+import ./calls { ServiceId, max_share, whole_share }
 import ./night { Stepped }
-import ./services { Service, share, whole_share }
+import ./services { Service, share }
 
 pub const max_ramp = 60
 pub const max_hold = 240
@@ -14,7 +15,7 @@ pub type Hold = Int where 0 <= it <= max_hold and it % night.step == 0
 // In requests a second.
 pub type Peak = Int where min_peak <= it <= max_peak
 
-pub data Run { name: Text, target: Service, start: Stepped, ramp: Ramp, peak: Peak, hold: Hold }
+pub data Run { name: Text, target: ServiceId, start: Stepped, ramp: Ramp, peak: Peak, hold: Hold }
   where start + 2 * ramp + hold <= night.length
 
 pub Run is Json
@@ -27,15 +28,16 @@ const ramp_multiple = 138_600
 // ceiling can't be taken for one that passes it.
 pub const units_per_request = whole_share * ramp_multiple
 
-pub type Traffic = Int where 0 <= it <= max_peak * units_per_request
+// Calls can multiply traffic until it no longer fits in 64 bits.
+pub type Traffic = i128 where 0 <= it <= max_peak * ramp_multiple * max_share
 
 // Traffic in requests a second. It's rounded up, so a total that passes a ceiling reads as more.
-pub fn requests(traffic: Int) -> Int {
+pub fn requests(traffic: i128) -> Int {
   claim every ceiling: Size {
     (result > ceiling) == (traffic > ceiling * units_per_request)
   }
 
-  traffic.ceil_div(units_per_request)
+  Int((traffic + units_per_request - 1).floor_div(units_per_request))
 }
 
 pub fn Run.duration(self) -> Int { 2 * @ramp + @hold }
@@ -66,13 +68,13 @@ pub fn Run.starting_at(self, start: Stepped) -> Run {
 pub fn Run.reaches(self, service: Service) -> Bool { share(@target, service) > 0 }
 
 // How much more traffic `service` gets from this run with each minute of its ramp.
-pub fn Run.slope(self, service: Service) -> Int {
+pub fn Run.slope(self, service: Service) -> Traffic {
   // A whole ramp comes to exactly the service's share of the peak.
   claim result * @ramp * whole_share == @peak * share(@target, service) * units_per_request
   claim result >= 0 and (result > 0) == @reaches(service)
 
   prove (ramp_multiple / @ramp) * @ramp == ramp_multiple
-  @peak * share(@target, service) * (ramp_multiple / @ramp)
+  i128(share(@target, service)) * (@peak * (ramp_multiple / @ramp))
 }
 
 // What `service` gets from this run at the moment when `minute` begins.

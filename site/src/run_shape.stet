@@ -95,16 +95,18 @@ fn adjustment_for(key: KeyEvent, run: Run) -> (Dial, Int)? {
 }
 
 view Profile(run: Run) {
+  live target = planner.target_of(run)
+
   <svg
     class="plot"
     viewBox="{run.start} 0 {run.duration()} {F64(run.peak) / shapes.peak_fraction(run)}"
     preserveAspectRatio="none"
     aria-hidden="true"
   >
-    <polygon class="profile" points={shapes.run_outline(run)}/>
+    <polygon class="profile" points={shapes.run_outline(run, @target)}/>
     for i, clash in planner.clashes key i {
       if clash.involves(run) {
-        <polygon class="clash-part" points={shapes.clashing_part(run, clash)}/>
+        <polygon class="clash-part" points={shapes.clashing_part(run, @target, clash)}/>
       }
     }
   </svg>

@@ -1,9 +1,7 @@
 import json
 import test_tabs { BrowserTab, css, open_tab }
-import ./helpers { heavy, hours, open_with, other, pull, sentences, underlined }
-import ./plan { Plan }
+import ./helpers { heavy, hours, on_sample, open_with, other, pull, sentences, underlined }
 import ./run { Run }
-import ./services { Service }
 
 with test_tabs
 
@@ -83,7 +81,7 @@ test "a finger never moves the run that another has taken" {
 test "a change from another tab ends a drag" {
   tab = open_with([heavy, other])
   pull(tab, "Start of Heavy", minutes: 60)
-  tab.store(:local, "plan", json.encode(Plan { runs: [other] }))
+  tab.store(:local, "plan", json.encode(on_sample([other])))
   tab.point_at(css(".lane .track"), 500.0, 5.0)
   tab.pointer_up()
   expect hours(tab) == ["22:00–23:00"]
@@ -106,7 +104,7 @@ test "the keys move the run that has the focus" {
 test "a run is dragged through a full night" {
   runs = List.filled_by(16, i => Run {
     name: "Run {i}",
-    target: Service.all[i % 3],
+    target: i % 3,
     start: 20 * i,
     ramp: 35,
     peak: 400,

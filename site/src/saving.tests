@@ -1,6 +1,6 @@
 import json
-import test_tabs { BrowserTab, open_blank_tab, role }
-import ./helpers { heavy, hours, names, other }
+import test_tabs { BrowserTab, css, open_blank_tab, role }
+import ./helpers { heavy, hours, names, on_sample, other, sample_services }
 import ./night
 import ./plan { Plan }
 
@@ -18,7 +18,7 @@ fn says_unreadable(tab: BrowserTab) -> Bool {
 }
 
 test "she's told if the sample stands in for her plan, until she changes it" {
-  unreadable = json.encode(Plan { runs: [heavy, other] }).replace("750", "1750")
+  unreadable = json.encode(on_sample([heavy, other])).replace("750", "1750")
   tab = open_saved(unreadable)
   expect names(tab).size == 5 and says_unreadable(tab)
   tab.click("Add a run")
@@ -26,10 +26,10 @@ test "she's told if the sample stands in for her plan, until she changes it" {
 }
 
 test "whatever is saved, the page shows it or says that it can't, and leaves it as it is" (
-  at: u8,
+  at: u16,
   lost: u8,
 ) {
-  whole = json.encode(Plan { runs: [heavy, other] })
+  whole = json.encode(on_sample([heavy, other]))
   from = Int(at) % whole.size
   text = "{whole.first_bytes(from)}{whole[min(from + Int(lost) % 4, whole.size)..]}"
   tab = open_saved(text)
@@ -42,4 +42,26 @@ test "whatever is saved, the page shows it or says that it can't, and leaves it 
 
   tab.reload()
   expect tab.stored(:local, "plan") == text
+}
+
+test "a plan that was saved before systems could be edited opens on the sample system" {
+  service = sample_services[each(0..7)].name
+  run = `{"name":"Old","target":"TARGET","start":200,"ramp":10,"peak":650,"hold":40}`
+  tab = open_saved(`{"runs":[RUN]}`.replace("RUN", run.replace("TARGET", service.lower_ascii())))
+  expect tab.texts(css(".lane .caption")) == ["Old {service} · 01:20–02:20"]
+  expect tab.texts(css(".strip .caption")).any(text => text.starts_with("{service} peak 650 of"))
+  expect tab.count(css(".call")) == 8 and not says_unreadable(tab)
+}
+
+test "a saved plan with a loop, a missing target or a number out of range is unreadable" {
+  whole = json.encode(on_sample([heavy]))
+  damages: List<(Text, Text)> = [
+    (`"calls":[`, `"calls":[{"caller":6,"callee":1,"percent":5},`),
+    (`"target":6`, `"target":9`),
+    (`"ceiling":750`, `"ceiling":0`),
+    (`"percent":90`, `"percent":501`),
+  ]
+  (sound, damaged) = damages[each(0..damages.size)]
+  tab = open_saved(whole.replace(sound, damaged))
+  expect names(tab).size == 5 and says_unreadable(tab)
 }

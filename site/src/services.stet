@@ -1,56 +1,35 @@
-// The staging system: its services, and how traffic passes between them.
-import json { Json }
+// A system's services as the rules see them, with their shares worked out.
+import ./calls { ServiceId, Share, Shares, max_services, shares_from }
+import ./system { Ceiling, System }
 
-// A ceiling is in requests a second.
-pub table Service | label: Str   | ceiling: Int {
-  storefront      | "Storefront" | 1400
-  search          | "Search"     | 1200
-  checkout        | "Checkout"   | 800
-  catalog         | "Catalog"    | 1100
-  payments        | "Payments"   | 700
-  cache           | "Cache"      | 1500
-  database        | "Database"   | 750
-}
+pub data Service { key id: ServiceId, name: Text, ceiling: Ceiling, shares_by_target: Shares }
 
-pub Service is Json
-
-// The percentage of what `caller` receives that it passes straight to `callee`.
-pub table percent_passed(caller: Service, callee: Service) -> Int {
-  :storefront | :catalog  => 70
-  :storefront | :cache    => 60
-  :search     | :catalog  => 50
-  :checkout   | :catalog  => 30
-  :checkout   | :payments => 60
-  :catalog    | :cache    => 50
-  :catalog    | :database => 40
-  :payments   | :database => 90
-  _           | _         => 0
-}
-
-// Shares are in hundredths of a percent, so that a percentage of a percentage is exact.
-pub const whole_share = 10_000
-
-pub type Share = Int where 0 <= it <= whole_share
+pub type Services = List<Service>
+  where every later in 0..it.size {
+    every earlier in 0..later { it[earlier].id != it[later].id }
+  }
 
 // How much of the traffic that's aimed at `target` arrives at `service`, by all routes together.
-pub fn share(target: Service, service: Service) -> Share {
-  if service == target { return whole_share }
+pub fn share(target: ServiceId, service: Service) -> Share { service.shares_by_target[target] }
 
-  direct = 100 * percent_passed(target, service)
-  direct + Service.all.sum(via => percent_passed(target, via) * percent_passed(via, service))
+pub fn services_of(system: System) -> Services {
+  // There's one for each that she entered, with her ceiling and the shares that her calls give it.
+  claim result.size == system.entries.size
+  claim every i, entry in system.entries {
+    result[i].id == entry.id and result[i].name == entry.name and result[i].ceiling == entry.ceiling
+  }
+
+  claim every service in result {
+    every target: ServiceId {
+      share(target, service) == shares_from(system.calls, target)[service.id]
+    }
+  }
+
+  shares = List.filled_by(max_services, target => shares_from(system.calls, target))
+  system.entries.map(entry => Service {
+    id: entry.id,
+    name: entry.name,
+    ceiling: entry.ceiling,
+    shares_by_target: shares.map(from_target => from_target[entry.id]),
+  })
 }
-
-// A service receives what's aimed at it, and what its callers pass on. `share` only follows routes
-// of one or two calls, so this stops being true if the table above ever gets a longer one.
-pub proof fn shares_follow_every_route(target: Service, service: Service) {
-  spec aimed = if service == target { whole_share } else { 0 }
-  spec passed_on =
-    Service.all.sum(caller => share(target, caller) * percent_passed(caller, service))
-  claim 100 * share(target, service) == 100 * aimed + passed_on
-}
-
-expect share(:search, :search) == whole_share
-expect share(:search, :payments) == 0
-expect share(:database, :catalog) == 0
-expect share(:storefront, :cache) == 9500   // 60%, and 70% of 50%.
-expect share(:checkout, :database) == 6600  // 30% of 40%, and 60% of 90%.

@@ -20,11 +20,11 @@ pub fn peak_fraction(run: Run) -> F64 {
   least_height + (1.0 - least_height) * F64(run.peak) / F64(max_peak)
 }
 
-pub fn run_outline(run: Run) -> Text { area([run], run.target, run.start, run.end()) }
+pub fn run_outline(run: Run, target: Service) -> Text { area([run], target, run.start, run.end()) }
 
 // The part of a run's outline that's within a clash.
-pub fn clashing_part(run: Run, clash: Clash) -> Text {
-  area([run], run.target, max(run.start, clash.from), min(run.end(), clash.to))
+pub fn clashing_part(run: Run, target: Service, clash: Clash) -> Text {
+  area([run], target, max(run.start, clash.from), min(run.end(), clash.to))
 }
 
 // All that's under a service's total, between two minutes.
@@ -58,4 +58,8 @@ fn curve(runs: Runs, service: Service, from: Int, to: Int) -> List<Text> {
   minutes.map(minute => "{minute},{height(total(runs, service, minute))}")
 }
 
-fn height(traffic: Int) -> Int { (traffic + units_per_request / 2) / units_per_request }
+// A ceiling may be as low as one request a second, so a low height has two decimals.
+fn height(traffic: i128) -> F64 {
+  requests = F64(traffic) / F64(units_per_request)
+  if requests < 100.0 { (100.0 * requests).round() / 100.0 } else { requests.round() }
+}

@@ -9,8 +9,9 @@ import ./services { Service, share }
 import ./shapes
 
 // Runs meet on the services that are most shared, so those go nearest to the lanes.
-const most_shared_first: List<Service> =
-  Service.all.sorted_by(service => -Service.all.count(target => share(target, service) > 0))
+live most_shared_first = planner.services.sorted_by(
+  service => -planner.services.count(target => share(target.id, service) > 0)
+)
 
 // The lanes scroll, if they have to, to keep this many strips on the screen.
 const strips_in_view = 3
@@ -18,18 +19,18 @@ const strips_in_view = 3
 pub view LanesAndStrips() {
   // The minute that the pointer or the keys are on, at which every strip gives its reading.
   var probed: Int? = none
-  top = min(strips_in_view, most_shared_first.size)
+  live top = min(strips_in_view, @most_shared_first.size)
 
   <div class="in-view">
     <Lanes/>
     <section class="strips" id="strips">
       <ProbeKeys probed={edit @probed}/>
       <HourAxis title="Services" marked={@probed}/>
-      <StripList services={most_shared_first[..top]} probed={edit @probed}/>
+      <StripList services={@most_shared_first[..@top]} probed={edit @probed}/>
     </section>
   </div>
   <div id="lower-strips">
-    <StripList services={most_shared_first[top..]} probed={edit @probed}/>
+    <StripList services={@most_shared_first[@top..]} probed={edit @probed}/>
   </div>
 }
 
@@ -69,11 +70,11 @@ view Strip(service: Service, edit probed: Int?) {
   live clashes = planner.clashes.filter(clash => clash.service == service)
 
   // Every ceiling is at the same height, until a strip has to shrink to keep its peak in view.
-  live top = max(service.ceiling * 5 / 4, @peak)
+  live top = max(1.25 * F64(service.ceiling), F64(@peak))
 
-  <li class="strip" id="service-{service.name}">
+  <li class="strip" id="service-{service.id}">
     <div class="caption">
-      <strong>{service.label}</strong>
+      <strong>{service.name}</strong>
       if @probed is some(minute) {
         <Reading
           label=""
@@ -130,7 +131,7 @@ view Stack(service: Service) {
   }
 }
 
-view Excess(clash: Clash, top: Int) {
+view Excess(clash: Clash, top: F64) {
   ceiling = clash.service.ceiling
   width = clash.duration()
 

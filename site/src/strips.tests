@@ -1,5 +1,6 @@
 import test_tabs { css, open_tab }
 import ./helpers { heavy, open_with }
+import ./sample
 
 with test_tabs
 
@@ -15,36 +16,36 @@ test "each service shows its highest total against its ceiling" {
     "Checkout peak 780 of 800 req/s",
   ]
   expect tab.texts(css(".clash-reading")) == ["peak 851", "peak 1,225"]
-  expect tab.attribute(css("#service-database .ceiling"), "y1") == "750"
+  expect tab.attribute(css("#service-{sample.database} .ceiling"), "y1") == "750"
 }
 
 test "a run's layer sits on those before it, and the chosen one on them all" {
   tab = open_tab("/")
 
   // Browse soak sends 336 until minute 165, and Checkout rush adds 514.8.
-  expect tab.attribute(css("#service-database .layer.chosen"), "points")
+  expect tab.attribute(css("#service-{sample.database} .layer.chosen"), "points")
     == "100,336 115,851 155,851 165,508 170,280 170,280 165,336 100,336"
   tab.click("Choose Browse soak")
-  expect tab.attribute(css("#service-database .layer:nth-of-type(1)"), "points")
+  expect tab.attribute(css("#service-{sample.database} .layer:nth-of-type(1)"), "points")
     == "100,0 115,515 155,515 170,0 170,0 100,0"
   tab.click("Choose Refund batch")
-  expect tab.count(css("#service-payments .layer")) == 2
-  expect tab.attribute(css("#service-database .layer:nth-of-type(2)"), "points")
+  expect tab.count(css("#service-{sample.payments} .layer")) == 2
+  expect tab.attribute(css("#service-{sample.database} .layer:nth-of-type(2)"), "points")
     == "100,336 115,851 155,851 165,508 170,280 170,280 165,336 100,336"
 }
 
 test "a clash is marked over just its minutes" {
   tab = open_tab("/")
   expect tab.count(css(".clash-band")) == 2
-  expect tab.attribute(css("#service-catalog .clash-band"), "x") == "232"
-  expect tab.attribute(css("#service-catalog .clash-band"), "width") == "9"
-  expect tab.attribute(css("#service-catalog .clash-part"), "points")
+  expect tab.attribute(css("#service-{sample.catalog} .clash-band"), "x") == "232"
+  expect tab.attribute(css("#service-{sample.catalog} .clash-band"), "width") == "9"
+  expect tab.attribute(css("#service-{sample.catalog} .clash-part"), "points")
     == "232,0 232,1070 235,1225 241,1095 241,0"
 }
 
 test "pointing at a minute reads every service's total there" {
   tab = open_tab("/")
-  track = css("#service-cache .track")
+  track = css("#service-{sample.cache} .track")
   tab.point_at(track, tab.bounding_box(track).width * 235.0 / 480.0, 20.0)
   expect tab.texts(css(".strips .hours b")) == ["01:55"]
 
@@ -57,8 +58,8 @@ test "pointing at a minute reads every service's total there" {
 
 test "a strip keeps a tall total in view, and colors just what's above the ceiling" {
   tab = open_with([heavy, heavy])
-  expect tab.attribute(css("#service-database .plot"), "viewBox") == "0 0 480 1500"
-  crop = css("#service-database .plot svg")
+  expect tab.attribute(css("#service-{sample.database} .plot"), "viewBox") == "0 0 480 1500"
+  crop = css("#service-{sample.database} .plot svg")
   expect tab.attribute(crop, "viewBox") == "205 750 50 1500"
   for (name, value) in [("x", "205"), ("y", "750"), ("width", "50"), ("height", "1500")] {
     expect tab.attribute(crop, name) == value

@@ -1,16 +1,19 @@
 // The sentences that the page builds from the plan.
+import ./calls { Share, whole_share }
 import ./clashes { Clash }
 import ./dials { Dial }
 import ./load { Runs, highest, highest_point, limit }
 import ./night { Stepped, clock }
+import ./plan { Plan }
 import ./run { Run, requests }
 import ./services { Service }
+import ./system { System }
 
 pub fn clash_sentence(clash: Clash, runs: Runs) -> Text {
   names = runs.filter(run => clash.involves(run)).map(run => run.name)
   verb = if names.size == 1 { "alone pushes" } else { "push" }
   minutes = "from {clock(clash.from)} to {clock(clash.to)}"
-  "{listed(names, "and")} {verb} {clash.service.label} past its ceiling {minutes}."
+  "{listed(names, "and")} {verb} {clash.service.name} past its ceiling {minutes}."
 }
 
 pub fn clash_detail(clash: Clash, runs: Runs) -> Text {
@@ -31,17 +34,27 @@ pub fn clash_count(count: Int) -> Text {
 }
 
 // The plan as plain text, to paste into a runbook or a chat.
-pub fn schedule(runs: Runs, clashes: [Clash]) -> Text {
-  var lines = runs.sorted_by(run => run.start).map(schedule_line)
+pub fn schedule(plan: Plan, clashes: [Clash]) -> Text {
+  var lines = plan.runs.sorted_by(run => run.start).map(run => schedule_line(run, plan.system))
   lines.push("\n{clash_count(clashes.size)}")
-  for clash in clashes { lines.push(clash_sentence(clash, runs)) }
+  for clash in clashes { lines.push(clash_sentence(clash, plan.runs)) }
   lines.join("\n")
 }
 
-fn schedule_line(run: Run) -> Text {
-  traffic = "{run.peak.with_commas()} req/s at {run.target.label}"
+fn schedule_line(run: Run, system: System) -> Text {
+  traffic = "{run.peak.with_commas()} req/s at {system.name_of(run.target)}"
   shape = "ramp {run.ramp} min, hold {run.hold} min"
   "{night.span(run.start, run.end())} {run.name}: {traffic}, {shape}"
+}
+
+// It's rounded up to two decimals at most, so the least share doesn't read as none.
+pub fn percentage(share: Share) -> Text { "{F64(share.ceil_div(whole_share / 10_000)) / 100.0}%" }
+
+test percentage {
+  1                    => "0.01%"
+  31_800_001           => "31.81%"
+  31_800_000           => "31.8%"
+  16_875 * whole_share => "1687500%"
 }
 
 pub fn dial_reading(dial: Dial, run: Run) -> Text {
@@ -55,18 +68,18 @@ pub table dial_unit(dial: Dial) -> Str {
   else  => "min"
 }
 
-pub fn fit_sentence(run: Run, starts: [Stepped]) -> Text {
-  if starts.is_empty() { return why_nothing_fits(run) }
+pub fn fit_sentence(run: Run, services: [Service], starts: [Stepped]) -> Text {
+  if starts.is_empty() { return why_nothing_fits(run, services) }
 
   spans = stretches(starts)
     .map(((from, to)) => if from == to { "at {clock(from)}" } else { night.span(from, to) })
   "Fits if it starts {listed(spans, "or")}."
 }
 
-fn why_nothing_fits(run: Run) -> Text {
-  for service in Service.all {
+fn why_nothing_fits(run: Run, services: [Service]) -> Text {
+  for service in services {
     if run.traffic(service, run.start + run.ramp) > limit(service) {
-      return "No start fits: by itself it takes {service.label} past its ceiling. Lower its peak."
+      return "No start fits: by itself it takes {service.name} past its ceiling. Lower its peak."
     }
   }
 

@@ -118,11 +118,15 @@
   fill: var(--ink);
 }
 
-.call line, .node rect {
+.call polyline {
+  fill: none;
+}
+
+.call polyline, .node rect {
   stroke: var(--shade-0);
 }
 
-.call.used line, .node.used rect {
+.call.used polyline, .node.used rect {
   stroke: var(--chosen);
 }
 
