@@ -5,9 +5,8 @@ import ./dials { Dial }
 import ./drops { underlines_are_exact }
 import ./fit { fitting_starts }
 import ./grip { Grip }
-import ./naming { are_named_apart }
 import ./night { Stepped }
-import ./plan { Plan }
+import ./plan { Plan, differ_only_in_names }
 import ./run { Run }
 import ./services { Services }
 
@@ -39,7 +38,7 @@ pub type Board {
     @plan == @kept
   }
   claim if @grip is some(grip) { @chosen == grip.index }
-  claim are_named_apart(@plan.runs) and are_named_apart(@kept.runs)
+  claim @plan.is_named_apart() and @kept.is_named_apart()
   // This covers any method that's added later, too.
   claim every pub method except [add, remove] {
     if old @chosen is some(index) {
@@ -58,7 +57,7 @@ pub fn Board.new(saved: Plan, choice: Size?) -> Board {
 }
 
 fn board_at_rest(take plan: Plan, choice: Size?) -> Board {
-  proved require are_named_apart(plan.runs)
+  proved require plan.is_named_apart()
 
   services = plan.services()
   clashes = find_clashes(plan.runs, services)
@@ -149,7 +148,7 @@ pub fn Board.preview(edit self, dial: Dial, wanted: Int) {
 
 // This starts from the kept name each time, so that clearing the field brings that back.
 pub fn Board.preview_name(edit self, typed: Str) {
-  claim @continues(old self) and @plan.differs_only_in_names(@kept)
+  claim @continues(old self) and differ_only_in_names(@plan.runs, @kept.runs)
 
   index = @chosen else return
   var draft = @kept
@@ -179,7 +178,7 @@ spec fn Board.continues(self, before: Board) -> Bool {
 
 fn Board.show_draft(edit self, take draft: Plan, index: Size) {
   proved require @chosen == index and draft.differs_only_at(@kept, index)
-  proved require are_named_apart(draft.runs)
+  proved require draft.is_named_apart()
   claim @plan == draft and @continues(old self)
 
   @has_draft = true

@@ -1,11 +1,10 @@
 // The bar along the bottom, with the chosen run's settings.
 import icons { Icon }
 import ./dials { Dial }
+import ./naming { max_typed_length }
 import ./planner
 import ./run { Run }
 import ./wording
-
-const max_typed_length = 40
 
 pub view Editor() {
   <section class="editor" aria-label="Chosen run" tabindex="-1">

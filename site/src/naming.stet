@@ -1,6 +1,7 @@
-// A clash's sentence names its runs, so each run needs a name of its own.
+// A clash's sentence names its service and its runs, so each needs a name of its own.
 import unicode
-import ./run { Run }
+
+pub const max_typed_length = 40
 
 // Two names count as the same if they have the same key. A reader can't tell one kind of space from
 // another, or one from several, and some characters don't show at all.
@@ -11,41 +12,60 @@ pub fn name_key(name: Str) -> Text {
 
 pub fn is_blank(name: Str) -> Bool { name_key(name).is_empty() }
 
-pub fn or_unnamed(name: Str) -> Text {
-  if is_blank(name) { "Unnamed run" } else { name }
+pub fn or_unnamed(name: Str, noun: Str) -> Text {
+  if is_blank(name) { "Unnamed {noun}" } else { name }
 }
 
-pub spec fn are_named_apart(runs: [Run]) -> Bool {
-  every later in 0..runs.size {
-    every earlier in 0..later { name_key(runs[earlier].name) != name_key(runs[later].name) }
+pub spec fn are_named_apart(names: [Text]) -> Bool {
+  every later in 0..names.size {
+    every earlier in 0..later { name_key(names[earlier]) != name_key(names[later]) }
   }
 }
 
-// Whether any run but the one at `index` goes by this name.
-pub fn is_taken(name: Str, runs: [Run], index: Size) -> Bool {
-  claim result == any other in 0..runs.size {
-    other != index and name_key(runs[other].name) == name_key(name)
+// Whether this is any of the names but the one at `index`.
+pub fn is_taken(name: Str, names: [Text], index: Size) -> Bool {
+  claim result == any other in 0..names.size {
+    other != index and name_key(names[other]) == name_key(name)
   }
 
   key = name_key(name)
-  for other, run in runs {
-    if other != index and name_key(run.name) == key { return true }
+  for other, used in names {
+    if other != index and name_key(used) == key { return true }
   }
 
   false
 }
 
-// A name for the run at `index`, which is `wanted` with a number after it if that's taken.
-pub fn free_name(wanted: Str, runs: [Run], index: Size) -> Text {
-  claim not is_taken(result, runs, index)
-  claim is_taken(wanted, runs, index) or result == wanted
+// A name to put at `index`, which is `wanted` with a number after it if that's taken.
+pub fn free_name(wanted: Str, names: [Text], index: Size) -> Text {
+  claim not is_taken(result, names, index)
+  claim is_taken(wanted, names, index) or result == wanted
   claim result.starts_with(wanted)
 
   var name: Text = wanted, number = 1
-  while is_taken(name, runs, index) {
+  while is_taken(name, names, index) {
     number += 1
     name = "{wanted} {number}"
   }
 
   name
+}
+
+// A saved plan may have any names at all. Refusing it would lose the night, so this mends them.
+pub fn mended_names(saved: [Text], noun: Str) -> List<Text> {
+  claim result.size == saved.size and are_named_apart(result)
+  claim if are_named_apart(saved) and saved.all(name => not is_blank(name)) { result == saved }
+
+  var names: List<Text> = saved
+  for index, name in saved {
+    invariant every later in index..names.size { names[later] == saved[later] }
+    invariant are_named_apart(names[..index])
+    invariant if are_named_apart(saved) and saved.all(each => not is_blank(each)) { names == saved }
+
+    if is_blank(name) or is_taken(name, names[..index], index) {
+      names[index] = free_name(or_unnamed(name, noun), names, index)
+    }
+  }
+
+  names
 }

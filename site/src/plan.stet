@@ -6,7 +6,7 @@ import ./dials { Dial }
 import ./drops { dropped, underlines_stay_put }
 import ./fit { fits, fitting_starts, is_nearest_fit }
 import ./load { Runs, max_runs }
-import ./naming { are_named_apart, free_name, is_blank, is_taken, or_unnamed }
+import ./naming { are_named_apart, free_name, is_blank, is_taken, mended_names, or_unnamed }
 import ./night { Stepped }
 import ./plan_v1 { PlanV1 }
 import ./run { Run }
@@ -25,6 +25,8 @@ pub Plan is Json {
 }
 
 pub fn Plan.services(self) -> Services { services_of(@system) }
+
+pub fn Plan.names(self) -> List<Text> { @runs.map(run => run.name) }
 
 pub spec fn Plan.differs_only_at(self, before: Plan, index: Size) -> Bool {
   @system == before.system
@@ -70,11 +72,11 @@ pub fn Plan.add(edit self, run: Run) {
 
   // It goes last, with its own target and shape, and the others stay as they were.
   spec added = old @runs.size
-  claim @runs.size == added + 1
+  claim @runs.size == added + 1 and @system == old @system
   claim every other in 0..added { @runs[other] == (old @runs)[other] }
   claim Run { ..@runs[added], name: run.name, start: run.start } == run
-  claim not is_taken(@runs[added].name, @runs, added)
-  claim if are_named_apart(old @runs) { are_named_apart(@runs) }
+  claim not is_taken(@runs[added].name, @names(), added)
+  claim if are_named_apart(old @names()) { are_named_apart(@names()) }
 
   // If the new plan has any underline for it, it's on the one that's nearest to where it asked for.
   claim if fitting_starts(@runs, @services(), added).is_empty() { @runs[added].start == run.start }
@@ -86,7 +88,7 @@ pub fn Plan.add(edit self, run: Run) {
   }
 
   index = @runs.size
-  @runs.push(Run { ..run, name: free_name(or_unnamed(run.name), @runs, index) })
+  @runs.push(Run { ..run, name: free_name(or_unnamed(run.name, "run"), @names(), index) })
   if @nearest_fit(index) is some(start) {
     proof underlines_stay_put(@runs, @services(), index, start)
     @adjust(index, :start, start)
@@ -101,36 +103,29 @@ pub fn Plan.rename(edit self, index: Size, typed: Str) {
 
   spec trimmed = unicode.trim(typed)
   claim if is_blank(trimmed) { self == old self }
-  claim if not is_blank(trimmed) { @runs[index].name == free_name(trimmed, old @runs, index) }
+  claim if not is_blank(trimmed) { @runs[index].name == free_name(trimmed, old @names(), index) }
 
   wanted = unicode.trim(typed)
-  if not is_blank(wanted) { @runs[index].name = free_name(wanted, @runs, index) }
+  if not is_blank(wanted) { @runs[index].name = free_name(wanted, @names(), index) }
 }
 
-// A saved plan may have any names at all. Refusing it would lose the night, so this mends them.
+pub spec fn Plan.is_named_apart(self) -> Bool {
+  are_named_apart(@names()) and are_named_apart(@system.names())
+}
+
 pub fn Plan.named_apart(self) -> Plan {
-  claim are_named_apart(result.runs)
-  claim result.differs_only_in_names(self)
-  claim if are_named_apart(@runs) and @runs.all(run => not is_blank(run.name)) { result == self }
-
-  var runs = @runs
-  for index, run in @runs {
-    invariant every later in index..runs.size { runs[later] == @runs[later] }
-    invariant are_named_apart(runs[..index])
-    invariant if are_named_apart(@runs) and @runs.all(each => not is_blank(each.name)) {
-      runs == @runs
-    }
-
-    if is_blank(run.name) or is_taken(run.name, runs[..index], index) {
-      runs[index].name = free_name(or_unnamed(run.name), runs, index)
-    }
+  claim result.is_named_apart()
+  claim result.system == @system.named_apart() and differ_only_in_names(result.runs, @runs)
+  claim if are_named_apart(@names()) and @names().all(name => not is_blank(name)) {
+    result.runs == @runs
   }
 
-  Plan { ..self, runs }
+  names = mended_names(@names(), "run")
+  runs = List.filled_by(@runs.size, i => Run { ..@runs[i], name: names[i] })
+  Plan { system: @system.named_apart(), runs }
 }
 
-pub spec fn Plan.differs_only_in_names(self, before: Plan) -> Bool {
-  @system == before.system
-    and @runs.size == before.runs.size
-    and every i in 0..@runs.size { @runs[i] == Run { ..before.runs[i], name: @runs[i].name } }
+pub spec fn differ_only_in_names(runs: Runs, before: Runs) -> Bool {
+  runs.size == before.size
+    and every i in 0..runs.size { runs[i] == Run { ..before[i], name: runs[i].name } }
 }

@@ -65,3 +65,12 @@ test "a saved plan with a loop, a missing target or a number out of range is unr
   tab = open_saved(whole.replace(sound, damaged))
   expect names(tab).size == 5 and says_unreadable(tab)
 }
+
+test "a saved system's names are mended, and a service may share its name with a run" {
+  saved = json.encode(on_sample([heavy]))
+  tab = open_saved(
+    saved.replace("Database", "CACHE").replace("Catalog", " ").replace("Payments", "Heavy")
+  )
+  expect tab.texts(css(".strip strong"))[..4] == ["CACHE 2", "Cache", "Unnamed service", "Heavy"]
+  expect tab.texts(css(".lane .caption")) == ["Heavy CACHE 2 · 01:20–02:20"]
+}

@@ -1,6 +1,7 @@
 // The staging system as she describes it.
 import json { Json }
 import ./calls { Calls, ServiceId, are_routes_short, max_services }
+import ./naming { are_named_apart, is_blank, mended_names }
 
 pub const max_ceiling = 100_000
 
@@ -57,4 +58,16 @@ pub fn System.name_of(self, id: ServiceId) -> Text { @entries[@position_of(id)].
 
 fn System.position_of(self, id: ServiceId) -> Size {
   @entries.find_where(entry => entry.id == id) else panic("there's no such service")
+}
+
+pub fn System.names(self) -> List<Text> { @entries.map(entry => entry.name) }
+
+pub fn System.named_apart(self) -> System {
+  claim are_named_apart(result.names())
+  claim result.calls == @calls and result.entries.size == @entries.size
+  claim every i, entry in @entries { result.entries[i] == Entry { ..entry, name: result.entries[i].name } }
+  claim if are_named_apart(@names()) and @names().all(name => not is_blank(name)) { result == self }
+
+  names = mended_names(@names(), "service")
+  System { ..self, entries: List.filled_by(@entries.size, i => Entry { ..@entries[i], name: names[i] }) }
 }
