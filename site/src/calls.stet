@@ -32,6 +32,17 @@ pub fn are_routes_short(calls: [Call]) -> Bool {
   calls.all(call => not has_route_to(calls, call.caller, max_route_length))
 }
 
+// The services along each route that begins at `service`. The calls mustn't make a loop.
+pub fn routes_from(calls: [Call], service: ServiceId) -> List<List<ServiceId>> {
+  var routes: List<List<ServiceId>> = [[service]]
+  for call in calls {
+    if call.caller != service { continue }
+    for rest in routes_from(calls, call.callee) { routes.push([service] + rest) }
+  }
+
+  routes
+}
+
 // Shares are in parts of this, so that a percentage of a percentage is exact along any route.
 pub const whole_share = 100_000_000
 

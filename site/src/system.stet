@@ -1,7 +1,10 @@
 // The staging system as she describes it.
 import json { Json }
-import ./calls { Calls, ServiceId, are_routes_short, max_services }
-import ./naming { are_named_apart, is_blank, mended_names }
+import unicode
+import ./calls {
+  Call, Calls, Percent, ServiceId, are_routes_short, max_calls, max_services, routes_from,
+}
+import ./naming { are_named_apart, free_name, is_blank, mended_names }
 
 pub const max_ceiling = 100_000
 
@@ -23,6 +26,22 @@ pub type System { pub readonly entries: Entries, pub readonly calls: Calls }
   claim are_routes_short(@calls)
 
 pub System is Json { entries as "services" }
+
+// Why an edit can't be made. Each Text is a name.
+pub type Refusal =
+  | bad_ceiling
+  | bad_share
+  | too_many_services
+  | last_service
+  | too_many_calls
+  | repeated_call(caller: Text, callee: Text)
+  | looped_route(List<Text>)
+  | long_route(List<Text>)
+  | aimed_at(service: Text, runs: List<Text>)
+
+const new_entry = Entry { id: 0, name: "New service", ceiling: 1000 }
+
+pub fn System.new() -> System { System { entries: [new_entry], calls: [] } }
 
 pub fn System.of(entries: Entries, calls: Calls) -> System? {
   is_sound = are_ids_distinct(entries)
@@ -65,9 +84,84 @@ pub fn System.names(self) -> List<Text> { @entries.map(entry => entry.name) }
 pub fn System.named_apart(self) -> System {
   claim are_named_apart(result.names())
   claim result.calls == @calls and result.entries.size == @entries.size
-  claim every i, entry in @entries { result.entries[i] == Entry { ..entry, name: result.entries[i].name } }
+  claim every i, entry in @entries {
+    result.entries[i] == Entry { ..entry, name: result.entries[i].name }
+  }
+
   claim if are_named_apart(@names()) and @names().all(name => not is_blank(name)) { result == self }
 
   names = mended_names(@names(), "service")
-  System { ..self, entries: List.filled_by(@entries.size, i => Entry { ..@entries[i], name: names[i] }) }
+  System {
+    ..self,
+    entries: List.filled_by(@entries.size, i => Entry { ..@entries[i], name: names[i] }),
+  }
+}
+
+pub fn System.add_service(edit self) {
+  if @entries.size == max_services { fail Refusal.too_many_services }
+
+  id = List.filled_by(max_services, id => id).first_where(id => not @has(id))
+    else panic("there's an id for each service")
+  @entries.push(Entry { ..new_entry, id, name: free_name(new_entry.name, @names(), @entries.size) })
+}
+
+// As with a run, a name that's taken gets a number, and a blank one is ignored.
+pub fn System.rename(edit self, id: ServiceId, typed: Str) {
+  (position, wanted) = (@position_of(id), unicode.trim(typed))
+  if not is_blank(wanted) {
+    @entries[position].name = free_name(wanted, @names(), position)
+  }
+}
+
+pub fn System.set_ceiling(edit self, id: ServiceId, ceiling: Ceiling) {
+  position = @position_of(id)
+  @entries[position].ceiling = ceiling
+}
+
+pub fn System.remove_service(edit self, id: ServiceId) {
+  if @entries.size == 1 { fail Refusal.last_service }
+
+  position = @position_of(id)
+  @calls = @calls.filter(call => call.caller != id and call.callee != id)
+  _ = @entries.remove(position)
+}
+
+pub fn System.add_call(edit self, call: Call) {
+  require @has(call.caller) and @has(call.callee)
+
+  if @has_call(call.caller, call.callee) {
+    fail Refusal.repeated_call(@name_of(call.caller), @name_of(call.callee))
+  }
+
+  if @calls.size == max_calls { fail Refusal.too_many_calls }
+
+  calls = @calls + [call]
+  if not are_routes_short(calls) { fail @bad_route(call) }
+  @calls = calls
+}
+
+fn System.has_call(self, caller: ServiceId, callee: ServiceId) -> Bool {
+  @calls.any(call => call.joins(caller, callee))
+}
+
+// The shortest loop that a call would make, or else the longest route.
+fn System.bad_route(self, call: Call) -> Refusal {
+  ways_back = routes_from(@calls, call.callee).filter(route => route.last() == call.caller)
+  if ways_back.min_by(route => route.size) is some(route) {
+    return :looped_route(([call.caller] + route).map(id => @name_of(id)))
+  }
+
+  calls = @calls + [call]
+  routes = @entries.flat_map(entry => routes_from(calls, entry.id))
+  longest = routes.min_by(route => -route.size) else panic("a system has a service")
+  :long_route(longest.map(id => @name_of(id)))
+}
+
+pub fn System.set_share(edit self, caller: ServiceId, callee: ServiceId, percent: Percent) {
+  @calls =
+    @calls.map(call => if call.joins(caller, callee) { Call { ..call, percent } } else { call })
+}
+
+pub fn System.remove_call(edit self, caller: ServiceId, callee: ServiceId) {
+  @calls = @calls.filter(call => not call.joins(caller, callee))
 }
