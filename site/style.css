@@ -4,6 +4,7 @@
 @import "./styles/lanes.css";
 @import "./styles/sidebar.css";
 @import "./styles/editor.css";
+@import "./styles/system.css";
 @import "./styles/narrow.css";
 
 @palette { color: #222222; gray: neutral; buttons: ink }

@@ -6,6 +6,7 @@ import ./editor { Editor }
 import ./help { HelpButton, Legend }
 import ./planner
 import ./strips { LanesAndStrips }
+import ./system_editor { SystemEditor }
 import ./traffic_map { TrafficMap }
 
 view Page() {
@@ -27,9 +28,12 @@ view Page() {
         "If you change it, it's saved in place of yours."
       </p>
     }
-    <main class="timeline">
-      <ClashLink/>
-      <LanesAndStrips/>
+    <main>
+      <div class="timeline">
+        <ClashLink/>
+        <LanesAndStrips/>
+      </div>
+      <SystemEditor/>
     </main>
     <aside class="sidebar">
       <ClashList/>

@@ -9,6 +9,7 @@ import ./night { Stepped }
 import ./plan { Plan, differ_only_in_names }
 import ./run { Run }
 import ./services { Services }
+import ./system { System }
 
 // No other file can write these fields, so the claims hold whatever a handler does.
 pub type Board {
@@ -40,7 +41,7 @@ pub type Board {
   claim if @grip is some(grip) { @chosen == grip.index }
   claim @plan.is_named_apart() and @kept.is_named_apart()
   // This covers any method that's added later, too.
-  claim every pub method except [add, remove] {
+  claim every pub method except [add, remove, set_system] {
     if old @chosen is some(index) {
       @plan.differs_only_at(old @plan, index)
     } else {
@@ -230,4 +231,21 @@ pub fn Board.remove(edit self) {
   var shorter = @plan
   _ = shorter.runs.remove(index)
   self = board_at_rest(shorter, none)
+}
+
+pub fn Board.set_system(edit self, system: System) {
+  // No run is moved, reshaped, re-aimed or removed, and a refusal changes nothing at all.
+  claim @plan.runs == (old @plan).runs and @chosen == old @chosen
+  claim succeeds == every run in @plan.runs { system.has(run.target) }
+  claim if succeeds {
+    @kept.system == system.named_apart() and not @has_draft
+  } else {
+    identical(self, old self)
+  }
+
+  var edited = @plan
+  edited.set_system(system.named_apart())
+
+  // A press on a run begins a drag, and only then finishes what was being typed.
+  self = Board { ..board_at_rest(edited, @chosen), grip: @grip }
 }

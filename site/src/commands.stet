@@ -6,6 +6,7 @@ import widgets/toasts
 import ./plan { Plan }
 import ./planner
 import ./sample { new_run, sample_plan }
+import ./system_editor { EditSystemButton }
 import ./wording
 
 pub type Action = add | duplicate | remove | nearest_fit | undo | redo
@@ -86,6 +87,7 @@ pub view Toolbar() {
         "Remove every run"
       </menus.MenuItem>
     </menus.Menu>
+    <EditSystemButton/>
     <button class="primary" disabled={planner.plan.is_full()} on.click={planner.add(new_run)}>
       if planner.plan.is_full() {
         "The night is full"

@@ -1,5 +1,5 @@
 import test_tabs { BrowserTab, css, open_tab }
-import ./helpers { dial_readings, heavy, hours, names, open_with, other, pull, sentences }
+import ./helpers { dial_readings, fit_summary, heavy, hours, names, open_with, other, pull, sentences }
 import ./load { Runs }
 import ./run { Run }
 
@@ -10,8 +10,6 @@ fn edit_heavy(runs: Runs) -> BrowserTab {
   tab.click("Choose Heavy")
   tab
 }
-
-fn fit_summary(tab: BrowserTab) -> Text { tab.texts(css(".fits p")).join("") }
 
 test "the sliders set the start, ramp, peak and hold, and those are saved" {
   tab = edit_heavy([heavy, other])

@@ -43,6 +43,8 @@ pub fn hours(tab: BrowserTab) -> List<Text> { tab.texts(css(".lane .span")) }
 
 pub fn underlined(tab: BrowserTab) -> List<Text> { tab.texts(css(".underline")) }
 
+pub fn fit_summary(tab: BrowserTab) -> Text { tab.texts(css(".fits p")).join("") }
+
 // What the chosen run's start, ramp, peak and hold read.
 pub fn dial_readings(tab: BrowserTab) -> List<Text> {
   var readings = tab.texts(css(".dial b"))

@@ -12,7 +12,7 @@ import ./plan_v1 { PlanV1 }
 import ./run { Run }
 import ./sample { sample_system }
 import ./services { Services, services_of }
-import ./system { System }
+import ./system { Refusal, System }
 
 pub data Plan { system: System, runs: Runs } where every run in runs { system.has(run.target) }
 
@@ -107,6 +107,20 @@ pub fn Plan.rename(edit self, index: Size, typed: Str) {
 
   wanted = unicode.trim(typed)
   if not is_blank(wanted) { @runs[index].name = free_name(wanted, @names(), index) }
+}
+
+// Every edit of a service or a call reaches the plan through this.
+pub fn Plan.set_system(edit self, take system: System) {
+  claim @runs == old @runs
+  claim succeeds == every run in @runs { system.has(run.target) }
+  claim @system == if succeeds { system } else { old @system }
+
+  if @runs.first_where(run => not system.has(run.target)) is some(stranded) {
+    names = @runs.filter(run => run.target == stranded.target).map(run => run.name)
+    fail Refusal.aimed_at(@system.name_of(stranded.target), names)
+  }
+
+  @system = system
 }
 
 pub spec fn Plan.is_named_apart(self) -> Bool {

@@ -9,6 +9,7 @@ import ./plan { Plan }
 import ./run { Run }
 import ./sample { sample_plan }
 import ./services { Service }
+import ./system { System }
 
 // Undo brings back the choice too, so that it shows which run it changed.
 data Snapshot { plan: Plan, choice: Size? }
@@ -76,10 +77,12 @@ pub fn duplicate() {
 
 pub fn remove() { change(it => it.remove()) }
 
+pub fn set_system(edited: System) { change(it => it.set_system(edited)) }
+
 pub fn start_over(fresh: Plan) { change(it => it = Board(fresh, fresh.first_to_move())) }
 
 // Changes the board. If that keeps a new plan, this saves it, as one step to undo.
-fn change(make_change: fn(edit Board)) {
+fn change<E>(make_change: fn(edit Board) fails E) fails E {
   before = take_snapshot()
   var changed = @board
   make_change(edit changed)

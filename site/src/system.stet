@@ -1,4 +1,5 @@
 // The staging system as she describes it.
+import fields
 import json { Json }
 import unicode
 import ./calls {
@@ -15,6 +16,7 @@ pub type Ceiling = Int where 1 <= it <= max_ceiling
 pub data Entry { key id: ServiceId, name: Text, ceiling: Ceiling }
 
 pub Entry is Json
+pub Entry is fields.Fields
 
 // The oldest comes first.
 pub type Entries = List<Entry> where 1 <= it.size <= max_services

@@ -1,5 +1,5 @@
 // The sentences that the page builds from the plan.
-import ./calls { Share, whole_share }
+import ./calls { Share, max_calls, max_percent, max_route_length, max_services, whole_share }
 import ./clashes { Clash }
 import ./dials { Dial }
 import ./load { Runs, highest, highest_point, limit }
@@ -7,7 +7,7 @@ import ./night { Stepped, clock }
 import ./plan { Plan }
 import ./run { Run, requests }
 import ./services { Service }
-import ./system { System }
+import ./system { Refusal, System, max_ceiling }
 
 pub fn clash_sentence(clash: Clash, runs: Runs) -> Text {
   names = runs.filter(run => clash.involves(run)).map(run => run.name)
@@ -84,6 +84,26 @@ fn why_nothing_fits(run: Run, services: [Service]) -> Text {
   }
 
   "No start fits. Shorten it, lower its peak or move another run."
+}
+
+pub fn reason(refusal: Refusal) -> Text {
+  match refusal {
+    :bad_ceiling => "A ceiling has to be a whole number from 1 to {max_ceiling.with_commas()}."
+    :bad_share => "A share has to be a whole percentage from 1 to {max_percent}."
+    :too_many_services => "A system can have at most {max_services} services."
+    :last_service => "A system needs at least one service."
+    :too_many_calls => "A system can have at most {max_calls} calls."
+    :repeated_call(caller, callee) => "{caller} already calls {callee}. Change that call's share."
+    :looped_route(names) => "That call would make a loop: {names.join(" → ")}."
+    :long_route(names) => {
+      "That would make a route of {names.size - 1} calls, and the most is {max_route_length}: "
+        + "{names.join(" → ")}."
+    }
+    :aimed_at(service, runs) => {
+      verb = if runs.size == 1 { "is" } else { "are" }
+      "{service} can't be removed while {listed(runs, "and")} {verb} aimed at it."
+    }
+  }
 }
 
 // The first and last start of each unbroken underline.

@@ -38,6 +38,14 @@
     padding-inline: 0.25rem;
   }
 
+  .masthead .toolbar .toolbar {
+    display: contents;
+  }
+
+  .masthead .toolbar {
+    flex-wrap: wrap;
+  }
+
   .timeline {
     position: relative;
   }

@@ -1,0 +1,30 @@
+// A field whose text takes effect once it's finished: at Enter, or when she leaves it or the page.
+// Escape takes the text back.
+
+pub view Field(text: Str, on.finish: Text, max_length: Int? = none, ...input) {
+  var typed: Text? = none
+  live shown: Text = @typed else text
+
+  fn finish() {
+    if @typed.take() is some(finished) { on.finish(finished) }
+  }
+
+  task finish_on_leaving {
+    run while @typed is not none
+
+    await Window.wait_for(["visibilitychange", "pagehide"])
+    finish()
+  }
+
+  <input
+    ...
+    // The number that a taken name gets may make it longer than one that's typed.
+    maxlength={max_length.map(length => max(length, @shown.utf16_size()))}
+    autocomplete="off"
+    value={@shown}
+    on.input={@typed = value}
+    on.blur={finish()}
+    on.keydown.enter={finish()}
+    on.keydown.escape={@typed = none}
+  />
+}
