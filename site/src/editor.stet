@@ -4,6 +4,7 @@ import ./dials { Dial }
 import ./naming { max_typed_length }
 import ./planner
 import ./run { Run }
+import ./system_editor { ServiceOptions }
 import ./wording
 
 pub view Editor() {
@@ -55,7 +56,7 @@ view NameAndTarget(run: Run) {
     />
     <span aria-hidden="true">"aimed at"</span>
     <select aria-label="Aimed at" value={run.target} on.change={planner.aim_at(value)}>
-      for service in planner.services { <option value={service.id}>{service.name}</option> }
+      <ServiceOptions/>
     </select>
   </div>
 }

@@ -1,13 +1,17 @@
 // The panel below the timeline, in which she describes her own system.
+import fields
 import icons { Icon }
 import extra/data_table
 import widgets/toasts
+import ./calls { Call, Percent, ServiceId, max_calls }
 import ./field { Field }
 import ./naming { max_typed_length }
 import ./numbers { read_whole }
 import ./planner
 import ./system { Ceiling, Entry, Refusal, System }
 import ./wording
+
+const one_page = data_table.Query { page_size: max_calls }
 
 var is_open = false
 
@@ -55,6 +59,7 @@ pub view SystemEditor() {
         <button class="small" on.click={close()}>"Done"</button>
       </header>
       <ServiceTable/>
+      <CallTable/>
     </section>
   }
 }
@@ -65,7 +70,7 @@ view ServiceTable() {
     data_table.column("ceiling", "Ceiling, req/s", sortable: false),
     data_table.actions_column("Remove a service"),
   ]
-  live table = data_table.table(planner.system.entries, entry => "{entry.id}", @columns)
+  live table = data_table.table(planner.system.entries, entry => "{entry.id}", @columns, one_page)
 
   fn add_service() {
     if try_edit(it => it.add_service()) and planner.system.entries.last() is some(added) {
@@ -104,6 +109,103 @@ view ServiceCell(entry: Entry, field: Str) {
   }
 }
 
+// A call, with the names of its two ends.
+data CallRow { caller: ServiceId, callee: ServiceId, from: Text, to: Text, percent: Percent }
+
+CallRow is fields.Fields
+
+view CallTable() {
+  live columns = [
+    data_table.column("from", "Call from", sortable: false),
+    data_table.column("to", "To", sortable: false),
+    data_table.column("percent", "Share, %", sortable: false),
+    data_table.actions_column("Remove a call"),
+  ]
+  live rows = planner.system.calls.map(call => CallRow {
+    caller: call.caller,
+    callee: call.callee,
+    from: planner.system.name_of(call.caller),
+    to: planner.system.name_of(call.callee),
+    percent: call.percent,
+  })
+
+  live table = data_table.table(@rows, row => "{row.caller} {row.callee}", @columns, one_page)
+
+  <div class="system-part">
+    <data_table.Table
+      table={@table}
+      label="Calls and their shares"
+      empty="No service calls another yet."
+      cards={false}
+    >
+      view cell(row, field) { <CallCell row={row} field={field}/> }
+    </data_table.Table>
+    <NewCall/>
+  </div>
+}
+
+view CallCell(row: CallRow, field: Str) {
+  match field {
+    "from" => "{row.from}"
+    "to" => "{row.to}"
+    "percent" => <Field
+      class="figure"
+      aria-label="Share from {row.from} to {row.to}"
+      inputmode="numeric"
+      text="{row.percent}"
+      on.finish={try_edit(it => it.set_share(row.caller, row.callee, read_share(value)))}
+    />
+    else => <RemoveButton
+      aria-label="Remove the call from {row.from} to {row.to}"
+      on.click={try_edit(it => it.remove_call(row.caller, row.callee))}
+    />
+  }
+}
+
+view NewCall() {
+  var picked_caller: ServiceId? = none
+  var picked_callee: ServiceId? = none
+  var share = "100"
+
+  // Until she picks them, or if her picks are removed, it goes from the oldest to the newest.
+  live ids = planner.system.entries.map(entry => entry.id)
+  live caller = @ids.first_where(id => @picked_caller == id) else @ids[0]
+  live callee = @ids.first_where(id => @picked_callee == id) else @ids[@ids.size - 1]
+
+  fn add_call() {
+    try_edit(it => it.add_call(Call {
+      caller: @caller,
+      callee: @callee,
+      percent: read_share(@share),
+    }))
+  }
+
+  <form class="new-call" on.submit={add_call()}>
+    <select aria-label="New call from" value={@caller} on.change={@picked_caller = value}>
+      <ServiceOptions/>
+    </select>
+    <span aria-hidden="true">"to"</span>
+    <select aria-label="New call to" value={@callee} on.change={@picked_callee = value}>
+      <ServiceOptions/>
+    </select>
+    <span>
+      <input
+        class="figure"
+        aria-label="New call's share"
+        inputmode="numeric"
+        autocomplete="off"
+        value={edit @share}
+      />
+      " %"
+    </span>
+    <button class="small"><Icon name={icons.plus}/>"Add a call"</button>
+  </form>
+}
+
+pub view ServiceOptions() {
+  for entry in planner.system.entries { <option value={entry.id}>{entry.name}</option> }
+}
+
 view RemoveButton(...button) {
   <button ... class="ghost icon small"><Icon name={icons.trash}/></button>
 }
@@ -111,4 +213,9 @@ view RemoveButton(...button) {
 fn read_ceiling(typed: Str) -> Ceiling {
   number = read_whole(typed) else fail Refusal.bad_ceiling
   Ceiling.of(number) else fail Refusal.bad_ceiling
+}
+
+fn read_share(typed: Str) -> Percent {
+  number = read_whole(typed.trim().strip_suffix("%") else typed) else fail Refusal.bad_share
+  Percent.of(number) else fail Refusal.bad_share
 }

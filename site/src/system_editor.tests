@@ -18,6 +18,19 @@ fn enter(tab: BrowserTab, field: Str, text: Str) {
   tab.press("enter")
 }
 
+fn add_call(tab: BrowserTab, caller: Str, share: Str, callee: Str) {
+  tab.type("New call from", caller)
+  tab.type("New call to", callee)
+  tab.type("New call's share", share)
+  tab.click("Add a call")
+}
+
+fn add_service(tab: BrowserTab, name: Str, ceiling: Str) {
+  tab.click("Add a service")
+  enter(tab, "Ceiling of New service", ceiling)
+  enter(tab, "Name of New service", name)
+}
+
 fn details(tab: BrowserTab) -> List<Text> { tab.texts(css(".clash-card > small")) }
 
 fn strips(tab: BrowserTab) -> List<Text> { tab.texts(css(".strip .caption")) }
@@ -133,4 +146,80 @@ test "no key that's pressed in the panel reaches the chosen run" {
   before = state_of(tab)
   for key in ["delete", "d", "f", "n", "escape"] { tab.press_in("Remove Cache", key) }
   expect state_of(tab) == before
+}
+
+test "a share over 100% shows at once, after a reload and in a second tab" {
+  tab = edit_sample()
+  second = open_tab("/")
+  enter(tab, "Ceiling of Database", "2,000")
+  enter(tab, "Share from Catalog to Database", "200%")
+  expect tab.texts(css(".node")).has("Database 114%")
+  expect fit_summary(tab) == "Fits if it starts 02:40–03:40."
+  expect details(tab) == [
+    "Up to 2,570 req/s, which is 570 over.",
+    "Up to 2,450 req/s, which is 450 over.",
+    "Up to 1,225 req/s, which is 125 over.",
+  ]
+  expect sentences(tab) == [
+    "Browse soak and Checkout rush push Database past its ceiling from 23:45 to 00:45.",
+    "Catalog crawl and Search spike push Database past its ceiling from 01:50 to 02:06.",
+    catalog_clash,
+  ]
+
+  shown = sentences(tab)
+  tab.reload()
+  expect sentences(tab) == shown and sentences(second) == shown
+}
+
+test "a new service gets its share, the most shared comes first, and a fifth call is refused" {
+  tab = edit_sample()
+  add_service(tab, "Gateway", "1000")
+  add_call(tab, "Gateway", "100", "Storefront")
+  add_service(tab, "Replica", "400")
+  add_call(tab, "Database", "50", "Replica")
+  expect sentences(tab).size == 3
+    and sentences(tab)[1]
+      == "Browse soak and Checkout rush push Replica past its ceiling from 23:53 to 00:37."
+  expect strips(tab)[0] == "Replica peak 426 of 400 req/s"
+
+  route = "Gateway → Storefront → Catalog → Database → Replica → Cache"
+  expect_refusal(tab, "That would make a route of 5 calls, and the most is 4: {route}.", () => {
+    add_call(tab, "Replica", "10", "Cache")
+  })
+}
+
+test "a loop, a repeated call and a share outside its limits are refused" {
+  tab = edit_sample()
+  expect_refusal(tab, "would make a loop: Database → Search → Catalog → Database.", () => {
+    add_call(tab, "Database", "10", "Search")
+  })
+
+  expect_refusal(tab, "a loop: Cache → Cache.", () => add_call(tab, "Cache", "10", "Cache"))
+  expect_refusal(
+    tab,
+    "Search already calls Catalog.",
+    () => add_call(tab, "Search", "1", "Catalog"),
+  )
+
+  reason = "A share has to be a whole percentage from 1 to 500."
+  for typed in ["0", "501", "7.5", "half"] {
+    expect_refusal(tab, reason, () => add_call(tab, "Search", typed, "Cache"))
+    expect_refusal(tab, reason, () => enter(tab, "Share from Search to Catalog", typed))
+  }
+}
+
+test "removing a call takes away just its traffic" {
+  tab = edit_sample()
+  tab.click("Remove the call from Payments to Database")
+  expect tab.texts(css(".node.used"))
+    == ["Checkout 100%", "Catalog 30%", "Payments 60%", "Cache 15%", "Database 12%"]
+  expect tab.count(css(".call")) == 7 and sentences(tab) == [catalog_clash]
+}
+
+test "a new call never names a service that another tab has removed" {
+  (tab, second) = (edit_sample(), edit_sample())
+  tab.type("New call to", "Cache")
+  second.click("Remove Cache")
+  tab.click("Add a call")
+  expect second.value("Share from Storefront to Database") == "100" and strips(second).size == 6
 }
