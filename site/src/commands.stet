@@ -5,7 +5,9 @@ import widgets/shortcuts
 import widgets/toasts
 import ./plan { Plan }
 import ./planner
+import ./run { Run }
 import ./sample { new_run, sample_plan }
+import ./system { System }
 import ./system_editor { EditSystemButton }
 import ./wording
 
@@ -31,13 +33,17 @@ pub fn press(key: KeyEvent) {
 
   pressed = @listener.press(key, @commands) else return
   match pressed {
-    :add => planner.add(new_run)
+    :add => add_run()
     :duplicate => planner.duplicate()
     :remove => planner.remove()
     :nearest_fit => planner.move_to_nearest_fit()
     :undo => planner.undo()
     :redo => planner.redo()
   }
+}
+
+fn add_run() {
+  planner.add(Run { ..new_run, target: planner.system.usual_target() })
 }
 
 action copy_schedule() {
@@ -86,9 +92,12 @@ pub view Toolbar() {
       >
         "Remove every run"
       </menus.MenuItem>
+      <menus.MenuItem on.click={planner.start_over(Plan { system: System(), runs: [] })}>
+        "Start a new system"
+      </menus.MenuItem>
     </menus.Menu>
     <EditSystemButton/>
-    <button class="primary" disabled={planner.plan.is_full()} on.click={planner.add(new_run)}>
+    <button class="primary" disabled={planner.plan.is_full()} on.click={add_run()}>
       if planner.plan.is_full() {
         "The night is full"
       } else {

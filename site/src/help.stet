@@ -35,6 +35,10 @@ pub view HelpButton() {
         "by {night.step} minutes, and further with Shift. Escape cancels a drag."
       </p>
       <p>"To read a minute's totals, point at the services, or Tab to them and use the arrows."</p>
+      <p>
+        "To plan on your own services and calls, edit the system, or start a new one from the More "
+        "menu. What you type there counts once you press Enter or leave the field."
+      </p>
       <shortcuts.Sheet commands={commands.commands}/>
       <button on.click={@is_open = false}>"Close"</button>
     </dialog.Dialog>

@@ -5,7 +5,7 @@ import unicode
 import ./calls {
   Call, Calls, Percent, ServiceId, are_routes_short, max_calls, max_services, routes_from,
 }
-import ./naming { are_named_apart, free_name, is_blank, mended_names }
+import ./naming { are_named_apart, free_name, is_blank, mended_names, name_key }
 
 pub const max_ceiling = 100_000
 
@@ -82,6 +82,13 @@ fn System.position_of(self, id: ServiceId) -> Size {
 }
 
 pub fn System.names(self) -> List<Text> { @entries.map(entry => entry.name) }
+
+// A new run is aimed at the service named Search, or else at the oldest.
+pub fn System.usual_target(self) -> ServiceId {
+  claim @has(result)
+
+  (@entries.first_where(entry => name_key(entry.name) == name_key("Search")) else @entries[0]).id
+}
 
 pub fn System.named_apart(self) -> System {
   claim are_named_apart(result.names())

@@ -1,5 +1,5 @@
 import test_tabs { BrowserTab, css, open_tab }
-import ./helpers { fit_summary, hours, names, open_plan, pull, sentences }
+import ./helpers { dial_readings, fit_summary, hours, names, open_plan, pull, sentences }
 import ./plan { Plan }
 
 with test_tabs
@@ -29,6 +29,11 @@ fn add_service(tab: BrowserTab, name: Str, ceiling: Str) {
   tab.click("Add a service")
   enter(tab, "Ceiling of New service", ceiling)
   enter(tab, "Name of New service", name)
+}
+
+fn pick_from_more(tab: BrowserTab, item: Str) {
+  tab.click("More")
+  tab.click(item)
 }
 
 fn details(tab: BrowserTab) -> List<Text> { tab.texts(css(".clash-card > small")) }
@@ -99,8 +104,7 @@ test "a service's new name is numbered if it's taken, ignored if it's blank, and
   expect tab.texts(css(".lane .caption"))[2] == "Catalog crawl cache 2 · 01:10–03:30"
   expect sentences(tab)[1] == catalog_clash.replace("push Catalog", "push cache 2")
   tab.type("Aimed at", "cache 2")
-  tab.click("More")
-  tab.click("Copy the schedule")
+  pick_from_more(tab, "Copy the schedule")
   expect tab.copied()?.contains("Checkout rush: 780 req/s at cache 2,") == true
 }
 
@@ -222,4 +226,73 @@ test "a new call never names a service that another tab has removed" {
   second.click("Remove Cache")
   tab.click("Add a call")
   expect second.value("Share from Storefront to Database") == "100" and strips(second).size == 6
+}
+
+test "only removing every run keeps her system, and each way of starting over can be undone" {
+  tab = edit_sample()
+  sample = strips(tab)
+  enter(tab, "Name of Catalog", "cache")
+  pick_from_more(tab, "Remove every run")
+  expect names(tab) == [] and strips(tab)[2] == "cache 2 peak 0 of 1,100 req/s"
+  pick_from_more(tab, "Restore the sample night")
+  expect names(tab).size == 5 and strips(tab) == sample
+  pick_from_more(tab, "Start a new system")
+  expect names(tab) == [] and strips(tab) == ["New service peak 0 of 1,000 req/s"]
+  expect tab.is_visible("No service calls another yet.")
+
+  tab.click("Undo")
+  expect strips(tab) == sample
+  tab.click("Undo")
+  tab.click("Undo")
+  expect names(tab).size == 5 and strips(tab)[2] == "cache 2 peak 1,225 of 1,100 req/s"
+}
+
+test "a new run is aimed at the service named Search, or else at the oldest" {
+  tab = edit_sample()
+  pick_from_more(tab, "Remove every run")
+  tab.click("Remove Storefront")
+  tab.click("Remove Search")
+  add_service(tab, "Finder", "1000")
+  tab.click("Add a run")
+  enter(tab, "Name of Finder", "search")
+  tab.press_in("Add a run", "n")
+  expect tab.texts(css(".lane small")) == ["Checkout · 22:00–23:00", "search · 22:00–23:00"]
+}
+
+// A new system in which A calls B, B calls C and so on, with one run that has no hold.
+fn open_chain(shares: [Int], last_ceiling: Str, peak: Str) -> BrowserTab {
+  tab = edit_sample()
+  pick_from_more(tab, "Start a new system")
+  enter(tab, "Ceiling of New service", "2000")
+  enter(tab, "Name of New service", "A")
+  letters = ["A", "B", "C", "D", "E"]
+  for i, share in shares {
+    add_service(tab, letters[i + 1], if i + 1 == shares.size { last_ceiling } else { "2000" })
+    add_call(tab, letters[i], "{share}", letters[i + 1])
+  }
+
+  tab.click("Add a run")
+  enter(tab, "Ramp in min", "35")
+  enter(tab, "Peak in req/s", peak)
+  enter(tab, "Hold in min", "0")
+  tab
+}
+
+test "a few millionths of a request over, at the end of four calls, is a clash" {
+  tab = open_chain([61, 63, 89, 93], "299", "940")
+  expect tab.texts(css(".lane small")) == ["A · 22:00–23:10"]
+  expect sentences(tab) == ["New run alone pushes E past its ceiling from 22:34 to 22:36."]
+  expect details(tab) == ["Up to 300 req/s, which is 1 over."]
+  expect fit_summary(tab).starts_with("No start fits: by itself it takes E past its ceiling.")
+  expect tab.texts(css(".node")) == ["A 100%", "B 61%", "C 38.43%", "D 34.21%", "E 31.81%"]
+}
+
+test "110% of 110% of 100 is exactly 121, and is no clash" {
+  tab = open_chain([110, 110], "121", "100")
+  expect strips(tab)[0] == "C peak 121 of 121 req/s" and sentences(tab) == []
+  expect fit_summary(tab) == "Fits if it starts 22:00–04:50."
+  enter(tab, "Peak in req/s", "9999")
+  enter(tab, "Hold in min", "33")
+  enter(tab, "Ramp in min", "soon")
+  expect dial_readings(tab) == ["22:00", "35 min", "1,500 req/s", "35 min"]
 }
