@@ -1,13 +1,14 @@
 // A sentence for each clash, and the nearest way out for each of its runs.
 import icons { Icon }
 import ./clashes { Clash }
+import ./fit { Headroom }
 import ./night { Stepped }
 import ./planner
 import ./wording
 
 pub view ClashList() {
-  live nearest_fits =
-    List.filled_by(planner.plan.runs.size, index => planner.plan.nearest_fit(index))
+  live headroom = Headroom(planner.plan.runs, planner.services)
+  live nearest_fits = List.filled_by(@headroom.runs.size, index => @headroom.nearest_fit(index))
 
   <section class="clash-list" id="clashes">
     <h2 aria-live="polite">{wording.clash_count(planner.clashes.size)}</h2>

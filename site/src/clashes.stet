@@ -1,5 +1,5 @@
 // Where and when the runs pass a ceiling, and which of them are responsible.
-import ./load { Runs, is_over }
+import ./load { Runs, is_over, limit, spare_by_step, total }
 import ./night { Minute }
 import ./run { Run }
 import ./services { Service, Services }
@@ -50,6 +50,7 @@ fn clashes_on(runs: Runs, service: Service) -> List<Clash> {
   claim every clash in result { clash.service == service and is_whole(clash, runs) }
   claim are_all_apart(result)
 
+  is_above = above_by_minute(runs, service)
   var found = List<Clash>(), from = 0
   for minute in 0..night.length {
     // The stretch that's still open began at `from`, and no sooner.
@@ -61,13 +62,29 @@ fn clashes_on(runs: Runs, service: Service) -> List<Clash> {
     // Only the stretch that's still open has yet to be marked.
     invariant marks_up_to(found, runs, service, from)
 
-    if is_over(runs, service, minute) { continue }
+    if is_above[minute] or is_above[minute + 1] { continue }
     if from < minute { found.push(Clash { service, from, to: minute }) }
     from = minute + 1
   }
 
   if from < night.length { found.push(Clash { service, from, to: night.length }) }
   found
+}
+
+// Whether a service is above its ceiling as each minute begins, and as the night ends. The runs are
+// only added up by the minute in a step where the total crosses the ceiling.
+fn above_by_minute(runs: Runs, service: Service) -> List<Bool> {
+  claim result.size == night.length + 1
+  claim every minute in 0..=night.length {
+    result[minute] == (total(runs, service, minute) > limit(service))
+  }
+
+  spare = spare_by_step(runs, service)
+  List.filled_by(night.length + 1, minute => {
+    before = spare[minute / night.step] < 0
+    after = spare[(minute + night.step - 1) / night.step] < 0
+    if before == after { before } else { total(runs, service, minute) > limit(service) }
+  })
 }
 
 pub spec fn is_genuine(clash: Clash, runs: Runs) -> Bool {

@@ -1,7 +1,7 @@
 // The times at which a run could start without being in any clash.
-import ./load { Runs, limit, total }
+import ./load { Runs, limit, spare_by_step, total }
 import ./night { Stepped }
-import ./run { Run }
+import ./run { Run, Traffic }
 import ./services { Service, Services }
 
 // Every start at which the run at `index` would fit, in order. drops.stet proves that these agree
@@ -12,55 +12,83 @@ pub fn fitting_starts(runs: Runs, services: Services, index: Size) -> List<Stepp
   claim every i in 1..result.size { result[i - 1] < result[i] }
   claim never panics
 
-  run = runs[index]
-  rooms = services.map(service => room_left(runs, index, service))
+  Headroom(runs, services).fitting_starts(index)
+}
+
+// What the runs leave of each ceiling. It's worked out once, and serves for every run and start.
+pub type Headroom {
+  pub readonly runs: Runs,
+  pub readonly services: Services,
+  spare: List<List<i128>>,
+}
+  claim @spare.size == @services.size
+  claim every i, service in @services { @spare[i] == spare_by_step(@runs, service) }
+
+pub fn Headroom.new(runs: Runs, services: Services) -> Headroom {
+  claim result.runs == runs and result.services == services
+
+  Headroom { runs, services, spare: services.map(service => spare_by_step(runs, service)) }
+}
+
+// The fitting start that's closest to the run's own, or the earlier of two that are as close.
+pub fn Headroom.nearest_fit(self, index: Size) -> Stepped? {
+  require index < @runs.size
+
+  @fitting_starts(index).min_by(start => (start - @runs[index].start).abs())
+}
+
+fn Headroom.fitting_starts(self, index: Size) -> List<Stepped> {
+  require index < @runs.size
+  claim every start: Stepped { result.has(start) == fits(@runs, @services, index, start) }
+  claim every i in 1..result.size { result[i - 1] < result[i] }
+
+  run = @runs[index]
+  slopes = @services.map(service => run.slope(service))
+  allowed = List.filled_by(night.steps + 1, at => @climb_allowed(index, slopes, at))
   var starts = List<Stepped>()
   for steps in 0..run.latest_start() / night.step + 1 {
     invariant every start: Stepped {
-      starts.has(start) == (start < steps * night.step and fits(runs, services, index, start))
+      starts.has(start) == (start < steps * night.step and fits(@runs, @services, index, start))
     }
 
     invariant every i in 1..starts.size { starts[i - 1] < starts[i] }
 
     moved = run.starting_at(steps * night.step)
-    if (every i, service in services { stays_within(moved, service, rooms[i]) }) {
-      starts.push(moved.start)
-    }
+    if stays_within(moved, allowed) { starts.push(moved.start) }
   }
 
   starts
 }
 
-// How much of a service's ceiling the other runs leave, as each minute begins and as the night
-// ends. It's worked out once, so that trying a start doesn't add up all the runs again.
-fn room_left(runs: Runs, index: Size, service: Service) -> List<i128> {
-  require index < runs.size
-  claim result.size == night.length + 1
-  claim every minute in 0..=night.length { result[minute] == room_at(runs, index, service, minute) }
+// How far up its ramp a run could be at a step, with every service that it reaches in its ceiling.
+// It's negative if the other runs pass one of those ceilings by themselves.
+fn Headroom.climb_allowed(self, index: Size, slopes: [Traffic], at: Size) -> i128 {
+  run = @runs[index]
+  climbed = run.climbed(at * night.step)
+  var allowed = i128(run.ramp)
+  for i, slope in slopes {
+    if slope > 0 {
+      allowed = min(allowed, climbed + @spare[i][at].floor_div(slope))
+    }
+  }
 
-  List.filled_by(night.length + 1, minute => room_at(runs, index, service, minute))
+  allowed
 }
 
-pub fn room_at(runs: Runs, index: Size, service: Service, minute: Int) -> i128 {
+fn stays_within(run: Run, allowed: [i128]) -> Bool {
+  require allowed.size == night.steps + 1
+
+  every at in run.start / night.step..=run.end() / night.step {
+    run.climbed(at * night.step) <= allowed[at]
+  }
+}
+
+// How much of a service's ceiling the other runs leave, as a minute begins.
+pub spec fn room_at(runs: Runs, index: Size, service: Service, minute: Int) -> Int {
   require index < runs.size
 
   others = total(runs, service, minute) - runs[index].traffic(service, minute)
   limit(service) - others
-}
-
-fn stays_within(run: Run, service: Service, room: [i128]) -> Bool {
-  require room.size == night.length + 1
-  claim result
-    == if run.reaches(service) {
-      every minute in run.start..=run.end() { run.traffic(service, minute) <= room[minute] }
-    }
-
-  if not run.reaches(service) { return true }
-  for minute in run.start..run.end() + 1 {
-    if run.traffic(service, minute) > room[minute] { return false }
-  }
-
-  true
 }
 
 pub spec fn fits(runs: Runs, services: Services, index: Size, start: Stepped) -> Bool {

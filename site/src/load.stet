@@ -30,6 +30,17 @@ pub fn is_over(runs: Runs, service: Service, minute: night.Minute) -> Bool {
   total(runs, service, minute) > limit(service) or total(runs, service, minute + 1) > limit(service)
 }
 
+// How much of a service's ceiling is unused at each step of the night, and at its end. Runs only
+// turn at steps, so these few numbers settle most questions without adding the runs up again.
+pub fn spare_by_step(runs: Runs, service: Service) -> List<i128> {
+  claim result.size == night.steps + 1
+  claim every at in 0..=night.steps {
+    result[at] == limit(service) - total(runs, service, at * night.step)
+  }
+
+  List.filled_by(night.steps + 1, at => limit(service) - total(runs, service, at * night.step))
+}
+
 // The minutes from `from` to `to` between which a service's total is a straight line, in order.
 pub fn corners(runs: Runs, service: Service, from: Int, to: Int) -> List<Int> {
   all = runs.filter(run => run.reaches(service)).flat_map(run => run.corners())

@@ -5,6 +5,8 @@ pub const length = 480
 // Runs start, turn and end on multiples of this many minutes.
 pub const step = 5
 
+pub const steps = length / step
+
 const first_hour = 22
 
 pub type Minute = Int where 0 <= it <= length

@@ -4,7 +4,7 @@ import unicode
 import ./clashes { find_clashes }
 import ./dials { Dial }
 import ./drops { dropped, underlines_stay_put }
-import ./fit { fits, fitting_starts, is_nearest_fit }
+import ./fit { Headroom, fits, fitting_starts, is_nearest_fit }
 import ./load { Runs, max_runs }
 import ./naming { are_named_apart, free_name, is_blank, is_taken, mended_names, or_unnamed }
 import ./night { Stepped }
@@ -54,7 +54,7 @@ pub fn Plan.nearest_fit(self, index: Size) -> Stepped? {
   claim if result is some(start) { fitting_starts(@runs, @services(), index).has(start) }
   claim if result is some(start) { is_nearest_fit(@runs, @services(), index, start) }
 
-  fitting_starts(@runs, @services(), index).min_by(start => (start - @runs[index].start).abs())
+  Headroom(@runs, @services()).nearest_fit(index)
 }
 
 // The last in the list of the runs that cause the night's first clash.

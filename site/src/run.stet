@@ -82,8 +82,16 @@ pub fn Run.traffic(self, service: Service, minute: Int) -> Traffic {
   claim result == traffic_at(self, service, minute, 1)
   claim (result > 0) == (@reaches(service) and @start < minute < @end())
 
+  climbed = @climbed(minute)
+  if climbed == 0 { 0 } else { @slope(service) * climbed }
+}
+
+// How many minutes up its ramp it is then.
+pub fn Run.climbed(self, minute: Int) -> Int {
+  claim result == ticks_climbed(self, minute, 1) and 0 <= result <= @ramp
+
   if minute <= @start or minute >= @end() { return 0 }
-  @slope(service) * min(@ramp, min(minute - @start, @end() - minute))
+  min(@ramp, min(minute - @start, @end() - minute))
 }
 
 // What `service` gets from a run at any instant at all, which is `ticks / per_minute` minutes into

@@ -39,27 +39,48 @@ pub data Layer { index: Size, name: Text, points: Text }
 // where it can be seen to meet the ceiling.
 pub fn stack(runs: Runs, service: Service, chosen: Size?) -> List<Layer> {
   order = List.filled_by(runs.size, index => index).sorted_by(index => chosen == index)
-  var layers = List<Layer>(), stacked: Runs = []
+  var layers = List<Layer>(), top = List.filled(night.steps + 1, Vertex {})
   for index in order {
     run = runs[index]
     if not run.reaches(service) { continue }
 
-    lower = curve(stacked, service, run.start, run.end())
-    stacked.push(run)
-    upper = curve(stacked, service, run.start, run.end())
+    lower = edge(top, run)
+    slope = in_requests(run.slope(service))
+    for minute in run.start..=run.end() by night.step {
+      top[minute / night.step].height += slope * F64(run.climbed(minute))
+    }
+
+    for minute in run.corners() { top[minute / night.step].is_corner = true }
+    upper = edge(top, run)
     layers.push(Layer { index, name: run.name, points: (upper + lower.reversed()).join(" ") })
   }
 
   layers
 }
 
-fn curve(runs: Runs, service: Service, from: Int, to: Int) -> List<Text> {
-  minutes = corners(runs, service, from, to)
-  minutes.map(minute => "{minute},{height(total(runs, service, minute))}")
+// The top of a stack at one step of the night.
+data Vertex { height: F64 = 0.0, is_corner: Bool = false }
+
+// The points along the top of a stack, for as long as a run lasts.
+fn edge(top: [Vertex], run: Run) -> List<Text> {
+  var points = List<Text>()
+  for minute in run.start..=run.end() by night.step {
+    vertex = top[minute / night.step]
+    is_end = minute == run.start or minute == run.end()
+    if vertex.is_corner or is_end { points.push(point(minute, vertex.height)) }
+  }
+
+  points
 }
 
+fn curve(runs: Runs, service: Service, from: Int, to: Int) -> List<Text> {
+  minutes = corners(runs, service, from, to)
+  minutes.map(minute => point(minute, in_requests(total(runs, service, minute))))
+}
+
+fn in_requests(traffic: i128) -> F64 { F64(traffic) / F64(units_per_request) }
+
 // A ceiling may be as low as one request a second, so a low height has two decimals.
-fn height(traffic: i128) -> F64 {
-  requests = F64(traffic) / F64(units_per_request)
-  if requests < 100.0 { (100.0 * requests).round() / 100.0 } else { requests.round() }
+fn point(minute: Int, height: F64) -> Text {
+  "{minute},{if height < 100.0 { (100.0 * height).round() / 100.0 } else { height.round() }}"
 }
