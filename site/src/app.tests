@@ -66,3 +66,10 @@ test "nothing that's done at random breaks the page" {
   set_time_limit(120s)
   open_tab("/").run_random_steps(60)
 }
+
+test "nor does anything that's done at random to the system" {
+  set_time_limit(120s)
+  tab = open_tab("/")
+  tab.click("Edit the system")
+  tab.run_random_steps(60)
+}

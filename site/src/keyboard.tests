@@ -38,6 +38,24 @@ test "going across the page with Tab, either way, changes neither the plan nor t
   )
 }
 
+test "the keys alone add a service, name it, set its ceiling and call it" {
+  set_time_limit(120s)
+  tab = open_tab("/")
+  for button in ["Edit the system", "Add a service"] {
+    tab_to(tab, button)
+    tab.press("enter")
+  }
+
+  expect tab.is_focused("Name of New service")
+  for key in ["ctrl+a", "q", "tab", "ctrl+a", "9"] { tab.press(key) }
+  tab_to(tab, "New call's share")
+  tab.press("enter")
+  expect tab.texts(css(".strip .caption")).has("q peak 1,200 of 9 req/s")
+  tab_to(tab, "Done", key: "shift+tab")
+  tab.press("enter")
+  expect tab.is_focused("Edit the system") and not tab.is_visible("Add a call")
+}
+
 test "the keys read every service's total at a minute" {
   tab = open_tab("/")
   tab_to(tab, "Minute to read")

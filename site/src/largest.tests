@@ -60,3 +60,27 @@ test "a run is dragged through the largest night" {
   pull(tab, "Start of Flat out", minutes: 10)
   expect hours(tab)[0] == "22:10–00:00" and tab.count(css(".fixes button")) == 16
 }
+
+test "with the longest names and figures, nothing is cut off and the top strips stay in view" {
+  set_time_limit(120s)
+  tab = open_plan(Plan { system: largest_system(500, 100_000), runs: List.filled(16, flat_out) })
+  saved = tab.stored(:local, "plan") else ""
+  tab.store(:local, "plan", saved.replace("Service ", "W".repeat(38)))
+  tab.reload()
+  tab.resize(1366, 768)
+  third = tab.bounding_boxes(css(".strip"))[2]
+  expect third.y + third.height <= tab.bounding_box(css(".editor")).y
+  for i, box in tab.bounding_boxes(css(".node")) {
+    expect box.width <= tab.bounding_boxes(css(".node rect"))[i].width
+  }
+
+  tab.click("Edit the system")
+  for width in [340, 700, 1024, 1366] {
+    tab.resize(width, 800)
+    for part in [
+      "html", ".system", "div:has(> table)", ".system .figure", ".clash-card", ".caption",
+    ] {
+      expect not tab.overflows_horizontally(css(part))
+    }
+  }
+}

@@ -66,6 +66,7 @@
 .fits p {
   padding-left: 0.25rem;
   line-height: 1.2;
+  overflow-wrap: anywhere;
 }
 
 .dials {

@@ -82,6 +82,7 @@ li {
 
 .toasts {
   --toasts-inset: auto 1.25rem 6.5rem auto;
+  overflow-wrap: anywhere;
 }
 
 .legend, .legend li {

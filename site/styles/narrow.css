@@ -73,7 +73,9 @@
   }
 
   .caption {
-    grid-template-columns: minmax(0, 1fr) auto;
+    display: flex;
+    flex-wrap: wrap;
+    justify-content: space-between;
     padding: 0.375rem 0 0;
   }
 

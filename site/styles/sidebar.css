@@ -36,6 +36,7 @@
 }
 
 .clash-card h3 span {
+  flex: none;
   font-size: 0.75rem;
   font-weight: 400;
 }

@@ -50,3 +50,15 @@
   width: 6em;
   text-align: end;
 }
+
+.new-call {
+  display: grid;
+  grid-template-columns: minmax(0, 1fr) auto minmax(0, 1fr) auto;
+  align-items: center;
+  gap: 0.5rem;
+}
+
+.new-call button {
+  grid-column: 1 / -1;
+  justify-self: start;
+}
