@@ -25,12 +25,15 @@ fn level(id: Int) -> Int { (id + 2) / 3 }
 
 const flat_out = Run { name: "Flat out", target: 0, start: 0, ramp: 55, peak: 1500, hold: 240 }
 
-test "the highest total that there can be is exact, and no more calls can be added" {
+test "the highest total that there can be is exact and red, and no more calls can be added" {
   tab = open_plan(Plan { system: largest_system(500, 1), runs: List.filled(16, flat_out) })
 
   // 27 routes each carry 625 times the 24,000 that's sent.
   expect tab.texts(css(".strip .caption"))[0] == "Service 10 peak 405,000,000 of 1 req/s"
   expect tab.texts(css(".senders div")).has("Flat out 25,312,500 req/s")
+  band = tab.bounding_box(css("#service-10 .clash-band"))
+  expect (band.height - tab.bounding_box(css("#service-10 .plot")).height).abs() < 1.0
+
   tab.click("Edit the system")
   tab.click("Add a call")
   expect tab.has_text(css(".toast"), "A system can have at most 24 calls.")

@@ -96,8 +96,9 @@ view Strip(service: Service, edit probed: Int?) {
         preserveAspectRatio="none"
         aria-hidden="true"
       >
+        // Heights are percentages, since a browser cuts a length short at about 33 million.
         for clash in @clashes key clash.from {
-          <rect class="clash-band" x={clash.from} width={clash.duration()} height={@top}/>
+          <rect class="clash-band" x={clash.from} width={clash.duration()} height="100%"/>
         }
         <Stack service={service}/>
         for clash in @clashes key clash.from { <Excess clash={clash} top={@top}/> }
@@ -140,7 +141,7 @@ view Excess(clash: Clash, top: F64) {
     x={clash.from}
     y={ceiling}
     width={width}
-    height={top}
+    height="100%"
     viewBox="{clash.from} {ceiling} {width} {top}"
   >
     <polygon

@@ -1,5 +1,7 @@
 import test_tabs { css, open_tab }
-import ./helpers { heavy, open_with }
+import ./helpers { heavy, open_plan, open_with }
+import ./plan { Plan }
+import ./run { Run }
 import ./sample
 
 with test_tabs
@@ -61,7 +63,16 @@ test "a strip keeps a tall total in view, and colors just what's above the ceili
   expect tab.attribute(css("#service-{sample.database} .plot"), "viewBox") == "0 0 480 1500"
   crop = css("#service-{sample.database} .plot svg")
   expect tab.attribute(crop, "viewBox") == "205 750 50 1500"
-  for (name, value) in [("x", "205"), ("y", "750"), ("width", "50"), ("height", "1500")] {
+  for (name, value) in [("x", "205"), ("y", "750"), ("width", "50"), ("height", "100%")] {
     expect tab.attribute(crop, name) == value
   }
+}
+
+test "a fraction of a request is drawn to scale against a ceiling of one" {
+  var system = sample.sample_system
+  system.set_ceiling(sample.database, 1)
+  system.set_share(sample.catalog, sample.database, 14)
+  tab = open_plan(Plan { system, runs: [Run { ..heavy, target: sample.catalog, peak: 10 }] })
+  expect tab.attribute(css("#service-{sample.database} .layer"), "points")
+    == "200,0 210,1.4 250,1.4 260,0 260,0 200,0"
 }
