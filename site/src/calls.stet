@@ -23,13 +23,58 @@ pub fn Call.joins(self, caller: ServiceId, callee: ServiceId) -> Bool {
 pub type Calls = List<Call> where it.size <= max_calls
 
 // Whether a route of this many calls ends at `service`. A loop makes routes of every length.
-pub fn has_route_to(calls: [Call], service: ServiceId, length: Size) -> Bool {
-  length == 0
-    or calls.any(call => call.callee == service and has_route_to(calls, call.caller, length - 1))
+pub spec fn has_route_to(calls: [Call], service: ServiceId, length: Int) -> Bool {
+  length <= 0 or any call in calls {
+    call.callee == service and has_route_to(calls, call.caller, length - 1)
+  }
+}
+
+// The same for each service's id.
+pub fn route_ends(calls: [Call], length: Size) -> List<Bool> {
+  claim result.size == max_services
+  claim every service: ServiceId { result[service] == has_route_to(calls, service, length) }
+
+  var ends = List.filled(max_services, true)
+  for so_far in 0..length {
+    invariant ends.size == max_services
+    invariant every service: ServiceId { ends[service] == has_route_to(calls, service, so_far) }
+
+    ends = List.filled_by(max_services, service => {
+      calls.any(call => call.callee == service and ends[call.caller])
+    })
+  }
+
+  ends
 }
 
 pub fn are_routes_short(calls: [Call]) -> Bool {
-  calls.all(call => not has_route_to(calls, call.caller, max_route_length))
+  claim result
+    == every service: ServiceId { not has_route_to(calls, service, max_route_length + 1) }
+
+  not route_ends(calls, max_route_length + 1).has(true)
+}
+
+// Removing calls, or changing their shares, makes no new route.
+pub proof fn routes_stay_short(before: [Call], after: [Call]) {
+  require are_routes_short(before) and is_joined_within(after, before)
+  claim are_routes_short(after)
+
+  routes_carry_over(after, before, max_route_length + 1)
+}
+
+spec fn is_joined_within(some_calls: [Call], all_calls: [Call]) -> Bool {
+  every call in some_calls {
+    any other in all_calls { other.joins(call.caller, call.callee) }
+  }
+}
+
+proof fn routes_carry_over(some_calls: [Call], all_calls: [Call], length: Size) {
+  require is_joined_within(some_calls, all_calls)
+  claim every service: ServiceId {
+    if has_route_to(some_calls, service, length) { has_route_to(all_calls, service, length) }
+  }
+
+  if length > 0 { routes_carry_over(some_calls, all_calls, length - 1) }
 }
 
 // The services along each route that begins at `service`. The calls mustn't make a loop.
@@ -46,8 +91,9 @@ pub fn routes_from(calls: [Call], service: ServiceId) -> List<List<ServiceId>> {
 // Shares are in parts of this, so that a percentage of a percentage is exact along any route.
 pub const whole_share = 100_000_000
 
-// No system comes near this. It's here to prove that traffic can't overflow.
-pub const max_share = 12_100 * 12_100 * 12_100 * 12_100
+// 24 calls make a few hundred routes between two services at most, and a route multiplies traffic
+// by up to 625. So no system comes near this, which is here to prove that traffic can't overflow.
+pub const max_share = 1_000_000 * whole_share
 
 pub type Share = Int where 0 <= it <= max_share
 
@@ -63,29 +109,101 @@ pub fn shares_from(calls: Calls, target: ServiceId) -> Shares {
     }
   }
 
-  shares_within(calls, target, max_route_length)
-}
+  // Each round follows the routes one call further, in units that are a hundred times finer.
+  var shares: Shares =
+    List.filled_by(max_services, service => if service == target { 1 } else { 0 })
+  var aimed: Share = 1
+  for length in 0..max_route_length {
+    invariant aimed == 100.pow(length)
+    invariant are_settled(calls, shares, target, aimed, length)
 
-// The same by routes of up to `length` calls, in parts of 100 to that power.
-fn shares_within(calls: Calls, target: ServiceId, length: Size) -> Shares {
-  if length == 0 {
-    return List.filled_by(max_services, service => if service == target { 1 } else { 0 })
+    further = one_call_further(calls, shares, target, aimed)
+    proof settling_spreads(calls, shares, further, target, aimed, length)
+    shares = further
+    aimed *= 100
   }
 
-  shorter = shares_within(calls, target, length - 1)
-  aimed = 100.pow(length - 1)
-  List.filled_by(max_services, service => received(calls, shorter, target, aimed, service))
+  shares
 }
 
 // A hundred times what `service` gets, if `aimed` goes to `target` and its callers get `shares`.
-fn received(
-  calls: Calls,
+spec fn received(
+  calls: [Call],
   shares: Shares,
   target: ServiceId,
   aimed: Int,
   service: ServiceId,
 ) -> Int {
-  passed_on =
-    calls.sum(call => if call.callee == service { shares[call.caller] * call.percent } else { 0 })
-  if service == target { 100 * aimed + passed_on } else { passed_on }
+  direct = if service == target { 100 * aimed } else { 0 }
+  direct + calls.sum(call => passed_on(call, shares, service))
+}
+
+spec fn passed_on(call: Call, shares: Shares, service: ServiceId) -> Int {
+  if call.callee == service { shares[call.caller] * call.percent } else { 0 }
+}
+
+// The shares are right for each service that has no route to it of more than `length` calls.
+spec fn are_settled(
+  calls: Calls,
+  shares: Shares,
+  target: ServiceId,
+  aimed: Int,
+  length: Int,
+) -> Bool {
+  every service: ServiceId {
+    has_route_to(calls, service, length + 1)
+      or 100 * shares[service] == received(calls, shares, target, aimed, service)
+  }
+}
+
+fn one_call_further(calls: Calls, shares: Shares, target: ServiceId, aimed: Share) -> Shares {
+  claim every service: ServiceId {
+    result[service] == received(calls, shares, target, aimed, service)
+  }
+
+  var further: Shares = List.filled(max_services, 0)
+  further[target] = 100 * aimed
+  for done, call in calls {
+    invariant every service: ServiceId {
+      further[service] == received(calls[..done], shares, target, aimed, service)
+    }
+
+    further[call.callee] += shares[call.caller] * call.percent
+  }
+
+  further
+}
+
+// Once a service's callers are settled, one more round settles it too.
+proof fn settling_spreads(
+  calls: Calls,
+  shares: Shares,
+  further: Shares,
+  target: ServiceId,
+  aimed: Int,
+  length: Size,
+) {
+  require are_settled(calls, shares, target, aimed, length)
+  require every service: ServiceId {
+    further[service] == received(calls, shares, target, aimed, service)
+  }
+
+  claim are_settled(calls, further, target, 100 * aimed, length + 1)
+
+  prove every service: ServiceId {
+    if not has_route_to(calls, service, length + 2) {
+      100 * further[service] == received(calls, further, target, 100 * aimed, service)
+    }
+  } by {
+    prove every call in calls {
+      if call.callee == service { further[call.caller] == 100 * shares[call.caller] }
+    }
+
+    sum_scaled(
+      calls,
+      100,
+      call => passed_on(call, shares, service),
+      call => passed_on(call, further, service),
+    )
+  }
 }

@@ -3,6 +3,7 @@ import ./load { Runs, is_over, limit, spare_by_step, total }
 import ./night { Minute }
 import ./run { Run }
 import ./services { Service, Services }
+import ./steps { total_blends }
 
 // An unbroken stretch of minutes, in each of which a service passes its ceiling.
 pub data Clash { service: Service, from: Minute, to: Minute } where from < to
@@ -29,7 +30,7 @@ spec fn sends_during(run: Run, service: Service, minute: Int) -> Bool {
 // Every clash of the night, earliest first.
 pub fn find_clashes(runs: Runs, services: Services) -> List<Clash> {
   // No minute is marked in error,
-  claim every clash in result { is_genuine(clash, runs) }
+  claim every clash in result { services.has(clash.service) and is_genuine(clash, runs) }
 
   // and none is missed.
   claim every service in services { marks_up_to(result, runs, service, night.length) }
@@ -71,8 +72,7 @@ fn clashes_on(runs: Runs, service: Service) -> List<Clash> {
   found
 }
 
-// Whether a service is above its ceiling as each minute begins, and as the night ends. The runs are
-// only added up by the minute in a step where the total crosses the ceiling.
+// Whether a service is above its ceiling as each minute begins, and as the night ends.
 fn above_by_minute(runs: Runs, service: Service) -> List<Bool> {
   claim result.size == night.length + 1
   claim every minute in 0..=night.length {
@@ -80,11 +80,19 @@ fn above_by_minute(runs: Runs, service: Service) -> List<Bool> {
   }
 
   spare = spare_by_step(runs, service)
-  List.filled_by(night.length + 1, minute => {
-    before = spare[minute / night.step] < 0
-    after = spare[(minute + night.step - 1) / night.step] < 0
-    if before == after { before } else { total(runs, service, minute) > limit(service) }
-  })
+  List.filled_by(night.length + 1, minute => is_above_at(runs, service, spare, minute))
+}
+
+fn is_above_at(runs: Runs, service: Service, spare: [i128], minute: Minute) -> Bool {
+  proved require spare == spare_by_step(runs, service)
+  claim result == (total(runs, service, minute) > limit(service))
+
+  (at, past) = (minute / night.step, minute % night.step)
+  proof total_blends(runs, service, at, past)
+  if past == 0 or (spare[at] < 0) == (spare[at + 1] < 0) { return spare[at] < 0 }
+
+  // The runs only have to be added up in a step where their total crosses the ceiling.
+  total(runs, service, minute) > limit(service)
 }
 
 pub spec fn is_genuine(clash: Clash, runs: Runs) -> Bool {

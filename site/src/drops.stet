@@ -74,7 +74,7 @@ proof fn fitting_is_being_clear(runs: Runs, index: Size, start: Stepped, service
 }
 
 proof fn blames_unless_clear(clashes: [Clash], runs: Runs, services: Services, run: Run) {
-  require every clash in clashes { is_genuine(clash, runs) }
+  require every clash in clashes { services.has(clash.service) and is_genuine(clash, runs) }
   require every service in services { marks_up_to(clashes, runs, service, night.length) }
   claim (every clash in clashes { not clash.involves(run) })
     == every service in services { is_clear_on(runs, run, service) }

@@ -1,5 +1,7 @@
 import test_tabs { BrowserTab, css, open_tab }
-import ./helpers { dial_readings, fit_summary, heavy, hours, names, open_with, other, pull, sentences }
+import ./helpers {
+  dial_readings, fit_summary, heavy, hours, names, open_with, other, pull, sentences,
+}
 import ./load { Runs }
 import ./run { Run }
 

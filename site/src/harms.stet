@@ -1,5 +1,5 @@
 // Things that would cost an engineer her night, and the proofs that they can't happen.
-import ./calls { whole_share }
+import ./calls { Call, Calls, has_route_to, whole_share }
 import ./clashes { Clash, find_clashes }
 import ./drops { dropped }
 import ./fit { fits_on, fitting_starts }
@@ -8,6 +8,7 @@ import ./load { Runs, is_over, limit, total }
 import ./night { Minute, Stepped }
 import ./run { Run, traffic_at }
 import ./services { Service, Services, share }
+import ./system { System }
 
 // She's never told that a night is clear when a service would be overloaded at some instant.
 pub proof fn a_clear_night_is_safe(
@@ -78,4 +79,23 @@ pub proof fn every_clash_names_a_run(runs: Runs, services: Services) {
 proof fn some_run_sends(runs: Runs, clash: Clash) {
   require is_over(runs, clash.service, clash.from)
   claim any run in runs { clash.involves(run) }
+}
+
+// Traffic never goes round a loop. However a system's calls are followed, one after another, there
+// are at most four of them. A loop could be followed for ever.
+pub proof fn every_route_ends(system: System, route: [Call]) {
+  require every call in route { system.calls.has(call) }
+  require every i in 1..route.size { route[i - 1].callee == route[i].caller }
+  claim route.size <= 4
+
+  if route.size > 4 { route_is_found(system.calls, route, 4) }
+}
+
+proof fn route_is_found(calls: Calls, route: [Call], length: Size) {
+  require length < route.size
+  require every call in route { calls.has(call) }
+  require every i in 1..route.size { route[i - 1].callee == route[i].caller }
+  claim has_route_to(calls, route[length].caller, length)
+
+  if length > 0 { route_is_found(calls, route, length - 1) }
 }

@@ -1,5 +1,5 @@
 // Where the map puts each service's box and each call's arrow, for any system.
-import ./calls { Call, ServiceId, has_route_to, max_route_length }
+import ./calls { Call, ServiceId, max_route_length, route_ends }
 import ./system { Entry, System }
 
 pub const map_width = 304
@@ -39,10 +39,8 @@ pub fn lay_out(system: System) -> Layout {
 fn rows_of(system: System) -> List<List<Entry>> {
   var rows = List<List<Entry>>()
   for level in 0..=max_route_length {
-    entries = system.entries.filter(
-      entry => has_route_to(system.calls, entry.id, level)
-        and not has_route_to(system.calls, entry.id, level + 1)
-    )
+    (is_reached, is_deeper) = (route_ends(system.calls, level), route_ends(system.calls, level + 1))
+    entries = system.entries.filter(entry => is_reached[entry.id] and not is_deeper[entry.id])
     for row in entries.chunks(columns.size) { rows.push(row) }
   }
 

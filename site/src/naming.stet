@@ -24,9 +24,8 @@ pub spec fn are_named_apart(names: [Text]) -> Bool {
 
 // Whether this is any of the names but the one at `index`.
 pub fn is_taken(name: Str, names: [Text], index: Size) -> Bool {
-  claim result == any other in 0..names.size {
-    other != index and name_key(names[other]) == name_key(name)
-  }
+  claim result
+    == any other in 0..names.size { other != index and name_key(names[other]) == name_key(name) }
 
   key = name_key(name)
   for other, used in names {

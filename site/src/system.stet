@@ -4,6 +4,7 @@ import json { Json }
 import unicode
 import ./calls {
   Call, Calls, Percent, ServiceId, are_routes_short, max_calls, max_services, routes_from,
+  routes_stay_short,
 }
 import ./naming { are_named_apart, free_name, is_blank, mended_names, name_key }
 
@@ -107,6 +108,11 @@ pub fn System.named_apart(self) -> System {
 }
 
 pub fn System.add_service(edit self) {
+  spec count = old @entries.size
+  claim succeeds == (count < max_services) and @calls == old @calls
+  claim @entries[..count] == old @entries
+    and @entries.size == if succeeds { count + 1 } else { count }
+
   if @entries.size == max_services { fail Refusal.too_many_services }
 
   id = List.filled_by(max_services, id => id).first_where(id => not @has(id))
@@ -116,6 +122,14 @@ pub fn System.add_service(edit self) {
 
 // As with a run, a name that's taken gets a number, and a blank one is ignored.
 pub fn System.rename(edit self, id: ServiceId, typed: Str) {
+  spec trimmed = unicode.trim(typed)
+  spec at = old @position_of(id)
+  claim @calls == old @calls
+  claim @entries
+    == (old @entries).with_item_at(at, Entry { ..(old @entries)[at], name: @entries[at].name })
+  claim if is_blank(trimmed) { self == old self }
+  claim if not is_blank(trimmed) { @entries[at].name == free_name(trimmed, old @names(), at) }
+
   (position, wanted) = (@position_of(id), unicode.trim(typed))
   if not is_blank(wanted) {
     @entries[position].name = free_name(wanted, @names(), position)
@@ -123,20 +137,42 @@ pub fn System.rename(edit self, id: ServiceId, typed: Str) {
 }
 
 pub fn System.set_ceiling(edit self, id: ServiceId, ceiling: Ceiling) {
+  claim @calls == old @calls and @entries.size == old @entries.size
+  claim every i, entry in old @entries {
+    @entries[i] == if entry.id == id { Entry { ..entry, ceiling } } else { entry }
+  }
+
   position = @position_of(id)
   @entries[position].ceiling = ceiling
 }
 
 pub fn System.remove_service(edit self, id: ServiceId) {
+  claim succeeds == (old @entries.size > 1)
+  claim if succeeds {
+    not @has(id)
+      and @entries == (old @entries).without(old @position_of(id))
+      and @calls == (old @calls).filter(call => call.caller != id and call.callee != id)
+  } else {
+    self == old self
+  }
+
   if @entries.size == 1 { fail Refusal.last_service }
 
   position = @position_of(id)
-  @calls = @calls.filter(call => call.caller != id and call.callee != id)
+  calls = @calls.filter(call => call.caller != id and call.callee != id)
+  proof routes_stay_short(@calls, calls)
+  @calls = calls
   _ = @entries.remove(position)
 }
 
 pub fn System.add_call(edit self, call: Call) {
   require @has(call.caller) and @has(call.callee)
+  claim succeeds
+    == (old @calls.size < max_calls
+      and not old @has_call(call.caller, call.callee)
+      and are_routes_short(old @calls + [call]))
+  claim @entries == old @entries
+  claim if succeeds { @calls == old @calls + [call] } else { @calls == old @calls }
 
   if @has_call(call.caller, call.callee) {
     fail Refusal.repeated_call(@name_of(call.caller), @name_of(call.callee))
@@ -167,10 +203,24 @@ fn System.bad_route(self, call: Call) -> Refusal {
 }
 
 pub fn System.set_share(edit self, caller: ServiceId, callee: ServiceId, percent: Percent) {
-  @calls =
+  claim @entries == old @entries and @calls.size == old @calls.size
+  claim every i, call in old @calls {
+    @calls[i] == if call.joins(caller, callee) { Call { caller, callee, percent } } else { call }
+  }
+
+  calls =
     @calls.map(call => if call.joins(caller, callee) { Call { ..call, percent } } else { call })
+  proof routes_stay_short(@calls, calls)
+  @calls = calls
 }
 
 pub fn System.remove_call(edit self, caller: ServiceId, callee: ServiceId) {
-  @calls = @calls.filter(call => not call.joins(caller, callee))
+  claim @entries == old @entries
+  claim every call: Call {
+    @calls.has(call) == (old @calls.has(call) and not call.joins(caller, callee))
+  }
+
+  calls = @calls.filter(call => not call.joins(caller, callee))
+  proof routes_stay_short(@calls, calls)
+  @calls = calls
 }
