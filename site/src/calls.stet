@@ -36,7 +36,6 @@ pub fn route_ends(calls: [Call], length: Size) -> List<Bool> {
 
   var ends = List.filled(max_services, true)
   for so_far in 0..length {
-    invariant ends.size == max_services
     invariant every service: ServiceId { ends[service] == has_route_to(calls, service, so_far) }
 
     ends = List.filled_by(max_services, service => {
@@ -115,6 +114,8 @@ pub fn shares_from(calls: Calls, target: ServiceId) -> Shares {
   var aimed: Share = 1
   for length in 0..max_route_length {
     invariant aimed == 100.pow(length)
+
+    // Services settle from the top down, and no route is long enough to leave one unsettled.
     invariant are_settled(calls, shares, target, aimed, length)
 
     further = one_call_further(calls, shares, target, aimed)
@@ -163,13 +164,7 @@ fn one_call_further(calls: Calls, shares: Shares, target: ServiceId, aimed: Shar
 
   var further: Shares = List.filled(max_services, 0)
   further[target] = 100 * aimed
-  for done, call in calls {
-    invariant every service: ServiceId {
-      further[service] == received(calls[..done], shares, target, aimed, service)
-    }
-
-    further[call.callee] += shares[call.caller] * call.percent
-  }
+  for call in calls { further[call.callee] += shares[call.caller] * call.percent }
 
   further
 }
@@ -198,12 +193,5 @@ proof fn settling_spreads(
     prove every call in calls {
       if call.callee == service { further[call.caller] == 100 * shares[call.caller] }
     }
-
-    sum_scaled(
-      calls,
-      100,
-      call => passed_on(call, shares, service),
-      call => passed_on(call, further, service),
-    )
   }
 }

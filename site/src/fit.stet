@@ -53,8 +53,6 @@ fn Headroom.fitting_starts(self, index: Size) -> List<Stepped> {
       starts.has(start) == (start < steps * night.step and fits(@runs, @services, index, start))
     }
 
-    invariant every i in 1..starts.size { starts[i - 1] < starts[i] }
-
     moved = run.starting_at(steps * night.step)
     proof steps_settle_a_fit(@runs, @services, index, moved.start, allowed)
     if stays_within(moved, allowed) { starts.push(moved.start) }
@@ -83,6 +81,7 @@ fn Headroom.climb_allowed(self, index: Size, slopes: [Traffic], at: Size) -> i12
   climbed = run.climbed(at * night.step)
   var allowed = i128(run.ramp)
   for i, slope in slopes {
+    // It's the limit that the services so far would set.
     invariant every climb in 0..=run.ramp {
       (climb <= allowed) == every j in 0..i { has_room(@runs, index, @services[j], at, climb) }
     }
@@ -152,8 +151,6 @@ proof fn steps_settle_a_fit(
     }
   }
 
-  prove stays_within(moved, allowed)
-    == every service in services { has_room_at_steps(runs, index, moved, service) }
   prove every service in services {
     fits_on(runs, index, moved, service) == has_room_at_steps(runs, index, moved, service)
   } by {
@@ -175,13 +172,7 @@ proof fn steps_settle_a_fit_on(runs: Runs, index: Size, start: Stepped, service:
   spec moved = runs[index].starting_at(start)
   claim fits_on(runs, index, moved, service) == has_room_at_steps(runs, index, moved, service)
 
-  prove moved.slope(service) == runs[index].slope(service)
   if moved.reaches(service) {
-    prove every at in 0..=night.steps {
-      has_room(runs, index, service, at, moved.climbed(at * night.step))
-        == is_within(runs, index, moved, service, at * night.step)
-    }
-
     if has_room_at_steps(runs, index, moved, service) {
       prove every minute in moved.start..=moved.end() {
         is_within(runs, index, moved, service, minute)

@@ -100,6 +100,7 @@ pub fn Plan.rename(edit self, index: Size, typed: Str) {
   require index < @runs.size
   claim @differs_only_at(old self, index)
   claim @runs[index] == Run { ..(old @runs)[index], name: @runs[index].name }
+  claim @names() == (old @names()).with_item_at(index, @runs[index].name)
 
   spec trimmed = unicode.trim(typed)
   claim if is_blank(trimmed) { self == old self }
