@@ -19,7 +19,7 @@ pub view ClashList() {
       </p>
     }
     <ul tabindex="-1">
-      for i, clash in planner.clashes key i {
+      for clash in planner.clashes key (clash.service.id, clash.from) {
         <ClashCard clash={clash} nearest_fits={@nearest_fits}/>
       }
     </ul>
@@ -36,12 +36,14 @@ pub view ClashLink() {
 }
 
 view ClashCard(clash: Clash, nearest_fits: List<Stepped?>) {
+  live runs = planner.runs_in(clash)
+
   <li class="clash-card">
     <h3>{clash.service.name} <span>"{clash.duration()} min"</span></h3>
-    <p>{wording.clash_sentence(clash, planner.plan.runs)}</p>
-    <small>{wording.clash_detail(clash, planner.plan.runs)}</small>
+    <p>{wording.clash_sentence(clash, @runs)}</p>
+    <small>{wording.clash_detail(clash, @runs)}</small>
     <dl class="senders" aria-label="What each run sends at the highest point">
-      for i, (name, amount) in wording.clash_senders(clash, planner.plan.runs) key i {
+      for i, (name, amount) in wording.clash_senders(clash, @runs) key i {
         <div><dt>{name}</dt><dd>{amount}</dd></div>
       }
     </dl>

@@ -3,8 +3,10 @@ import storage
 import extra/undo { History }
 import ./board { Board }
 import ./calls { ServiceId }
+import ./clashes { Clash }
 import ./dials { Dial }
 import ./grip { Grip }
+import ./load { Runs }
 import ./plan { Plan }
 import ./run { Run }
 import ./sample { sample_plan }
@@ -38,6 +40,9 @@ tested claim @board.kept == @saved.value.named_apart()
 pub fn target_of(run: Run) -> Service {
   @services.first_where(service => service.id == run.target) else panic("a run's target exists")
 }
+
+// A view that reads only these needn't be redrawn while some other run is dragged.
+pub fn runs_in(clash: Clash) -> Runs { @plan.runs.filter(run => clash.involves(run)) }
 
 pub fn choose(index: Size?) { change(it => it.choose(index)) }
 

@@ -133,6 +133,7 @@ view Stack(service: Service) {
 }
 
 view Excess(clash: Clash, top: F64) {
+  live runs = planner.runs_in(clash)
   ceiling = clash.service.ceiling
   width = clash.duration()
 
@@ -144,10 +145,7 @@ view Excess(clash: Clash, top: F64) {
     height="100%"
     viewBox="{clash.from} {ceiling} {width} {top}"
   >
-    <polygon
-      class="clash-part"
-      points={shapes.area(planner.plan.runs, clash.service, clash.from, clash.to)}
-    />
+    <polygon class="clash-part" points={shapes.area(@runs, clash.service, clash.from, clash.to)}/>
   </svg>
 
   // A total that's barely over has no area to color, so the ceiling is colored too.
