@@ -54,7 +54,13 @@ are experimental, and it has only been tried in Chromium.
 - Every run that sends the service anything during a clash is responsible for it, however little. So
   a run doesn't fit where it would add to other runs' clash, but a clash that it has no part in
   doesn't stop it.
-- A typed ramp, peak or hold goes to the closest allowed value. Anything but a number changes nothing.
+- A typed ramp, peak or hold goes to the closest allowed value. Anything but a number changes
+  nothing. Any number may have commas between its thousands, and a share may end in "%".
+- A service's name, a ceiling or a share takes effect at Enter, or when you leave its field or the
+  page. Escape takes it back. "Search" is matched as names are, so "search" counts.
+- A run fills at least three tenths of its lane's height, and more as its peak rises. The strips are
+  to scale.
+- In a window that's 1024 pixels wide or more, the lanes scroll to keep the top three strips in view.
 - A run may be dropped where it doesn't fit. A new or duplicated one goes to a fit, if there is one.
 - A name that's taken gets a number, so no two runs in a sentence have the same one. Case, the kind
   and number of spaces, and characters that don't show don't count. You can type 40 characters. A
@@ -68,11 +74,15 @@ are experimental, and it has only been tried in Chromium.
 
 ## What's proved
 
-These hold for every plan. Traffic is counted in whole units that are fine enough never to round.
+These hold for every plan, on every system. Traffic is counted in whole units that are fine enough
+never to round.
 
 | Rule | In site/src |
 |-|-|
-| A service gets what's aimed at it, and the stated share of what each of its callers gets. | services.stet |
+| A service gets what's aimed at it, and the stated share of what each of its callers gets. | calls.stet, services.stet |
+| No route is a loop or has more than four calls. No call is repeated, or names a service that isn't there. | system.stet, harms.stet |
+| A new call is refused exactly when it's a repeat, a 25th, or would make such a route. So is a 13th service, and removing the last. | system.stet |
+| An edit alters only the service or call that it names. Removing a service removes just its own calls. | system.stet |
 | A run's traffic climbs evenly to exactly that share of its peak, holds, and falls. | run.stet |
 | A minute is in a clash exactly when the service passes its ceiling at some instant of it, however brief. | instants.stet, clashes.stet |
 | A clash is never split in two or given twice, and the earliest comes first. | clashes.stet |
@@ -80,7 +90,7 @@ These hold for every plan. Traffic is counted in whole units that are fine enoug
 | A start is among those to underline exactly when a run that's dropped there ends by morning and is in no clash. Moving the run doesn't change them. | fit.stet, drops.stet |
 | A drop at such a start lands just there. Neither it nor a change of ramp, peak or hold alters another run. | drops.stet, plan.stet |
 | A start, ramp, peak or hold goes to the closest value that its limits and the morning allow. | dials.stet |
-| The nearest fit is the nearest, or the earlier of a tie, and it's found whenever any start fits. | plan.stet |
+| The nearest fit is the nearest, or the earlier of a tie, and it's found whenever any start fits. | fit.stet, plan.stet |
 | Adding a run alters no other, and puts it at the nearest fit if there is one. Renaming alters only that run's name. | plan.stet |
 | A night with no clashes has no instant over a ceiling, and a drop at an underlined start makes no overload worse. | harms.stet |
 | A run that's alone clashes exactly when a service's share of its peak is more than the ceiling, in requests a second. | harms.stet |
@@ -90,26 +100,31 @@ whatever the handlers do, and in whatever order:
 
 - Its clashes and underlines are those of its plan and chosen run, even in the middle of a drag.
 - A drag turns only the dial that it holds, of the run that it took hold of, and follows only its
-  own pointer. Any other change alters only the chosen run, or adds or removes one.
+  own pointer. Any other change to runs alters only the chosen one, or adds or removes one.
+- An edit of the system alters no run. The board refuses it exactly when a run's target would go, and
+  then stays just as it was.
 - Giving up a change brings back the plan from before it.
 - A run that's put within half a step of one of its underlines lands on it, and is in no clash.
-- No two of its runs have the same name, whatever was saved. Mending names alters nothing else.
+- No two of its runs have the same name, and no two services, whatever was saved. Mending names
+  alters nothing else.
 
 Where the proofs stop:
 
-- They take as given the tables of ceilings and shares, and which names count as the same or blank.
+- They take as given which names count as the same or blank.
 - A drag's pixels become minutes in floating point, which is only tested.
 - Undo, starting over and another tab's change each replace the board. The rules hold of the new
   one, but that it has the right plan is only tested.
 - They're about calls that return. Finding the clashes and the fits, and a drag's change to the
   board, are proved never to panic. Nothing else is, and no claim says that the search for a free
-  name ends.
+  name ends. That working out the shares can't overflow is only tested, on the largest system.
 
 ## What's checked as it runs
 
-A saved plan is checked against the limits on runs as it's read, and the sample night stands in for
-one that fails. The page says so, and at the next change the old text is kept in the browser's
-storage as "plan.unread". Indexes and `require` lines that aren't proved are checked at each call.
+A saved plan is checked against the rules for runs and systems as it's read, and the sample night
+stands in for one that fails. The page says so, and at the next change the old text is kept in the
+browser's storage as "plan.unread". A page from before systems could be edited treats today's plans
+that way too. That every run is aimed at a service that exists is checked at each change to a plan,
+wherever it isn't proved. So are indexes and `require` lines, at each call.
 
 ## What's only tested
 
@@ -123,21 +138,34 @@ No proof covers what's drawn, or which change a handler asks the board for. Thes
   peaks, in Chromium.
 - The peaks that are reported, the number that a taken name gets, and that no name is left blank
   or is cut off in its lane.
+- What each run sends at a clash's highest point, and where a new run is aimed.
+- Reading a typed number, the wording of a refusal and the route or runs that it names, and that it
+  leaves Undo and Redo alone. No key but Undo's and Redo's reaches a run from the system's panel.
+- That the map has callers above what they call and no box on another, on generated systems. Where
+  many calls cross, their labels may touch.
+- That the top three strips stay in view at 1366 by 768, and that the lowest run is plain to see.
+- That a plan from before systems could be edited opens on the sample system.
 - Undo, two tabs at once, narrow screens, and saving. A `tested claim` checks after every event of
   every test that each finished change has been saved, and no unfinished one.
 - That the page's own style sheets and views use color only for a clash's marks, however the color
   is written, and that the red, green and amber of Stet's look are replaced by grays. The look's
-  other styles aren't checked, and nor is what the browser draws, such as a select's open list.
+  other styles aren't checked, nor the tables', nor what the browser draws, such as a select's list.
 
-The clashes are also compared with a slow floating-point model, on generated nights, and the whole
+The clashes are also compared with a slow exact model, on generated systems and nights, and the whole
 page with a plain list of runs, after generated steps.
+
+No test limits how long a drag takes. To time one on the largest system with 16 runs, run
+`stet profile site/src/largest.tests --only dragged`.
 
 ## The code
 
 The files that are named above have the rules, with no vars or views. planner.stet holds the board
 and saves it, app.stet puts the views together, and the styles are in site/styles.
 
-The page uses Stet's look, icons, dialog, menus, tooltips, toasts, shortcuts and extra/undo. It
-leaves out three parts that might seem to fit. extra/sortable puts rows in order, and a run is
-dragged to a time. extra/data_table is for records in columns, and the lanes and strips are drawings
-on one axis. extra/zoomable would take over the drag, and the whole night fits on the screen.
+The page uses Stet's look, icons, dialog, menus, tooltips, toasts, shortcuts, extra/undo, and
+extra/data_table for the services and calls. It leaves out some parts that might seem to fit.
+extra/sortable puts rows in order, and a run is dragged to a time. The lanes and strips are drawings
+on one axis, and not tables. The tables have plain fields in place of extra/data_table/grid, which
+changes whole blocks of cells, since each edit here is refused or undone by itself. extra/zoomable
+would take over the drag, and the whole night fits on the screen. extra/panes would let the lanes be
+dragged over the strips that have to stay in view.
