@@ -15,14 +15,36 @@ are experimental, and it has only been tried in Chromium.
 - **The strips** stack what each service receives against its dashed ceiling. To read a minute's
   totals, point at them, or Tab to them and use the arrows. The map gives each service's shares.
 - **Red is a clash,** and nothing else has a color. A sentence names its service, minutes and runs,
-  and its card gives what each of them sends at the highest point. A button offers the nearest start
-  that fits for each run that has one.
+  and its card gives the minute of its highest point and what each of them sends then. A button
+  offers the nearest start that fits for each run that has one.
 - **The underlines** in the chosen run's lane are the starts at which it fits. Drop its left edge on
   one, click one, or step through them with the arrow buttons.
+- **Waits for** keeps the chosen run after another, such as a test after its warm-up.
 - **Edit the system** opens its services and calls below the timeline. Each edit shows at once, is
   saved, and is one step to undo.
 - You can add, rename, duplicate and remove runs, undo a change, and copy the schedule as text. The
   Help button lists the keys.
+
+## Waits
+
+- A run never starts before the end of the run that it waits for, and every run ends by 06:00.
+- Picking a run to wait for moves the chosen one to that run's end, if it started earlier. If it
+  would then pass 06:00, the pick is refused. It says why, and changes nothing.
+- A waiting run that's moved earlier stops at that end.
+- When the first run is moved later or lengthened, it pushes each run that waits for it just far
+  enough, even into a clash. It stops where any of them would pass 06:00. A push changes only their
+  starts, and is one step to undo with the change that made it.
+- No run is pulled earlier, except that going back during one drag, slide or typing takes that push
+  back. Each press of an arrow key is a change of its own.
+- A drop at an underline never moves another run. So a start isn't underlined if it would push one,
+  or if it's before the end of the run that's waited for. The arrow buttons, the F key, a card's
+  buttons and a duplicate go only to such fits. During a move, the underlines stay as they were.
+- Several runs may wait for the same one, but no run both waits and is waited for.
+- A waiting run's lane and its line in the copied schedule say "after" and the other's name.
+- Removing a run frees those that wait for it, where they are. A duplicate waits for whatever its
+  original does.
+- Waits are saved, and older plans open with none. A saved plan that breaks these rules is
+  unreadable.
 
 ## The system
 
@@ -60,6 +82,8 @@ are experimental, and it has only been tried in Chromium.
   page. Escape takes it back. "Search" is matched as names are, so "search" counts.
 - A run fills at least three tenths of its lane's height, and more as its peak rises. The strips are
   to scale.
+- The map keeps a word of up to 15 lower-case letters whole, even if the first is a capital. One
+  that's too wide for its box is drawn narrower. A lane's hours stay on one line.
 - In a window that's 1024 pixels wide or more, the lanes scroll to keep the top three strips in view.
 - A run may be dropped where it doesn't fit. A new or duplicated one goes to a fit, if there is one.
 - A name that's taken gets a number, so no two runs in a sentence have the same one. Case, the kind
