@@ -62,3 +62,20 @@ test "even the lowest run is plain to see, and a higher peak is always taller" {
   expect heights[0] >= 10.0
   for i in 1..peaks.size { expect heights[i - 1] < heights[i] }
 }
+
+test "a lane's hours stay on one line, however long its target's name is" {
+  set_time_limit(120s)
+  tab = open_tab("/")
+  tab.resize(1440, 900)
+  tab.click("Edit the system")
+  hours = css(".lane:nth-child(3) .span")
+  one_line = tab.bounding_box(hours).height
+  var name = "Catalog"
+  for longer in ["elasticsearch", "recommendations", "recommendations-eu", "W".repeat(26)] {
+    tab.type("Name of {name}", longer)
+    tab.press("enter")
+    name = longer
+    expect tab.texts(css(".lane:nth-child(3) small")) == ["{name} · 01:10–03:30"]
+    expect tab.bounding_box(hours).height == one_line
+  }
+}

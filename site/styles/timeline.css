@@ -89,6 +89,10 @@
   white-space: normal;
 }
 
+.caption .span {
+  white-space: nowrap;
+}
+
 /* The background has a line for each of the night's eight hours. */
 .track {
   position: relative;
