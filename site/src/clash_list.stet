@@ -42,6 +42,7 @@ view ClashCard(clash: Clash, nearest_fits: List<Stepped?>) {
     <h3>{clash.service.name} <span>"{clash.duration()} min"</span></h3>
     <p>{wording.clash_sentence(clash, @runs)}</p>
     <small>{wording.clash_detail(clash, @runs)}</small>
+    <h4>{wording.clash_moment(clash, @runs)}</h4>
     <dl class="senders" aria-label="What each run sends at the highest point">
       for i, (name, amount) in wording.clash_senders(clash, @runs) key i {
         <div><dt>{name}</dt><dd>{amount}</dd></div>

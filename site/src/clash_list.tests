@@ -95,4 +95,10 @@ test "of two points that are as high, it takes the earlier, even if a run sends 
   late = Run { ..heavy, name: "Late", start: 100, peak: 100 }
   tab = open_with([long, late, Run { ..late, name: "Early", start: 20 }])
   expect tab.texts(css(".senders div")) == ["Heavy 800 req/s", "Late 0 req/s", "Early 100 req/s"]
+  expect tab.texts(css(".clash-card h4")) == ["Figures for 22:30, the highest point"]
+}
+
+test "each card says which minute its figures are for" {
+  expect open_tab("/").texts(css(".clash-card h4"))
+    == ["Figures for 23:55, the highest point", "Figures for 01:55, the highest point"]
 }

@@ -21,6 +21,12 @@ pub fn clash_detail(clash: Clash, runs: Runs) -> Text {
   "Up to {peak.with_commas()} req/s, which is {(peak - clash.service.ceiling).with_commas()} over."
 }
 
+// A run may send nothing at the highest point, which looks wrong unless the card says when that is.
+pub fn clash_moment(clash: Clash, runs: Runs) -> Text {
+  minute = highest_point(runs, clash.service, clash.from, clash.to)
+  "Figures for {clock(minute)}, the highest point"
+}
+
 // Each of a clash's runs by name, with what it sends the service at the clash's highest point.
 pub fn clash_senders(clash: Clash, runs: Runs) -> List<(Text, Text)> {
   minute = highest_point(runs, clash.service, clash.from, clash.to)

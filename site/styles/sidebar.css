@@ -45,9 +45,15 @@
   margin: 0.125rem 0;
 }
 
+.clash-card h4 {
+  margin: 0.375rem 0 0.125rem;
+  font-size: 0.75rem;
+  font-weight: 600;
+}
+
 .senders {
   display: block;
-  margin: 0.25rem 0 0;
+  margin: 0;
   font-size: 0.75rem;
 }
 
