@@ -1,10 +1,15 @@
 // Where the map puts each service's box and each call's arrow, for any system.
+import unicode
 import ./calls { Call, ServiceId, max_route_length, route_ends }
 import ./system { Entry, System }
 
 pub const map_width = 304
 pub const box_width = 88
+pub const line_width = box_width - 6
 pub const line_height = 14
+
+// The most letters of a word that's never split between lines.
+const max_whole_word = 15
 
 // The centers of the columns, and of the gutters between them.
 const columns: List<Int> = [45, 152, 259]
@@ -130,21 +135,48 @@ fn label_point(points: [Point], earlier: [Arrow]) -> Point {
 
 fn do_labels_touch(a: Point, b: Point) -> Bool { (a.x - b.x).abs() < 32 and (a.y - b.y).abs() < 13 }
 
-// SVG doesn't wrap text, so this breaks a name after a space or a hyphen, or else where it has to.
+// SVG doesn't wrap text, so this breaks a name after a space or a hyphen, or else between pieces.
 fn wrap(name: Str) -> List<Text> {
   var lines: List<Text> = [], line = ""
-  for char in name.chars {
-    if char != ' ' and width_of("{line}{char}") > box_width - 6 {
+  for piece in unbroken_pieces(name) {
+    while piece != " " and not line.is_empty() and is_too_wide("{line}{piece}") {
       at = line.bytes.find_last_where(byte => byte is ' ' | '-') else line.size - 1
       lines.push(line[..at + 1].trim())
       line = copy line[at + 1..]
     }
 
-    line.push_char(char)
+    line.add(piece)
   }
 
   lines + [line]
 }
+
+// Each ordinary word, with any hyphen that follows it, and each other character by itself.
+fn unbroken_pieces(name: Str) -> List<Text> {
+  words_of(name).flat_map(word => {
+    letters = word.strip_suffix("-") else word
+    if letters.char_count() <= max_whole_word { [word] } else { word.chars.map(char => "{char}") }
+  })
+}
+
+// A word is a letter and the lower-case ones after it.
+fn words_of(name: Str) -> List<Text> {
+  var words = List<Text>(), is_in_word = false
+  for char in name.chars {
+    if is_in_word and (unicode.is_lower(char) or char == '-') {
+      words[words.size - 1].push_char(char)
+    } else {
+      words.push("{char}")
+    }
+
+    is_in_word = unicode.is_letter(char)
+  }
+
+  words
+}
+
+// Only a line that's one whole word can be, and the map draws that narrower.
+pub fn is_too_wide(line: Str) -> Bool { width_of(line) > line_width }
 
 // A generous guess, in pixels.
 fn width_of(text: Str) -> Int {

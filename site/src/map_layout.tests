@@ -33,3 +33,23 @@ test "a long name wraps between words if it can" {
   expect wrap("orders-read-replica 2") == ["orders-read-", "replica 2"]
   expect wrap("W".repeat(14)) == ["WWWWWW", "WWWWWW", "WW"]
 }
+
+test "a word of up to 15 lower-case letters stays whole, whatever is around it" {
+  word = each("elasticsearch", "recommendations", "Recommendations", "m".repeat(15), "рекомендации")
+  expect wrap(word) == [word]
+  expect wrap("my {word} 2") == ["my", word, "2"]
+  expect wrap("eu-{word}-{word}") == ["eu-", "{word}-", word]
+  expect wrap("a db.{word}_v2") == ["a", "db.", word, "_v2"]
+}
+
+test "a longer word is split where it has to be" {
+  expect wrap("m".repeat(16)) == ["mmmmmm", "mmmmmm", "mmmm"]
+}
+
+test "wrapping loses nothing but spaces, and only a whole word is too wide" (name: Text) {
+  lines = wrap(name)
+  expect lines.flat_map(line => unicode.words(line)).join("") == unicode.words(name).join("")
+  for line in lines {
+    expect not is_too_wide(line.trim()) or words_of(line.trim()).size == 1
+  }
+}

@@ -1,6 +1,8 @@
 // A diagram of which services call which, and of how much of the chosen run each one gets.
 import ./calls { Share }
-import ./map_layout { Arrow, Node, box_width, lay_out, line_height, map_width }
+import ./map_layout {
+  Arrow, Node, box_width, is_too_wide, lay_out, line_height, line_width, map_width,
+}
 import ./planner
 import ./services { share }
 import ./wording
@@ -76,7 +78,15 @@ view ServiceBox(node: Node, arriving: Share, is_target: Bool) {
       rx="6"
     />
     for i, line in node.lines key i {
-      <text class="name" x={node.x} y={first_y + line_height * i}>"{line} "</text>
+      <text
+        class="name"
+        x={node.x}
+        y={first_y + line_height * i}
+        textLength={if is_too_wide(line) { line_width } else { none }}
+        lengthAdjust="spacingAndGlyphs"
+      >
+        "{line} "
+      </text>
     }
     if arriving > 0 {
       <text x={node.x} y={first_y + line_height * node.lines.size}>

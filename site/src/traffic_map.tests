@@ -18,3 +18,27 @@ test "the map shows how much of the chosen run reaches each service" {
   tab.press("escape")
   expect tab.count(css(".used")) == 0
 }
+
+test "a long word is on one line, inside its box" {
+  set_time_limit(120s)
+  tab = open_tab("/")
+  tab.resize(1440, 900)
+  tab.click("Edit the system")
+  renames: List<(Text, Text)> = [
+    ("Search", "elasticsearch"),
+    ("Catalog", "recommendations"),
+    ("Cache", "m".repeat(15)),
+  ]
+  for (before, name) in renames {
+    tab.type("Name of {before}", name)
+    tab.press("enter")
+    expect tab.texts(css(".node .name")).has(name)
+  }
+
+  boxes = tab.bounding_boxes(css(".node rect"))
+  lines = tab.bounding_boxes(css(".node .name"))
+  expect lines.size == boxes.size
+  for i, line in lines {
+    expect boxes[i].x < line.x and line.x + line.width < boxes[i].x + boxes[i].width
+  }
+}
