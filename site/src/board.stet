@@ -220,16 +220,15 @@ pub fn Board.add(edit self, run: Run) {
 }
 
 pub fn Board.remove(edit self) {
-  spec runs = old @plan.runs
   claim if old @chosen is some(index) {
-    @kept.runs == runs[..index] + runs[index + 1..] and @chosen is none
+    @kept.lacks_only(old @plan, index) and @chosen is none
   } else {
     identical(self, old self)
   }
 
   index = @chosen else return
   var shorter = @plan
-  _ = shorter.runs.remove(index)
+  shorter.remove(index)
   self = board_at_rest(shorter, none)
 }
 

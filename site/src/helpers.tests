@@ -41,6 +41,13 @@ pub fn names(tab: BrowserTab) -> List<Text> { tab.texts(css(".lane strong")) }
 // When each run starts and ends, as in "01:20–02:20".
 pub fn hours(tab: BrowserTab) -> List<Text> { tab.texts(css(".lane .span")) }
 
+// Each lane that waits, as in "Heavy after Other".
+pub fn waits(tab: BrowserTab) -> List<Text> {
+  waiting = tab.texts(css(".lane:has(.wait) strong"))
+  after = tab.texts(css(".lane .wait"))
+  List.filled_by(after.size, i => "{waiting[i]} {after[i]}")
+}
+
 pub fn underlined(tab: BrowserTab) -> List<Text> { tab.texts(css(".underline")) }
 
 pub fn fit_summary(tab: BrowserTab) -> Text { tab.texts(css(".fits p")).join("") }

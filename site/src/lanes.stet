@@ -37,6 +37,7 @@ pub view HourAxis(title: Str, marked: Int?) {
 
 view Lane(index: Size, run: Run) {
   live is_chosen = planner.chosen == index
+  live awaited = planner.plan.awaited_by(run)?.name
 
   <li class="lane" class.chosen={@is_chosen}>
     <button
@@ -50,6 +51,7 @@ view Lane(index: Size, run: Run) {
         "{planner.target_of(run).name} · "
         <span class="span">{night.span(run.start, run.end())}</span>
       </small>
+      if @awaited is some(name) { <small class="wait">"after {name}"</small> }
     </button>
     <div class="track">
       if @is_chosen { <Underlines/> }

@@ -13,8 +13,10 @@ import ./run { Run }
 import ./sample { sample_system }
 import ./services { Services, services_of }
 import ./system { Refusal, System }
+import ./waits { after_removal, are_waits_kept }
 
-pub data Plan { system: System, runs: Runs } where every run in runs { system.has(run.target) }
+pub data Plan { system: System, runs: Runs }
+  where (every run in runs { system.has(run.target) }) and are_waits_kept(runs)
 
 pub Plan is Json {
   is_saved = true
@@ -27,6 +29,8 @@ pub Plan is Json {
 pub fn Plan.services(self) -> Services { services_of(@system) }
 
 pub fn Plan.names(self) -> List<Text> { @runs.map(run => run.name) }
+
+pub fn Plan.awaited_by(self, run: Run) -> Run? { run.waits_for.map(first => @runs[first]) }
 
 pub spec fn Plan.differs_only_at(self, before: Plan, index: Size) -> Bool {
   @system == before.system
@@ -92,6 +96,26 @@ pub fn Plan.add(edit self, run: Run) {
   if @nearest_fit(index) is some(start) {
     proof underlines_stay_put(@runs, @services(), index, start)
     @adjust(index, :start, start)
+  }
+}
+
+pub fn Plan.remove(edit self, index: Size) {
+  require index < @runs.size
+  claim @lacks_only(old self, index)
+
+  @runs = (@runs[..index] + @runs[index + 1..]).map(run => after_removal(run, index))
+}
+
+// The other runs stay where they are. Those that waited for it are free, and the rest wait for the
+// same run as before.
+pub spec fn Plan.lacks_only(self, before: Plan, index: Size) -> Bool {
+  require index < before.runs.size
+
+  rest = before.runs[..index] + before.runs[index + 1..]
+  @system == before.system and @runs.size == rest.size and every i, run in @runs {
+    run == Run { ..rest[i], waits_for: run.waits_for }
+      and @awaited_by(run)
+        == if rest[i].waits_for == index { none } else { before.awaited_by(rest[i]) }
   }
 }
 

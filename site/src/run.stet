@@ -15,8 +15,16 @@ pub type Hold = Int where 0 <= it <= max_hold and it % night.step == 0
 // In requests a second.
 pub type Peak = Int where min_peak <= it <= max_peak
 
-pub data Run { name: Text, target: ServiceId, start: Stepped, ramp: Ramp, peak: Peak, hold: Hold }
-  where start + 2 * ramp + hold <= night.length
+pub data Run {
+  name: Text,
+  target: ServiceId,
+  start: Stepped,
+  ramp: Ramp,
+  peak: Peak,
+  hold: Hold,
+  // Where the run that it waits for is, in the plan's list.
+  waits_for: Size? = none,
+} where start + 2 * ramp + hold <= night.length
 
 pub Run is Json
 

@@ -1,8 +1,9 @@
 import json
 import test_tabs { BrowserTab, css, open_blank_tab, role }
-import ./helpers { heavy, hours, names, on_sample, other, sample_services }
+import ./helpers { heavy, hours, names, on_sample, other, sample_services, waits }
 import ./night
 import ./plan { Plan }
+import ./run { Run }
 
 with test_tabs
 
@@ -73,4 +74,33 @@ test "a saved system's names are mended, and a service may share its name with a
   )
   expect tab.texts(css(".strip strong"))[..4] == ["CACHE 2", "Cache", "Unnamed service", "Heavy"]
   expect tab.texts(css(".lane .caption")) == ["Heavy CACHE 2 · 01:20–02:20"]
+}
+
+test "a plan that was saved before runs could wait opens with no waits, and no notice" {
+  tab = open_saved(
+    `{"stet_version":2,"system":{"services":[{"id":0,"name":"Mail","ceiling":900}],"calls":[]},`
+      + `"runs":[{"name":"Warm","target":0,"start":0,"ramp":10,"peak":650,"hold":40},`
+      + `{"name":"Test","target":0,"start":60,"ramp":10,"peak":650,"hold":40}]}`
+  )
+  expect tab.texts(css(".lane .caption")) == ["Warm Mail · 22:00–23:00", "Test Mail · 23:00–00:00"]
+  expect not says_unreadable(tab)
+}
+
+test "a saved plan that breaks a rule of waiting is unreadable" {
+  second = Run { ..heavy, name: "Second", start: 60, waits_for: 0 }
+  whole = json.encode(on_sample([other, second, Run { ..heavy, name: "Third", peak: 740 }]))
+  tab = open_saved(whole)
+  expect waits(tab) == ["Second after Other"] and not says_unreadable(tab)
+
+  damages: List<(Text, Text)> = [
+    (`"waits_for":0`, `"waits_for":1`),  // It waits for itself,
+    (`"waits_for":0`, `"waits_for":3`),  // or for a run that isn't there,
+    (`"waits_for":0`, `"waits_for":-1`),
+    (`"start":60`, `"start":55`),                // or starts too soon,
+    (`"peak":740`, `"peak":740,"waits_for":1`),  // or is waited for.
+  ]
+  (sound, damaged) = damages[each(0..damages.size)]
+  tab.store(:local, "plan", whole.replace(sound, damaged))
+  tab.reload()
+  expect names(tab).size == 5 and waits(tab) == [] and says_unreadable(tab)
 }

@@ -7,7 +7,7 @@ import ./night { Stepped, clock }
 import ./plan { Plan }
 import ./run { Run, requests }
 import ./services { Service }
-import ./system { Refusal, System, max_ceiling }
+import ./system { Refusal, max_ceiling }
 
 pub fn clash_sentence(clash: Clash, runs: Runs) -> Text {
   names = runs.filter(run => clash.involves(run)).map(run => run.name)
@@ -41,16 +41,17 @@ pub fn clash_count(count: Int) -> Text {
 
 // The plan as plain text, to paste into a runbook or a chat.
 pub fn schedule(plan: Plan, clashes: [Clash]) -> Text {
-  var lines = plan.runs.sorted_by(run => run.start).map(run => schedule_line(run, plan.system))
+  var lines = plan.runs.sorted_by(run => run.start).map(run => schedule_line(run, plan))
   lines.push("\n{clash_count(clashes.size)}")
   for clash in clashes { lines.push(clash_sentence(clash, plan.runs)) }
   lines.join("\n")
 }
 
-fn schedule_line(run: Run, system: System) -> Text {
-  traffic = "{run.peak.with_commas()} req/s at {system.name_of(run.target)}"
+fn schedule_line(run: Run, plan: Plan) -> Text {
+  traffic = "{run.peak.with_commas()} req/s at {plan.system.name_of(run.target)}"
   shape = "ramp {run.ramp} min, hold {run.hold} min"
-  "{night.span(run.start, run.end())} {run.name}: {traffic}, {shape}"
+  wait = if plan.awaited_by(run) is some(first) { ", after {first.name}" } else { "" }
+  "{night.span(run.start, run.end())} {run.name}: {traffic}, {shape}{wait}"
 }
 
 // It's rounded up to two decimals at most, so the least share doesn't read as none.
