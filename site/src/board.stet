@@ -32,9 +32,10 @@ pub type Board {
   } else {
     @underlined.is_empty()
   }
-  // A draft changes only the chosen run, and a run stays chosen for as long as it's held.
+  // A draft changes only the chosen run and the starts of those that wait for it. A run stays chosen
+  // for as long as it's held.
   claim if @has_draft {
-    @chosen is some(index) and @plan.differs_only_at(@kept, index)
+    @chosen is some(index) and @plan.differs_only_by_pushes(@kept, index)
   } else {
     @plan == @kept
   }
@@ -43,7 +44,7 @@ pub type Board {
   // This covers any method that's added later, too.
   claim every pub method except [add, remove, set_system] {
     if old @chosen is some(index) {
-      @plan.differs_only_at(old @plan, index)
+      @plan.differs_only_by_pushes(old @plan, index)
     } else {
       @plan == old @plan
     }
@@ -116,7 +117,7 @@ pub fn Board.drag(edit self, pointer: Int, x: F64, y: F64) {
 
   // It turns just the dial that this pointer holds. Any other pointer does nothing.
   claim if @grip is some(grip) and grip.pointer == pointer {
-    @plan.runs[grip.index] == grip.dial.turn((old @plan).runs[grip.index], grip.wanted_at(x, y))
+    @plan.is_adjustment_of(old @plan, grip.index, grip.dial, grip.wanted_at(x, y))
   } else {
     identical(self, old self)
   }
@@ -129,7 +130,7 @@ pub fn Board.drag(edit self, pointer: Int, x: F64, y: F64) {
 pub fn Board.preview(edit self, dial: Dial, wanted: Int) {
   claim @continues(old self)
   claim if @chosen is some(index) {
-    @plan.runs[index] == dial.turn((old @plan).runs[index], wanted)
+    @plan.is_adjustment_of(old @plan, index, dial, wanted)
   }
 
   // Put within half a step of an underline on show, a run lands on it and is in no clash on show.
@@ -161,7 +162,7 @@ pub fn Board.preview_name(edit self, typed: Str) {
 pub fn Board.preview_typed(edit self, dial: Dial, number: Int?) {
   claim @continues(old self)
   claim if @chosen is some(index) and number is some(wanted) {
-    @plan.runs[index] == dial.turn(@kept.runs[index], wanted)
+    @plan.is_adjustment_of(@kept, index, dial, wanted)
   } else {
     @plan == @kept
   }
@@ -178,7 +179,7 @@ spec fn Board.continues(self, before: Board) -> Bool {
 }
 
 fn Board.show_draft(edit self, take draft: Plan, index: Size) {
-  proved require @chosen == index and draft.differs_only_at(@kept, index)
+  proved require @chosen == index and draft.differs_only_by_pushes(@kept, index)
   proved require draft.is_named_apart()
   claim @plan == draft and @continues(old self)
 

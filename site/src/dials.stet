@@ -1,5 +1,5 @@
 // The four numbers of a run that can be adjusted, and the values that each may take.
-import ./night
+import ./night { Stepped }
 import ./numbers { read_number }
 import ./run { Run, max_hold, max_peak, max_ramp, min_peak }
 
@@ -19,23 +19,30 @@ pub fn Dial.read(self, run: Run) -> Int {
   }
 }
 
-// The run with this dial as near to `wanted` as it can go, given that a run has to end by morning.
-pub fn Dial.turn(self, run: Run, wanted: Int) -> Run {
+// The part of the night that a run has to stay within.
+pub data Leeway { from: Stepped, to: Stepped }
+
+pub fn Leeway.holds(self, run: Run) -> Bool { @from <= run.start and run.end() <= @to }
+
+// The run with this dial as near to `wanted` as it can go within its leeway.
+pub fn Dial.turn(self, run: Run, wanted: Int, leeway: Leeway) -> Run {
+  require leeway.holds(run)
   claim never panics
   claim every other: Dial { other == self or other.read(result) == other.read(run) }
   claim result.name == run.name and result.target == run.target
-  claim if @allows(run, wanted) { @read(result) == wanted }
+  claim result.waits_for == run.waits_for and leeway.holds(result)
+  claim if @allows(run, wanted, leeway) { @read(result) == wanted }
 
   // Otherwise it stops at the closest value that's allowed, and never jumps elsewhere.
-  claim @allows(run, @read(result))
+  claim @allows(run, @read(result), leeway)
   claim every value: Int {
-    if @allows(run, value) { (@read(result) - wanted).abs() <= (value - wanted).abs() }
+    if @allows(run, value, leeway) { (@read(result) - wanted).abs() <= (value - wanted).abs() }
   }
 
   value = nearest_multiple(wanted.clamp(@least, @most), @step)
-  spare_steps = (night.length - run.end()) / night.step
+  spare_steps = (leeway.to - run.end()) / night.step
   match self {
-    :start => run.starting_at(min(value, run.latest_start()))
+    :start => run.starting_at(value.clamp(leeway.from, leeway.to - run.duration()))
     :ramp => Run { ..run, ramp: min(value, run.ramp + spare_steps / 2 * night.step) }
     :peak => Run { ..run, peak: value }
     :hold => Run { ..run, hold: min(value, run.hold + spare_steps * night.step) }
@@ -48,7 +55,8 @@ pub fn Dial.wanted_by(self, typed: Str) -> Int? {
   ((number / F64(@step)).round() * F64(@step)).to_int_clamped(@least, @most)
 }
 
-spec fn Dial.allows(self, run: Run, value: Int) -> Bool {
+spec fn Dial.allows(self, run: Run, value: Int, leeway: Leeway) -> Bool {
+  start = if self == :start { value } else { run.start }
   end = match self {
     :start => value + 2 * run.ramp + run.hold
     :ramp => run.start + 2 * value + run.hold
@@ -56,7 +64,7 @@ spec fn Dial.allows(self, run: Run, value: Int) -> Bool {
     :hold => run.start + 2 * run.ramp + value
   }
 
-  @least <= value <= @most and value % @step == 0 and end <= night.length
+  @least <= value <= @most and value % @step == 0 and leeway.from <= start and end <= leeway.to
 }
 
 fn nearest_multiple(value: Int, step: Int) -> Int { (value + step / 2) / step * step }

@@ -13,7 +13,10 @@ import ./run { Run }
 import ./sample { sample_system }
 import ./services { Services, services_of }
 import ./system { Refusal, System }
-import ./waits { after_removal, are_waits_kept }
+import ./waits {
+  after_removal, are_pushed_just_enough, are_waits_kept, differ_only_by_pushes, leeway_of,
+  with_pushes,
+}
 
 pub data Plan { system: System, runs: Runs }
   where (every run in runs { system.has(run.target) }) and are_waits_kept(runs)
@@ -38,17 +41,35 @@ pub spec fn Plan.differs_only_at(self, before: Plan, index: Size) -> Bool {
     and every other in 0..@runs.size { other == index or @runs[other] == before.runs[other] }
 }
 
+pub spec fn Plan.differs_only_by_pushes(self, before: Plan, index: Size) -> Bool {
+  @system == before.system and differ_only_by_pushes(@runs, before.runs, index)
+}
+
 // Dragging, the sliders and the keys all change a run through this.
 pub fn Plan.adjust(edit self, index: Size, dial: Dial, wanted: Int) {
   require index < @runs.size
-  claim @differs_only_at(old self, index)
+  claim @is_adjustment_of(old self, index, dial, wanted)
   claim every start: Stepped {
     if dial == :start and wanted == start and start <= (old @runs)[index].latest_start() {
       @runs == dropped(old @runs, index, start)
     }
   }
 
-  @runs[index] = dial.turn(@runs[index], wanted)
+  @runs = with_pushes(@runs, index, dial.turn(@runs[index], wanted, leeway_of(@runs, index)))
+}
+
+// One dial of one run has turned, and the runs that wait for it are pushed just far enough.
+pub spec fn Plan.is_adjustment_of(
+  self,
+  before: Plan,
+  index: Size,
+  dial: Dial,
+  wanted: Int,
+) -> Bool {
+  index < before.runs.size
+    and @differs_only_by_pushes(before, index)
+    and @runs[index] == dial.turn(before.runs[index], wanted, leeway_of(before.runs, index))
+    and are_pushed_just_enough(@runs, before.runs, index)
 }
 
 // The fitting start that's closest to the run's own, or the earlier of two that are as close.

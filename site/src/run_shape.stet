@@ -6,11 +6,14 @@ import ./night
 import ./planner
 import ./run { Run }
 import ./shapes { percent }
+import ./waits { leeway_of }
 
 // How far Shift and an arrow move a run, in minutes.
 const stride = 30
 
 pub view RunShape(index: Size, run: Run) {
+  live leeway = leeway_of(planner.plan.runs, index)
+
   fn grab(dial: Dial, pointer: PointerEvent) {
     if pointer.button != 0 { return }
 
@@ -42,8 +45,8 @@ pub view RunShape(index: Size, run: Run) {
     tabindex={if planner.chosen == index { 0 } else { -1 }}
     role="slider"
     aria-label="Start of {run.name}"
-    aria-valuemin={0}
-    aria-valuemax={run.latest_start()}
+    aria-valuemin={@leeway.from}
+    aria-valuemax={@leeway.to - run.duration()}
     aria-valuenow={run.start}
     aria-valuetext={night.clock(run.start)}
     on.focus={if planner.chosen != index { planner.choose(index) }}

@@ -1,5 +1,5 @@
 import test_tabs { css }
-import ./helpers { heavy, hours, open_with, other, waits }
+import ./helpers { heavy, hours, open_with, other, pull, sentences, waits }
 import ./run { Run }
 
 with test_tabs
@@ -33,4 +33,41 @@ test "a wait follows its run when others are removed, and ends when that one is"
   expect waits(tab) == [] and hours(tab) == ["01:20–02:20"]
   tab.click("Undo")
   expect waits(tab) == ["Heavy after Other"]
+}
+
+test "a waiting run that's moved earlier stops at the other's end" {
+  set_time_limit(120s)
+  tab = open_with([after_other, other])
+  tab.click("Choose Heavy")
+  match each("drag", "key", "slider") {
+    "drag" => pull(tab, "Start of Heavy", minutes: -180)
+    "key" => tab.press_in("Start of Heavy", "home")
+    else => tab.type("Start", "20")
+  }
+
+  expect hours(tab) == ["23:00–00:00", "22:00–23:00"] and tab.value("Start") == "60"
+  expect tab.attribute("Start of Heavy", "aria-valuemin") == "60"
+}
+
+test "a run that moves or grows pushes only those that wait for it, as one step to undo" {
+  soon = Run { ..after_other, name: "Soon", start: 70, peak: 10 }
+  tab = open_with([after_other, other, soon, Run { ..soon, name: "Free", waits_for: none }])
+  before = hours(tab)
+  tab.click("Choose Other")
+  (dial, value) = each(("Start", "30"), ("Ramp", "25"), ("Hold", "70"))
+  tab.type(dial, value)
+  expect hours(tab)[1].ends_with("23:30") and hours(tab)[0] == before[0]
+  expect hours(tab)[2..] == ["23:30–00:30", "23:10–00:10"]
+  tab.click("Undo")
+  expect hours(tab) == before and tab.is_disabled("Undo")
+}
+
+test "it pushes them even into a clash, stops where the longest meets morning, and pulls none" {
+  tab = open_with([after_other, other, Run { ..after_other, name: "Long", start: 300, hold: 100 }])
+  expect sentences(tab) == []
+  tab.press_in("Start of Other", "end")
+  expect hours(tab) == ["04:00–05:00", "03:00–04:00", "04:00–06:00"] and sentences(tab).size == 1
+  expect tab.attribute("Start of Other", "aria-valuemax") == "300"
+  tab.press("home")
+  expect hours(tab) == ["04:00–05:00", "22:00–23:00", "04:00–06:00"]
 }
