@@ -10,6 +10,7 @@ import ./plan { Plan, differ_only_in_names }
 import ./run { Run }
 import ./services { Services }
 import ./system { System }
+import ./waits { are_waits_kept }
 
 // No other file can write these fields, so the claims hold whatever a handler does.
 pub type Board {
@@ -207,7 +208,7 @@ pub fn Board.aim_at(edit self, target: ServiceId) {
 }
 
 pub fn Board.add(edit self, run: Run) {
-  require not @plan.is_full()
+  require not @plan.is_full() and are_waits_kept(@plan.runs + [run])
 
   spec added = old @plan.runs.size
   claim @kept.runs.size == added + 1 and @chosen == added and @is_at_rest()

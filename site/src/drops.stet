@@ -5,6 +5,7 @@ import ./load { Runs, is_over, limit, total }
 import ./night { Stepped }
 import ./run { Run, traffic_at }
 import ./services { Service, Services }
+import ./waits { is_in_order }
 
 // The runs, once the one at `index` has been dropped at `start`.
 pub fn dropped(runs: Runs, index: Size, start: Stepped) -> Runs {
@@ -19,13 +20,15 @@ pub fn dropped(runs: Runs, index: Size, start: Stepped) -> Runs {
   after
 }
 
-// A start is underlined exactly when no clash would name the run after it's dropped there.
+// A start is underlined exactly when it upsets no wait, and no clash would name the run after it's
+// dropped there.
 pub proof fn underlines_are_exact(runs: Runs, services: Services, index: Size, start: Stepped) {
   require index < runs.size and start <= runs[index].latest_start()
 
   spec after = dropped(runs, index, start)
   claim fitting_starts(runs, services, index).has(start)
-    == every clash in find_clashes(after, services) { not clash.involves(after[index]) }
+    == (is_in_order(runs, index, start)
+      and every clash in find_clashes(after, services) { not clash.involves(after[index]) })
 
   prove every service in services {
     fits_on(runs, index, after[index], service) == is_clear_on(after, after[index], service)

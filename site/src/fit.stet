@@ -1,9 +1,10 @@
-// The times at which a run could start without being in any clash.
+// The times at which a run could start without being in any clash, or upsetting a wait.
 import ./load { Runs, limit, spare_by_step, total }
 import ./night { Minute, Stepped }
 import ./run { Run, Traffic }
 import ./services { Service, Services }
 import ./steps { total_blends, traffic_blends }
+import ./waits { is_in_order }
 
 // Every start at which the run at `index` would fit, in order. drops.stet proves that these agree
 // with the clashes that are marked after a drop.
@@ -55,7 +56,9 @@ fn Headroom.fitting_starts(self, index: Size) -> List<Stepped> {
 
     moved = run.starting_at(steps * night.step)
     proof steps_settle_a_fit(@runs, @services, index, moved.start, allowed)
-    if stays_within(moved, allowed) { starts.push(moved.start) }
+    if stays_within(moved, allowed) and is_in_order(@runs, index, moved.start) {
+      starts.push(moved.start)
+    }
   }
 
   starts
@@ -143,7 +146,8 @@ proof fn steps_settle_a_fit(
   require every at in 0..=night.steps { is_climb_limit(runs, services, index, at, allowed[at]) }
 
   spec moved = runs[index].starting_at(start)
-  claim fits(runs, services, index, start) == stays_within(moved, allowed)
+  claim fits(runs, services, index, start)
+    == (stays_within(moved, allowed) and is_in_order(runs, index, start))
 
   prove every at in 0..=night.steps {
     (moved.climbed(at * night.step) <= allowed[at]) == every service in services {
@@ -215,9 +219,11 @@ pub spec fn room_at(runs: Runs, index: Size, service: Service, minute: Minute) -
 pub spec fn fits(runs: Runs, services: Services, index: Size, start: Stepped) -> Bool {
   require index < runs.size
 
-  start <= runs[index].latest_start() and every service in services {
-    fits_on(runs, index, runs[index].starting_at(start), service)
-  }
+  start <= runs[index].latest_start()
+    and is_in_order(runs, index, start)
+    and every service in services {
+      fits_on(runs, index, runs[index].starting_at(start), service)
+    }
 }
 
 // It fits, and no start that fits is closer to the run's own, or as close and earlier.

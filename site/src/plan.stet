@@ -14,8 +14,8 @@ import ./sample { sample_system }
 import ./services { Services, services_of }
 import ./system { Refusal, System }
 import ./waits {
-  after_removal, are_pushed_just_enough, are_waits_kept, differ_only_by_pushes, leeway_of,
-  with_pushes,
+  after_removal, are_pushed_just_enough, are_waits_kept, differ_only_by_pushes, is_in_order,
+  leeway_of, with_pushes,
 }
 
 pub data Plan { system: System, runs: Runs }
@@ -50,7 +50,10 @@ pub fn Plan.adjust(edit self, index: Size, dial: Dial, wanted: Int) {
   require index < @runs.size
   claim @is_adjustment_of(old self, index, dial, wanted)
   claim every start: Stepped {
-    if dial == :start and wanted == start and start <= (old @runs)[index].latest_start() {
+    if dial == :start
+        and wanted == start
+        and start <= (old @runs)[index].latest_start()
+        and is_in_order(old @runs, index, start) {
       @runs == dropped(old @runs, index, start)
     }
   }
@@ -93,9 +96,9 @@ pub fn Plan.is_full(self) -> Bool { @runs.size == max_runs }
 
 // Adds a run at the nearest start that fits, if there is one.
 pub fn Plan.add(edit self, run: Run) {
-  require not @is_full()
+  require not @is_full() and are_waits_kept(@runs + [run])
 
-  // It goes last, with its own target and shape, and the others stay as they were.
+  // It goes last, with its own target, shape and wait, and the others stay as they were.
   spec added = old @runs.size
   claim @runs.size == added + 1 and @system == old @system
   claim every other in 0..added { @runs[other] == (old @runs)[other] }

@@ -64,6 +64,17 @@ pub spec fn are_pushed_just_enough(runs: Runs, before: Runs, index: Size) -> Boo
   }
 }
 
+// Whether the run at `index` could start here with no wait stopping it, and push no other.
+pub fn is_in_order(runs: Runs, index: Size, start: Stepped) -> Bool {
+  require index < runs.size
+
+  (first, end) = (runs[index].waits_for, start + runs[index].duration())
+  every other, run in runs {
+    other == index
+      or ((first != other or run.end() <= start) and (run.waits_for != index or end <= run.start))
+  }
+}
+
 // A run as it is once the one at `removed` has gone, and those below that have moved up the list.
 pub fn after_removal(run: Run, removed: Size) -> Run {
   first = run.waits_for else return run

@@ -1,6 +1,9 @@
 import test_tabs { css }
-import ./helpers { heavy, hours, open_with, other, pull, sentences, waits }
+import ./helpers {
+  fit_summary, heavy, hours, names, open_with, other, pull, sentences, underlined, waits,
+}
 import ./run { Run }
+import ./sample
 
 with test_tabs
 
@@ -70,4 +73,34 @@ test "it pushes them even into a clash, stops where the longest meets morning, a
   expect tab.attribute("Start of Other", "aria-valuemax") == "300"
   tab.press("home")
   expect hours(tab) == ["04:00–05:00", "22:00–23:00", "04:00–06:00"]
+}
+
+test "no start is underlined that a wait would stop, or that would push another run" {
+  set_time_limit(120s)
+  tab = open_with([Run { ..after_other, peak: 10 }, Run { ..other, start: 60, peak: 10 }])
+  tab.click("Choose Heavy")
+  expect fit_summary(tab) == "Fits if it starts 00:00–05:00."
+  tab.click("Choose Other")
+  expect fit_summary(tab) == "Fits if it starts 22:00–00:20."
+  for start in underlined(tab) {
+    tab.click("Start at {start}")
+    expect hours(tab)[1].starts_with(start) and hours(tab)[0] == "01:20–02:20"
+  }
+
+  expect tab.is_disabled("Later fit")
+}
+
+test "a card's button, the F key and a duplicate pass over a nearer start that's too early" {
+  early = Run { ..other, start: 140, target: sample.cache }
+  tab = open_with([after_other, early, Run { ..heavy, name: "Blocker", start: 220 }])
+  tab.click("Choose Heavy")
+  way = each("button", "f", "d")
+  if way == "button" { tab.click("Move Heavy to 02:30") } else { tab.press(way) }
+  expect hours(tab)[if way == "d" { 3 } else { 0 }] == "02:30–03:30"
+}
+
+test "a duplicate waits for what its original does, and nothing waits for it" {
+  tab = open_with([after_other, other])
+  for name in ["Heavy", "Other"] { tab.press_in("Start of {name}", "d") }
+  expect waits(tab) == ["Heavy after Other", "Heavy 2 after Other"] and names(tab).size == 4
 }
