@@ -2,7 +2,7 @@
 import ./calls { ServiceId }
 import ./clashes { Clash, find_clashes }
 import ./dials { Dial }
-import ./drops { underlines_are_exact }
+import ./drops { dropped, underlines_are_exact }
 import ./fit { fitting_starts }
 import ./grip { Grip }
 import ./night { Stepped }
@@ -12,6 +12,9 @@ import ./services { Services }
 import ./system { System }
 import ./waits { are_waits_kept }
 
+// A dial that's being turned, and the plan from before it was.
+data Turn { dial: Dial, from: Plan }
+
 // No other file can write these fields, so the claims hold whatever a handler does.
 pub type Board {
   // The plan as the last finished change left it.
@@ -20,36 +23,47 @@ pub type Board {
   pub readonly plan: Plan,
   pub readonly has_draft: Bool = false,
   pub readonly grip: Grip? = none,
+  turn: Turn? = none,
   pub readonly chosen: Size?,
   pub readonly services: Services,
   pub readonly clashes: List<Clash>,
   pub readonly underlined: List<Stepped>,
 }
-  // The marks are those of the plan on show.
+  // The marks are those of the plan on show. But a move's own pushes make no room for underlines,
+  // or a drop at one could leave another run pushed.
   claim @services == @plan.services()
   claim @clashes == find_clashes(@plan.runs, @services)
   claim if @chosen is some(index) {
-    index < @plan.runs.size and @underlined == fitting_starts(@plan.runs, @services, index)
+    unmoved = starting_point(:start, @turn, @plan)
+    index < unmoved.runs.size and @underlined == fitting_starts(unmoved.runs, @services, index)
   } else {
     @underlined.is_empty()
   }
   // A draft changes only the chosen run and the starts of those that wait for it. A run stays chosen
   // for as long as it's held.
   claim if @has_draft {
-    @chosen is some(index) and @plan.differs_only_by_pushes(@kept, index)
+    @chosen is some(index) and @plan.follows_from(@kept, index)
   } else {
     @plan == @kept
   }
   claim if @grip is some(grip) { @chosen == grip.index }
+  claim if @turn is some(turn) {
+    @has_draft and @chosen is some(index) and turn.from.follows_from(@kept, index) and turn.from.is_named_apart()
+  }
   claim @plan.is_named_apart() and @kept.is_named_apart()
   // This covers any method that's added later, too.
   claim every pub method except [add, remove, set_system] {
     if old @chosen is some(index) {
-      @plan.differs_only_by_pushes(old @plan, index)
+      @plan.differs_only_by_pushes(old @plan, index) and @kept.follows_from(old @kept, index)
     } else {
       @plan == old @plan
     }
   }
+
+// Each move in one turn of a dial starts from the same plan, so going back takes its pushes back.
+fn starting_point(dial: Dial, turn: Turn?, shown: Plan) -> read Plan {
+  if turn is some(under_way) and under_way.dial == dial { under_way.from } else { shown }
+}
 
 pub fn Board.new(saved: Plan, choice: Size?) -> Board {
   claim result.plan == saved.named_apart() and result.is_at_rest()
@@ -75,6 +89,7 @@ pub fn Board.is_at_rest(self) -> Bool { not @has_draft and @grip is none }
 pub fn Board.keep(edit self) {
   claim @kept == old @plan and @is_at_rest() and @chosen == old @chosen
 
+  if @chosen is some(index) { @show_draft(@plan, index) }
   @kept = @plan
   @has_draft = false
   @grip = none
@@ -118,7 +133,7 @@ pub fn Board.drag(edit self, pointer: Int, x: F64, y: F64) {
 
   // It turns just the dial that this pointer holds. Any other pointer does nothing.
   claim if @grip is some(grip) and grip.pointer == pointer {
-    @plan.is_adjustment_of(old @plan, grip.index, grip.dial, grip.wanted_at(x, y))
+    @has_turned(old self, grip.index, grip.dial, grip.wanted_at(x, y))
   } else {
     identical(self, old self)
   }
@@ -131,22 +146,44 @@ pub fn Board.drag(edit self, pointer: Int, x: F64, y: F64) {
 pub fn Board.preview(edit self, dial: Dial, wanted: Int) {
   claim @continues(old self)
   claim if @chosen is some(index) {
-    @plan.is_adjustment_of(old @plan, index, dial, wanted)
+    @has_turned(old self, index, dial, wanted)
   }
 
-  // Put within half a step of an underline on show, a run lands on it and is in no clash on show.
+  // Put within half a step of an underline on show, a run lands on it, is in no clash on show, and
+  // leaves every other run where it was before the move.
   claim every start in old @underlined {
     if @chosen is some(index) and dial == :start and 2 * (wanted - start).abs() < night.step {
-      @plan.runs[index].start == start
+      @plan.runs == dropped(starting_point(:start, old @turn, old @plan).runs, index, start)
         and every clash in @clashes { not clash.involves(@plan.runs[index]) }
     }
   }
 
   index = @chosen else return
-  var draft = @plan
+  turn = Turn { dial, from: starting_point(dial, @turn, @plan) }
+  var draft = turn.from
   draft.adjust(index, dial, wanted)
-  proof underlines_are_exact(@plan.runs, @services, index, draft.runs[index].start)
-  @show_draft(draft, index)
+  proof underlines_are_exact(turn.from.runs, @services, index, draft.runs[index].start)
+  @show_draft(draft, index, turn: turn)
+}
+
+// The plan on show is what one adjustment makes of the plan from before this dial was first turned.
+spec fn Board.has_turned(self, before: Board, index: Size, dial: Dial, wanted: Int) -> Bool {
+  from = starting_point(dial, before.turn, before.plan)
+  @turn == Turn { dial, from } and @plan.is_adjustment_of(from, index, dial, wanted)
+}
+
+// The underline that's closest to the chosen run's start, or the earlier of two that are as close.
+pub fn Board.nearest_underline(self) -> Stepped? {
+  claim (result is none) == @underlined.is_empty()
+  claim if result is some(start) and @chosen is some(index) {
+    own = @plan.runs[index].start
+    @underlined.has(start) and every other in @underlined {
+      ((start - own).abs(), start) <= ((other - own).abs(), other)
+    }
+  }
+
+  index = try @chosen
+  @underlined.min_by(start => (start - @plan.runs[index].start).abs())
 }
 
 // This starts from the kept name each time, so that clearing the field brings that back.
@@ -179,18 +216,23 @@ spec fn Board.continues(self, before: Board) -> Bool {
   @kept == before.kept and @chosen == before.chosen and identical(@grip, before.grip)
 }
 
-fn Board.show_draft(edit self, take draft: Plan, index: Size) {
-  proved require @chosen == index and draft.differs_only_by_pushes(@kept, index)
-  proved require draft.is_named_apart()
-  claim @plan == draft and @continues(old self)
+fn Board.show_draft(edit self, take draft: Plan, index: Size, take turn: Turn? = none) {
+  proved require @chosen == index and draft.follows_from(@kept, index) and draft.is_named_apart()
+  proved require if turn is some(next) { next.from.follows_from(@kept, index) and next.from.is_named_apart() }
+  claim @plan == draft and @turn == turn and @continues(old self)
+
+  unmoved = starting_point(:start, turn, draft)
+  if unmoved != starting_point(:start, @turn, @plan) {
+    @underlined = fitting_starts(unmoved.runs, @services, index)
+  }
 
   @has_draft = true
+  @turn = turn
 
   // Most moves of a pointer stay within one step.
   if draft == @plan { return }
 
   @clashes = find_clashes(draft.runs, @services)
-  @underlined = fitting_starts(draft.runs, @services, index)
   @plan = draft
 }
 

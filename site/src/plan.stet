@@ -45,6 +45,12 @@ pub spec fn Plan.differs_only_by_pushes(self, before: Plan, index: Size) -> Bool
   @system == before.system and differ_only_by_pushes(@runs, before.runs, index)
 }
 
+// The same, and none of the runs that wait has been pulled earlier.
+pub spec fn Plan.follows_from(self, before: Plan, index: Size) -> Bool {
+  @differs_only_by_pushes(before, index)
+    and every other, run in @runs { other == index or run.start >= before.runs[other].start }
+}
+
 // Dragging, the sliders and the keys all change a run through this.
 pub fn Plan.adjust(edit self, index: Size, dial: Dial, wanted: Int) {
   require index < @runs.size

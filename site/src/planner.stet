@@ -65,8 +65,7 @@ pub fn finish_typing() {
 pub fn aim_at(target: ServiceId) { change(it => it.aim_at(target)) }
 
 pub fn move_to_nearest_fit() {
-  index = @chosen else return
-  if @plan.nearest_fit(index) is some(start) { adjust(:start, start) }
+  if @board.nearest_underline() is some(start) { adjust(:start, start) }
 }
 
 pub fn add(take run: Run) {

@@ -1,4 +1,4 @@
-import test_tabs { css }
+import test_tabs { BrowserTab, css, open_tab }
 import ./helpers {
   fit_summary, heavy, hours, names, open_with, other, pull, sentences, underlined, waits,
 }
@@ -103,4 +103,53 @@ test "a duplicate waits for what its original does, and nothing waits for it" {
   tab = open_with([after_other, other])
   for name in ["Heavy", "Other"] { tab.press_in("Start of {name}", "d") }
   expect waits(tab) == ["Heavy after Other", "Heavy 2 after Other"] and names(tab).size == 4
+}
+
+// Heavy waits for Other, and starts as it ends.
+fn back_to_back() -> BrowserTab {
+  tab = open_with([Run { ..after_other, start: 120 }, Run { ..other, start: 60 }])
+  tab.click("Choose Other")
+  tab
+}
+
+test "going back during one drag or slide takes its push back, but pulls no further" {
+  set_time_limit(120s)
+  tab = back_to_back()
+  control = each("Start of Other", css(".handle.hold"), css(".handle.ramp"), "Start", "Hold")
+  pull(tab, control, minutes: 30)
+  expect not hours(tab)[0].starts_with("00:00")
+  tab.point_at(css("h1"), 1.0, 1.0)
+  expect hours(tab)[0] == "00:00–01:00" and not hours(tab)[1].ends_with("00:00")
+  tab.pointer_up()
+  expect hours(open_tab("/"))[0] == "00:00–01:00"
+}
+
+test "so does going back during one typing" {
+  tab = back_to_back()
+  tab.type("Hold in min", "100")
+  expect hours(tab) == ["01:00–02:00", "23:00–01:00"]
+  tab.press("backspace")
+  expect hours(tab) == ["00:00–01:00", "23:00–23:30"]
+}
+
+test "a drag's own push makes no room for underlines until it's dropped" {
+  tab = back_to_back()
+  pull(tab, "Start of Other", minutes: 60)
+  expect hours(tab) == ["01:00–02:00", "00:00–01:00"]
+  expect fit_summary(tab) == "Fits if it starts 22:00–23:00."
+  if each(true, false) {
+    tab.pointer_up()
+    expect fit_summary(tab) == "Fits if it starts 22:00–00:00."
+  } else {
+    tab.press("f")
+    expect hours(tab) == ["00:00–01:00", "23:00–00:00"]
+  }
+}
+
+// A finger can press an underline without taking the focus from a field.
+test "a move doesn't take back a push that was typed before it" {
+  tab = back_to_back()
+  tab.type("Hold in min", "100")
+  tab.fire_event("Start at 22:00", "click")
+  expect hours(tab) == ["01:00–02:00", "22:00–00:00"]
 }
