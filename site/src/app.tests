@@ -26,6 +26,24 @@ test "no name, time or figure is cut off, with the longest names and the highest
   }
 }
 
+test "a wait for a run with the longest name fits any screen, and its refusal covers no setting" {
+  set_time_limit(120s)
+  first = Run { ..heavy, name: "W".repeat(40) }
+  late = Run { ..heavy, name: "Late", start: 420 }
+  tab = open_with([first, Run { ..heavy, start: 300, waits_for: 0 }, late])
+  tab.click("Choose Heavy")
+  tab.type("Waits for", "Late")
+  for width in [340, 390, 700, 1024, 1280] {
+    tab.resize(width, 800)
+    for part in ["html", ".editor", ".lane .caption", ".wait"] {
+      expect not tab.overflows_horizontally(css(part))
+    }
+
+    toast = tab.bounding_box(css(".toast"))
+    expect toast.y + toast.height <= tab.bounding_box("Name").y
+  }
+}
+
 test "on a phone, a link at the top leads to the sentences" {
   tab = open_tab("/")
   tab.resize(390, 800)

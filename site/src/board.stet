@@ -10,7 +10,7 @@ import ./plan { Plan, differ_only_in_names }
 import ./run { Run }
 import ./services { Services }
 import ./system { System }
-import ./waits { are_waits_kept }
+import ./waits { are_waits_kept, may_wait_for }
 
 // A dial that's being turned, and the plan from before it was.
 data Turn { dial: Dial, from: Plan }
@@ -39,8 +39,8 @@ pub type Board {
   } else {
     @underlined.is_empty()
   }
-  // A draft changes only the chosen run and the starts of those that wait for it. A run stays chosen
-  // for as long as it's held.
+  // A draft changes only the chosen run and the starts of those that wait for it. A run stays
+  // chosen for as long as it's held.
   claim if @has_draft {
     @chosen is some(index) and @plan.follows_from(@kept, index)
   } else {
@@ -48,7 +48,10 @@ pub type Board {
   }
   claim if @grip is some(grip) { @chosen == grip.index }
   claim if @turn is some(turn) {
-    @has_draft and @chosen is some(index) and turn.from.follows_from(@kept, index) and turn.from.is_named_apart()
+    @has_draft
+      and @chosen is some(index)
+      and turn.from.follows_from(@kept, index)
+      and turn.from.is_named_apart()
   }
   claim @plan.is_named_apart() and @kept.is_named_apart()
   // This covers any method that's added later, too.
@@ -145,9 +148,7 @@ pub fn Board.drag(edit self, pointer: Int, x: F64, y: F64) {
 // Shows the chosen run with one of its dials turned, but doesn't keep that yet.
 pub fn Board.preview(edit self, dial: Dial, wanted: Int) {
   claim @continues(old self)
-  claim if @chosen is some(index) {
-    @has_turned(old self, index, dial, wanted)
-  }
+  claim if @chosen is some(index) { @has_turned(old self, index, dial, wanted) }
 
   // Put within half a step of an underline on show, a run lands on it, is in no clash on show, and
   // leaves every other run where it was before the move.
@@ -218,7 +219,10 @@ spec fn Board.continues(self, before: Board) -> Bool {
 
 fn Board.show_draft(edit self, take draft: Plan, index: Size, take turn: Turn? = none) {
   proved require @chosen == index and draft.follows_from(@kept, index) and draft.is_named_apart()
-  proved require if turn is some(next) { next.from.follows_from(@kept, index) and next.from.is_named_apart() }
+  proved require if turn is some(next) {
+    next.from.follows_from(@kept, index) and next.from.is_named_apart()
+  }
+
   claim @plan == draft and @turn == turn and @continues(old self)
 
   unmoved = starting_point(:start, turn, draft)
@@ -247,6 +251,24 @@ pub fn Board.aim_at(edit self, target: ServiceId) {
   draft.runs[index].target = target
   @show_draft(draft, index)
   @keep()
+}
+
+pub fn Board.set_wait(edit self, first: Size?) {
+  require if @chosen is some(index) and first is some(other) {
+    may_wait_for(@plan.runs, index, other)
+  }
+
+  claim fails == (old @chosen is some(index) and (old @plan).is_too_late(index, first))
+  claim if succeeds and old @chosen is some(index) {
+    @kept.has_new_wait(old @plan, index, first) and @is_at_rest()
+  } else {
+    identical(self, old self)
+  }
+
+  index = @chosen else return
+  var edited = @plan
+  edited.set_wait(index, first)
+  self = board_at_rest(edited, index)
 }
 
 pub fn Board.add(edit self, run: Run) {

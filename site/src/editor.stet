@@ -1,10 +1,12 @@
 // The bar along the bottom, with the chosen run's settings.
 import icons { Icon }
+import widgets/toasts
 import ./dials { Dial }
 import ./naming { max_typed_length }
 import ./planner
 import ./run { Run }
 import ./system_editor { ServiceOptions }
+import ./waits { may_wait_for }
 import ./wording
 
 pub view Editor() {
@@ -12,6 +14,7 @@ pub view Editor() {
     if planner.chosen_run is some(run) {
       <div class="editor-top">
         <NameAndTarget key={planner.chosen} run={run}/>
+        <WaitsFor run={run}/>
         <FitSummary run={run}/>
         <RunButtons/>
       </div>
@@ -57,6 +60,26 @@ view NameAndTarget(run: Run) {
     <span aria-hidden="true">"aimed at"</span>
     <select aria-label="Aimed at" value={run.target} on.change={planner.aim_at(value)}>
       <ServiceOptions/>
+    </select>
+  </div>
+}
+
+view WaitsFor(run: Run) {
+  fn pick(first: Size?) {
+    planner.set_wait(first) catch refusal {
+      toasts.show(wording.why_too_late(refusal), duration: 12s)
+    }
+  }
+
+  <div class="waits-for">
+    <label for="waits-for">"Waits for"</label>
+    <select id="waits-for" value={run.waits_for} on.change={pick(value)}>
+      <option value="">"Nothing"</option>
+      for first, other in planner.plan.runs key first {
+        if planner.chosen is some(index) and may_wait_for(planner.plan.runs, index, first) {
+          <option value={first}>{other.name}</option>
+        }
+      }
     </select>
   </div>
 }

@@ -34,6 +34,10 @@ pub view HelpButton() {
         "Choose a run by its name, and Tab goes on to it. The left and right arrows then move it "
         "by {night.step} minutes, and further with Shift. Escape cancels a drag."
       </p>
+      <p>
+        "A run that waits for another never starts before that one ends, and is pushed when it moves "
+        "or grows. A start that would push a run isn't underlined."
+      </p>
       <p>"To read a minute's totals, point at the services, or Tab to them and use the arrows."</p>
       <p>
         "To plan on your own services and calls, edit the system, or start a new one from the More "

@@ -14,8 +14,8 @@ import ./sample { sample_system }
 import ./services { Services, services_of }
 import ./system { Refusal, System }
 import ./waits {
-  after_removal, are_pushed_just_enough, are_waits_kept, differ_only_by_pushes, is_in_order,
-  leeway_of, with_pushes,
+  TooLate, after_removal, are_pushed_just_enough, are_waits_kept, differ_only_by_pushes,
+  is_in_order, leeway_of, may_wait_for, with_pushes,
 }
 
 pub data Plan { system: System, runs: Runs }
@@ -79,6 +79,35 @@ pub spec fn Plan.is_adjustment_of(
     and @differs_only_by_pushes(before, index)
     and @runs[index] == dial.turn(before.runs[index], wanted, leeway_of(before.runs, index))
     and are_pushed_just_enough(@runs, before.runs, index)
+}
+
+// Makes a run wait for the one at `first`, or for nothing.
+pub fn Plan.set_wait(edit self, index: Size, first: Size?) {
+  require index < @runs.size
+  require if first is some(other) { may_wait_for(@runs, index, other) }
+  claim fails == (old self).is_too_late(index, first)
+  claim if fails { identical(self, old self) } else { @has_new_wait(old self, index, first) }
+
+  var run = Run { ..@runs[index], waits_for: first }
+  if @awaited_by(run) is some(awaited) {
+    if awaited.end() > run.latest_start() { fail TooLate { run, first: awaited } }
+    run.start = max(run.start, awaited.end())
+  }
+
+  @runs[index] = run
+}
+
+pub spec fn Plan.is_too_late(self, index: Size, first: Size?) -> Bool {
+  first is some(other) and @runs[other].end() + @runs[index].duration() > night.length
+}
+
+// The run has moved to the other's end if it started earlier, and nothing else has changed.
+pub spec fn Plan.has_new_wait(self, before: Plan, index: Size, first: Size?) -> Bool {
+  (run, was) = (@runs[index], before.runs[index])
+  @differs_only_at(before, index)
+    and run == Run { ..was, start: run.start, waits_for: first }
+    and run.start
+      == if first is some(other) { max(was.start, @runs[other].end()) } else { was.start }
 }
 
 // The fitting start that's closest to the run's own, or the earlier of two that are as close.

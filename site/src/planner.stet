@@ -64,6 +64,8 @@ pub fn finish_typing() {
 
 pub fn aim_at(target: ServiceId) { change(it => it.aim_at(target)) }
 
+pub fn set_wait(first: Size?) { change(it => it.set_wait(first)) }
+
 pub fn move_to_nearest_fit() {
   if @board.nearest_underline() is some(start) { adjust(:start, start) }
 }

@@ -12,6 +12,18 @@ pub fn are_waits_kept(runs: Runs) -> Bool {
   })
 }
 
+// The run would pass morning if it started at the other's end.
+pub data TooLate { run: Run, first: Run }
+
+// Whether the run at `index` may be offered the one at `first`, which it may unless that would make
+// some run both wait and be waited for.
+pub fn may_wait_for(runs: Runs, index: Size, first: Size) -> Bool {
+  first < runs.size
+    and first != index
+    and runs[first].waits_for is none
+    and not runs.any(run => run.waits_for == index)
+}
+
 // A run can't start until the one that it waits for ends, and has to leave time before morning for
 // each that waits for it.
 pub fn leeway_of(runs: Runs, index: Size) -> Leeway {

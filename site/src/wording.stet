@@ -8,6 +8,7 @@ import ./plan { Plan }
 import ./run { Run, requests }
 import ./services { Service }
 import ./system { Refusal, max_ceiling }
+import ./waits { TooLate }
 
 pub fn clash_sentence(clash: Clash, runs: Runs) -> Text {
   names = runs.filter(run => clash.involves(run)).map(run => run.name)
@@ -111,6 +112,12 @@ pub fn reason(refusal: Refusal) -> Text {
       "{service} can't be removed while {listed(runs, "and")} {verb} aimed at it."
     }
   }
+}
+
+pub fn why_too_late(refusal: TooLate) -> Text {
+  TooLate { run, first } = refusal
+  hours = night.span(first.end(), first.end() + run.duration())
+  "{run.name} can't wait for {first.name}. It would run {hours}, past {clock(night.length)}."
 }
 
 // The first and last start of each unbroken underline.

@@ -30,22 +30,26 @@
   text-align: center;
 }
 
-.editor-top, .identity, .fits {
+.editor-top, .identity, .waits-for, .fits {
   display: flex;
   align-items: center;
   gap: 0.375rem;
 }
 
-.identity {
+.identity, .waits-for {
   margin-right: 1rem;
   white-space: nowrap;
 }
 
-.identity input, .identity select {
+.identity input, .editor select {
   width: 8rem;
   height: 1.875rem;
   min-height: 0;
   padding-block: 0;
+}
+
+.waits-for select {
+  width: 9.5rem;
 }
 
 .identity input {
@@ -53,7 +57,7 @@
   font-weight: 600;
 }
 
-.identity span, .dial label {
+.identity span, .editor label {
   color: var(--faint-ink);
   font-size: inherit;
   font-weight: 400;

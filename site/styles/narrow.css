@@ -23,13 +23,33 @@
     justify-content: space-between;
   }
 
+  .identity {
+    flex: 1;
+    min-width: 0;
+  }
+
+  .identity input {
+    flex: 1;
+    width: 0;
+    min-width: 0;
+  }
+
   .dials {
     grid-template-columns: repeat(2, minmax(0, 1fr));
+  }
+
+  /* A refusal mustn't cover the taller editor. */
+  .toasts {
+    --toasts-inset: auto 1.25rem 12.5rem auto;
   }
 }
 
 /* On a phone each caption goes above its track, which leaves the night the whole width. */
 @media (width < 42rem) {
+  html:not(:has(.editor :focus)) {
+    scroll-padding-bottom: 13.5rem;
+  }
+
   .planner {
     padding-inline: 0.5rem;
   }
@@ -87,20 +107,21 @@
     padding-inline: 0.75rem;
   }
 
-  .identity {
-    flex: 1;
-    min-width: 0;
+  .identity, .waits-for {
     margin: 0;
+  }
+
+  .waits-for {
+    order: 1;
+    flex-basis: 100%;
+  }
+
+  .waits-for select {
+    flex: 1;
   }
 
   .identity span {
     display: none;
-  }
-
-  .identity input {
-    flex: 1;
-    width: 0;
-    min-width: 0;
   }
 
   .dials {

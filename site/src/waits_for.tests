@@ -1,0 +1,156 @@
+// Making a run wait from the editor's list, and what follows, on the sample night.
+import test_tabs { BrowserTab, css, open_tab }
+import ./helpers { hours, names, pull, sentences, waits }
+
+with test_tabs
+
+const database_clash =
+  "Browse soak and Checkout rush push Database past its ceiling from 23:52 to 00:38."
+
+fn make_wait(tab: BrowserTab, run: Str, first: Str) {
+  tab.click("Choose {run}")
+  tab.type("Waits for", first)
+}
+
+fn spike_after_crawl() -> BrowserTab {
+  tab = open_tab("/")
+  make_wait(tab, "Search spike", "Catalog crawl")
+  tab
+}
+
+fn enter(tab: BrowserTab, run: Str, field: Str, text: Str) {
+  tab.click("Choose {run}")
+  tab.type(field, text)
+  tab.press("enter")
+}
+
+fn offered(tab: BrowserTab, run: Str) -> List<Text> {
+  tab.click("Choose {run}")
+  tab.texts(css("#waits-for option"))
+}
+
+fn picked(tab: BrowserTab) -> List<Text> { tab.texts(css("#waits-for option:checked")) }
+
+test "a run that's made to wait moves to the other's end, and stays after it everywhere" {
+  set_time_limit(120s)
+  second = open_tab("/")
+  tab = spike_after_crawl()
+  expect hours(tab)[3] == "03:30–04:00" and sentences(tab) == [database_clash]
+  expect waits(tab) == ["Search spike after Catalog crawl"]
+  tab.click("More")
+  tab.click("Copy the schedule")
+  expect (tab.copied() else "").lines()[3]
+    == "03:30–04:00 Search spike: 1,100 req/s at Search, ramp 15 min, hold 0 min, after Catalog crawl"
+
+  pull(tab, "Start of Search spike", minutes: -110)
+  tab.pointer_up()
+  tab.reload()
+  for shown in [tab, second] {
+    shown.click("Choose Search spike")
+    expect hours(shown)[3] == "03:30–04:00" and picked(shown) == ["Catalog crawl"]
+    expect waits(shown) == ["Search spike after Catalog crawl"]
+  }
+}
+
+test "a longer hold pushes it, a shorter one doesn't pull it, and each is one step to undo" {
+  tab = spike_after_crawl()
+  enter(tab, "Catalog crawl", "Hold in min", "60")
+  expect hours(tab)[2..4] == ["01:10–04:10", "04:10–04:40"]
+  enter(tab, "Catalog crawl", "Hold in min", "20")
+  expect hours(tab)[2..4] == ["01:10–03:30", "04:10–04:40"]
+  for _ in 0..2 { tab.click("Undo") }
+  expect hours(tab)[2..4] == ["01:10–03:30", "03:30–04:00"] and waits(tab).size == 1
+  tab.click("Undo")
+  expect hours(tab)[3] == "01:40–02:10" and waits(tab) == [] and picked(tab) == ["Nothing"]
+}
+
+test "a hold stops where the longer of two waiting runs would pass morning" {
+  tab = spike_after_crawl()
+  make_wait(tab, "Refund batch", "Catalog crawl")
+  expect hours(tab)[4] == "04:40–05:45"
+  enter(tab, "Catalog crawl", "Hold in min", "240")
+  expect tab.value("Hold in min") == "105"
+  expect hours(tab)[2..] == ["01:10–04:55", "04:55–05:25", "04:55–06:00"]
+}
+
+test "a drag pushes as it goes, takes that back as it returns, and is given up whole" {
+  set_time_limit(120s)
+  tab = open_tab("/")
+  before = hours(tab)
+  make_wait(tab, "Catalog crawl", "Checkout rush")
+  expect hours(tab) == before
+
+  pull(tab, "Start of Checkout rush", minutes: 40)
+  expect hours(tab)[1..3] == ["00:20–01:30", "01:30–03:50"] and sentences(tab).size == 1
+  expect sentences(tab)[0].ends_with("Database past its ceiling from 00:32 to 00:54.")
+
+  // The pointer is at the middle of the run, which is 70 minutes long.
+  width = tab.bounding_box("Start of Checkout rush").width
+  tab.point_at("Start of Checkout rush", width * 25.0 / 70.0, 20.0)
+  expect hours(tab)[1..3] == ["00:10–01:20", "01:20–03:40"]
+  tab.press("escape")
+  expect hours(tab) == before
+}
+
+test "a push may make a clash, whose card says when its figures are for" {
+  tab = open_tab("/")
+  make_wait(tab, "Search spike", "Browse soak")
+  enter(tab, "Browse soak", "Hold in min", "160")
+  expect hours(tab)[3] == "01:55–02:25"
+  expect sentences(tab)[1]
+    == "Catalog crawl and Search spike push Catalog past its ceiling from 02:03 to 02:20."
+  expect tab.texts(css(".clash-card h4"))
+    == ["Figures for 23:55, the highest point", "Figures for 02:10, the highest point"]
+}
+
+test "a wait that would pass morning is refused, says why, and changes nothing" {
+  set_time_limit(120s)
+  tab = open_tab("/")
+  _ = tab.bounding_box("Waits for")  // This moves the test to Chromium, which has real lists.
+  before = hours(tab)
+  make_wait(tab, "Browse soak", "Refund batch")
+  expect tab.has_text(
+    css(".toast"),
+    "Browse soak can't wait for Refund batch. It would run 05:45–08:45, past 06:00.",
+  )
+  expect picked(tab) == ["Nothing"] and hours(tab) == before and waits(tab) == []
+  expect tab.is_disabled("Undo") and tab.stored(:local, "plan") is none
+
+  make_wait(tab, "Search spike", "Browse soak")
+  tab.type("Waits for", "Refund batch")
+  expect picked(tab) == ["Browse soak"] and waits(tab) == ["Search spike after Browse soak"]
+}
+
+test "the list offers no chain, and a wait outlasts a removal, a rename and a duplicate" {
+  tab = spike_after_crawl()
+  expect offered(tab, "Refund batch")
+    == ["Nothing", "Browse soak", "Checkout rush", "Catalog crawl"]
+  expect offered(tab, "Catalog crawl") == ["Nothing"]
+
+  tab.press_in("Start of Browse soak", "delete")
+  enter(tab, "Catalog crawl", "Name", "Warm-up")
+  tab.press_in("Start of Search spike", "d")
+  expect waits(tab) == ["Search spike after Warm-up", "Search spike 2 after Warm-up"]
+  expect picked(tab) == ["Warm-up"]
+
+  var before = hours(tab)
+  _ = before.remove(1)
+  tab.press_in("Start of Warm-up", "delete")
+  expect hours(tab) == before and waits(tab) == []
+}
+
+test "picking Nothing frees a run where it is" {
+  tab = spike_after_crawl()
+  tab.type("Waits for", "Nothing")
+  expect hours(tab)[3] == "03:30–04:00" and waits(tab) == []
+  tab.press_in("Start of Search spike", "left")
+  expect hours(tab)[3] == "03:25–03:55"
+}
+
+test "a letter that's pressed in the list picks from it, and isn't a shortcut" {
+  set_time_limit(120s)
+  tab = spike_after_crawl()
+  _ = tab.bounding_box("Waits for")  // This moves the test to Chromium, which has real lists.
+  for key in ["n", "d", "delete"] { tab.press_in("Waits for", key) }
+  expect picked(tab) == ["Nothing"] and names(tab).size == 5
+}
