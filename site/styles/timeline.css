@@ -14,7 +14,7 @@
   }
 
   .in-view {
-    max-height: max(28rem, 100dvh - 10rem);
+    max-height: max(28rem, 100dvh - 11rem);
     container-type: inline-size;
   }
 
