@@ -64,6 +64,21 @@ test "a run is dragged through the largest night" {
   expect hours(tab)[0] == "22:10–00:00" and tab.count(css(".fixes button")) == 16
 }
 
+test "a run pushes the 15 that wait for it through the largest night" {
+  set_time_limit(120s)
+  first = Run { ..flat_out, ramp: 10, peak: 260, hold: 100 }
+  waiting = List.filled_by(15, i => Run { ..first, start: 120, ramp: 5 + i % 12 * 5, waits_for: 0 })
+  tab = open_plan(Plan { system: largest_system(99, 100_000), runs: [first] + waiting })
+  tab.click("Edit the system")
+  pull(tab, "Start of Flat out", minutes: 5)
+  for i in 0..12 {
+    tab.point_at(css(".lane:first-child .track"), 120.0 + F64(i) * 30.0, 20.0)
+  }
+
+  // The longest of them takes 220 minutes.
+  expect hours(tab)[0] == "00:20–02:20" and hours(tab)[1..].all(span => span.starts_with("02:20"))
+}
+
 test "with the longest names and figures, nothing is cut off and the top strips stay in view" {
   set_time_limit(120s)
   tab = open_plan(Plan { system: largest_system(500, 100_000), runs: List.filled(16, flat_out) })

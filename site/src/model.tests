@@ -90,3 +90,43 @@ pub fn minutes_over(runs: [Run], system: System, service: Entry) -> List<Bool> {
     minute => amounts[3 * minute..3 * minute + 4].any(it => it > ceiling),
   )
 }
+
+// The runs once one has been given a new start or hold, a step at a time until something stops it.
+pub fn slid(before: Runs, index: Size, start: Int, hold: Int) -> Runs {
+  var runs = copy before
+  loop {
+    run = copy runs[index]
+    next_start = run.start + (start - run.start).clamp(-5, 5)
+    next_hold = run.hold + (hold - run.hold).clamp(-5, 5)
+    end = next_start + 2 * run.ramp + next_hold
+    if (next_start, next_hold) == (run.start, run.hold) or end > night.length { return runs }
+    if run.waits_for is some(first) and next_start < runs[first].end() { return runs }
+
+    var next = copy runs
+    next[index] = Run { ..run, start: next_start, hold: next_hold }
+    for edit other in next {
+      if other.waits_for != index or other.start >= end { continue }
+      if other.end() == night.length { return runs }
+      other.start += 5
+    }
+
+    runs = next
+  }
+}
+
+// The runs that are left, in their new order, each waiting for the run of the same name as before.
+pub fn rearranged(before: Runs, left: Runs) -> Runs {
+  left.map(run => {
+    first = run.waits_for else return run
+    Run { ..run, waits_for: left.find_where(other => other.name == before[first].name) }
+  })
+}
+
+// The runs that one could wait for, with no run both waiting and waited for.
+pub fn offered(runs: Runs, index: Size) -> List<Size> {
+  List.filled_by(runs.size, first => Size(first)).filter(first => {
+    var tried = copy runs
+    tried[index].waits_for = first
+    every i, run in tried { run.waits_for is none or not tried.any(other => other.waits_for == i) }
+  })
+}

@@ -4,7 +4,7 @@ import test_tabs { BrowserTab, css }
 import ./clashes { find_clashes }
 import ./fit { fitting_starts }
 import ./helpers {
-  heavy, hours, names, on_sample, open_with, other, pull, sample_services, sentences,
+  heavy, hours, names, on_sample, open_with, other, pull, sample_services, sentences, waits,
 }
 import ./load { Runs }
 import ./model { Seed }
@@ -18,6 +18,9 @@ type Step =
   | click_underline(u8)
   | set_peak(u8)
   | aim(u8)
+  | set_start(u8)
+  | set_hold(u8)
+  | wait_for(u8)
   | delete
   | escape
   | take_back
@@ -64,11 +67,33 @@ fn take_step(step: Step, tab: BrowserTab, edit expected: Expected) {
       tab.type("Aimed at", target.name)
       expected.change_to(runs)
     }
+    :set_start(number) => {
+      index = expected.choice else return
+      start = 5 * (Int(number) * 37 % 97)
+      tab.type("Start", "{start}")
+      expected.change_to(model.slid(runs, index, start, runs[index].hold))
+    }
+    :set_hold(number) => {
+      index = expected.choice else return
+      hold = 5 * (Int(number) * 19 % 49)
+      tab.type("Hold", "{hold}")
+      expected.change_to(model.slid(runs, index, runs[index].start, hold))
+    }
+    :wait_for(number) => {
+      index = expected.choice else return
+      offered = model.offered(runs, index)
+      first = offered.get(Int(number) % (offered.size + 1))
+      tab.type("Waits for", first.map(i => runs[i].name) else "Nothing")
+      start = max(runs[index].start, first.map(i => runs[i].end()) else 0)
+      if start + runs[index].duration() > night.length { return }
+      runs[index] = Run { ..runs[index], start, waits_for: first }
+      expected.change_to(runs)
+    }
     :delete => {
       index = expected.choice else return
       _ = runs.remove(index)
       tab.click("Remove")
-      expected.change_to(runs)
+      expected.change_to(model.rearranged(expected.runs, runs))
       expected.choice = none
     }
     :escape => {
@@ -81,7 +106,7 @@ fn take_step(step: Step, tab: BrowserTab, edit expected: Expected) {
       (expected.runs, expected.choice) = before
     }
     :other_tab_reverses => if runs.size > 1 {
-      runs.reverse()
+      runs = model.rearranged(runs, runs.reversed())
       tab.store(:local, "plan", json.encode(on_sample(runs)))
       expected = Expected { runs }
     }
@@ -94,7 +119,11 @@ fn expect_shown(tab: BrowserTab, expected: Expected) {
   expect tab.is_disabled("Undo") == expected.earlier.is_empty()
   expect names(tab) == runs.map(run => run.name)
   expect hours(tab) == runs.map(run => night.span(run.start, run.end()))
+  expect waits(tab) == runs.filter_map(run => "{run.name} after {runs[try run.waits_for].name}")
   if expected.choice is some(index) {
+    expect tab.texts(css("#waits-for option"))
+      == ["Nothing"] + model.offered(runs, index).map(first => runs[first].name)
+    expect tab.value("Waits for") == (runs[index].waits_for.map(first => "{first}") else "")
     expect tab.texts(css(".lane.chosen strong")) == [runs[index].name]
     expect helpers.underlined(tab)
       == fitting_starts(runs, sample_services, index).map(start => night.clock(start))
@@ -129,7 +158,9 @@ test "after any steps, the page shows and saves what a plain list holds" (
     List.filled_by(seeds.size, i => Run { ..seeds[i].run(sample.sample_system), name: "Run {i}" })
   tab = open_with(runs)
   var expected = Expected { runs }
-  take_step(:pick(0), tab, edit expected)
+
+  // Few random nights would have a wait to try, so Run 1 asks for one first.
+  for step in [Step.pick(1), :wait_for(0), :pick(0)] { take_step(step, tab, edit expected) }
   for step in steps {
     take_step(step, tab, edit expected)
     expect_shown(tab, expected)
