@@ -10,7 +10,7 @@ import ./plan { Plan, differ_only_in_names }
 import ./run { Run }
 import ./services { Services }
 import ./system { System }
-import ./waits { are_waits_kept, may_wait_for }
+import ./waits { is_wait_kept, may_wait_for }
 
 // A dial that's being turned, and the plan from before it was.
 data Turn { dial: Dial, from: Plan }
@@ -154,7 +154,8 @@ pub fn Board.preview(edit self, dial: Dial, wanted: Int) {
   // leaves every other run where it was before the move.
   claim every start in old @underlined {
     if @chosen is some(index) and dial == :start and 2 * (wanted - start).abs() < night.step {
-      @plan.runs == dropped(starting_point(:start, old @turn, old @plan).runs, index, start)
+      @plan.runs[index].start == start
+        and @plan.differs_only_at(starting_point(:start, old @turn, old @plan), index)
         and every clash in @clashes { not clash.involves(@plan.runs[index]) }
     }
   }
@@ -163,7 +164,28 @@ pub fn Board.preview(edit self, dial: Dial, wanted: Int) {
   turn = Turn { dial, from: starting_point(dial, @turn, @plan) }
   var draft = turn.from
   draft.adjust(index, dial, wanted)
-  proof underlines_are_exact(turn.from.runs, @services, index, draft.runs[index].start)
+  prove turn.from.is_named_apart()
+  prove draft.is_named_apart()
+  prove turn.from.services() == @services
+  prove draft.follows_from(turn.from, index)
+  prove draft.follows_from(@kept, index)
+  prove draft.differs_only_by_pushes(@plan, index)
+  prove every start in @underlined {
+    if dial == :start and 2 * (wanted - start).abs() < night.step {
+      draft.runs[index].start == start
+        and draft.differs_only_at(turn.from, index)
+        and every clash in find_clashes(draft.runs, @services) {
+          not clash.involves(draft.runs[index])
+        }
+    }
+  } by {
+    if dial == :start and 2 * (wanted - start).abs() < night.step {
+      prove fit.fits(turn.from.runs, @services, index, start)
+      prove draft.runs == dropped(turn.from.runs, index, start)
+      underlines_are_exact(turn.from.runs, @services, index, start)
+    }
+  }
+
   @show_draft(draft, index, turn: turn)
 }
 
@@ -272,7 +294,7 @@ pub fn Board.set_wait(edit self, first: Size?) {
 }
 
 pub fn Board.add(edit self, run: Run) {
-  require not @plan.is_full() and are_waits_kept(@plan.runs + [run])
+  require not @plan.is_full() and is_wait_kept(run, @plan.runs)
 
   spec added = old @plan.runs.size
   claim @kept.runs.size == added + 1 and @chosen == added and @is_at_rest()

@@ -6,9 +6,11 @@ import ./fit { fits_on, fitting_starts }
 import ./instants { is_over_at, no_instant_is_missed }
 import ./load { Runs, is_over, limit, total }
 import ./night { Minute, Stepped }
+import ./plan { Plan }
 import ./run { Run, traffic_at }
 import ./services { Service, Services, share }
 import ./system { System }
+import ./waits { are_waits_kept, is_in_order, may_wait_for }
 
 // She's never told that a night is clear when a service would be overloaded at some instant.
 pub proof fn a_clear_night_is_safe(
@@ -47,6 +49,34 @@ pub proof fn a_drop_makes_nothing_worse(
   spec moved = runs[index].starting_at(start)
   prove fits_on(runs, index, moved, service)
   sum_with(runs, index, moved, run => traffic_at(run, service, minute, 1))
+}
+
+// A test never starts during its warm-up, no run goes past morning, and there's no chain.
+pub proof fn every_plan_is_in_order(plan: Plan) {
+  claim every run in plan.runs { run.start + 2 * run.ramp + run.hold <= night.length }
+  claim every index, first in plan.runs {
+    every run in plan.runs {
+      if run.waits_for == index {
+        first.start + 2 * first.ramp + first.hold <= run.start and first.waits_for is none
+      }
+    }
+  }
+}
+
+// Waits cost her no underline that she could use. They rule a start out just when the run couldn't
+// be put there with every other left where it is.
+pub proof fn waits_hide_no_fit(plan: Plan, index: Size, start: Stepped) {
+  require index < plan.runs.size and start <= plan.runs[index].latest_start()
+  claim is_in_order(plan.runs, index, start) == are_waits_kept(dropped(plan.runs, index, start))
+}
+
+// The list offers just the runs that she could pick without making one both wait and be waited for.
+pub proof fn only_chains_are_left_out(plan: Plan, index: Size, first: Size) {
+  require index < plan.runs.size and first < plan.runs.size
+
+  spec waits = plan.runs.map(run => run.waits_for).with_item_at(index, some(first))
+  claim may_wait_for(plan.runs, index, first)
+    == every i, wait in waits { wait is none or not waits.has(some(i)) }
 }
 
 // The units never shift a ceiling. In the figures that she reads, a run that's alone is in a clash

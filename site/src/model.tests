@@ -127,6 +127,8 @@ pub fn offered(runs: Runs, index: Size) -> List<Size> {
   List.filled_by(runs.size, first => Size(first)).filter(first => {
     var tried = copy runs
     tried[index].waits_for = first
-    every i, run in tried { run.waits_for is none or not tried.any(other => other.waits_for == i) }
+    every i, run in tried {
+      run.waits_for is none or not tried.any(other => other.waits_for == i)
+    }
   })
 }

@@ -15,7 +15,7 @@ import ./services { Services, services_of }
 import ./system { Refusal, System }
 import ./waits {
   TooLate, after_removal, are_pushed_just_enough, are_waits_kept, differ_only_by_pushes,
-  is_in_order, leeway_of, may_wait_for, with_pushes,
+  is_in_order, is_wait_kept, leeway_of, may_wait_for, with_pushes,
 }
 
 pub data Plan { system: System, runs: Runs }
@@ -55,9 +55,11 @@ pub spec fn Plan.follows_from(self, before: Plan, index: Size) -> Bool {
 pub fn Plan.adjust(edit self, index: Size, dial: Dial, wanted: Int) {
   require index < @runs.size
   claim @is_adjustment_of(old self, index, dial, wanted)
+  claim @names() == old @names()
+  claim never panics
   claim every start: Stepped {
     if dial == :start
-        and wanted == start
+        and 2 * (wanted - start).abs() < night.step
         and start <= (old @runs)[index].latest_start()
         and is_in_order(old @runs, index, start) {
       @runs == dropped(old @runs, index, start)
@@ -87,6 +89,8 @@ pub fn Plan.set_wait(edit self, index: Size, first: Size?) {
   require if first is some(other) { may_wait_for(@runs, index, other) }
   claim fails == (old self).is_too_late(index, first)
   claim if fails { identical(self, old self) } else { @has_new_wait(old self, index, first) }
+  claim @names() == old @names()
+  claim never panics
 
   var run = Run { ..@runs[index], waits_for: first }
   if @awaited_by(run) is some(awaited) {
@@ -131,7 +135,7 @@ pub fn Plan.is_full(self) -> Bool { @runs.size == max_runs }
 
 // Adds a run at the nearest start that fits, if there is one.
 pub fn Plan.add(edit self, run: Run) {
-  require not @is_full() and are_waits_kept(@runs + [run])
+  require not @is_full() and is_wait_kept(run, @runs)
 
   // It goes last, with its own target, shape and wait, and the others stay as they were.
   spec added = old @runs.size
@@ -161,6 +165,8 @@ pub fn Plan.add(edit self, run: Run) {
 pub fn Plan.remove(edit self, index: Size) {
   require index < @runs.size
   claim @lacks_only(old self, index)
+  claim if are_named_apart(old @names()) { are_named_apart(@names()) }
+  claim never panics
 
   @runs = (@runs[..index] + @runs[index + 1..]).map(run => after_removal(run, index))
 }

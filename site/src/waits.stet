@@ -4,12 +4,12 @@ import ./load { Runs }
 import ./night { Stepped }
 import ./run { Run }
 
+pub fn are_waits_kept(runs: Runs) -> Bool { runs.all(run => is_wait_kept(run, runs)) }
+
 // There are no chains, which also stops a run from waiting for itself.
-pub fn are_waits_kept(runs: Runs) -> Bool {
-  runs.all(run => {
-    first = run.waits_for else return true
-    first < runs.size and runs[first].waits_for is none and runs[first].end() <= run.start
-  })
+pub fn is_wait_kept(run: Run, runs: Runs) -> Bool {
+  first = run.waits_for else return true
+  first < runs.size and runs[first].waits_for is none and runs[first].end() <= run.start
 }
 
 // The run would pass morning if it started at the other's end.
@@ -63,7 +63,7 @@ pub fn with_pushes(runs: Runs, index: Size, changed: Run) -> Runs {
 pub spec fn differ_only_by_pushes(runs: Runs, before: Runs, index: Size) -> Bool {
   runs.size == before.size and every other in 0..runs.size {
     other == index
-      or (runs[other] == Run { ..before[other], start: runs[other].start }
+      or (Run { ..runs[other], start: 0 } == Run { ..before[other], start: 0 }
         and (runs[other].start == before[other].start or before[other].waits_for == index))
   }
 }
