@@ -165,11 +165,12 @@ pub fn Board.preview(edit self, dial: Dial, wanted: Int) {
   var draft = turn.from
   draft.adjust(index, dial, wanted)
   prove turn.from.is_named_apart()
+
+  // Turning a dial renames nothing. Without this step, the proof needs the longer search.
   prove draft.is_named_apart()
-  prove turn.from.services() == @services
-  prove draft.follows_from(turn.from, index)
-  prove draft.follows_from(@kept, index)
   prove draft.differs_only_by_pushes(@plan, index)
+
+  // The underlines on show are those of the plan that the move starts from.
   prove every start in @underlined {
     if dial == :start and 2 * (wanted - start).abs() < night.step {
       draft.runs[index].start == start
@@ -181,7 +182,6 @@ pub fn Board.preview(edit self, dial: Dial, wanted: Int) {
   } by {
     if dial == :start and 2 * (wanted - start).abs() < night.step {
       prove fit.fits(turn.from.runs, @services, index, start)
-      prove draft.runs == dropped(turn.from.runs, index, start)
       underlines_are_exact(turn.from.runs, @services, index, start)
     }
   }

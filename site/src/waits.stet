@@ -43,8 +43,7 @@ pub fn leeway_of(runs: Runs, index: Size) -> Leeway {
   }
 }
 
-// The runs with `changed` in place of the one at `index`, and those that wait for it out of its
-// way.
+// The runs with `changed` in place of the one at `index`, and those that wait for it pushed.
 pub fn with_pushes(runs: Runs, index: Size, changed: Run) -> Runs {
   require index < runs.size and are_waits_kept(runs)
   require leeway_of(runs, index).holds(changed) and changed.waits_for == runs[index].waits_for
