@@ -29,7 +29,8 @@ are experimental, and it has only been tried in Chromium.
 
 - A run never starts before the end of the run that it waits for, and every run ends by 06:00.
 - Picking a run to wait for moves the chosen one to that run's end, if it started earlier. If it
-  would then pass 06:00, the pick is refused. It says why, and changes nothing.
+  would then pass 06:00, the pick is refused. It says why, and changes nothing. Picking "Nothing"
+  frees a run where it is.
 - A waiting run that's moved earlier stops at that end.
 - When the first run is moved later or lengthened, it pushes each run that waits for it just far
   enough, even into a clash. It stops where any of them would pass 06:00. A push changes only their
@@ -111,11 +112,15 @@ never to round.
 | A minute is in a clash exactly when the service passes its ceiling at some instant of it, however brief. | instants.stet, clashes.stet |
 | A clash is never split in two or given twice, and the earliest comes first. | clashes.stet |
 | A run is held responsible exactly when it sends that service traffic during the clash, and every clash has such a run. | clashes.stet, harms.stet |
-| A start is among those to underline exactly when a run that's dropped there ends by morning and is in no clash. Moving the run doesn't change them. | fit.stet, drops.stet |
-| A drop at such a start lands just there. Neither it nor a change of ramp, peak or hold alters another run. | drops.stet, plan.stet |
-| A start, ramp, peak or hold goes to the closest value that its limits and the morning allow. | dials.stet |
+| A start is among those to underline exactly when a run that's dropped there ends by morning, is in no clash, and keeps every wait with no push. A move that pushes nothing doesn't change them. | fit.stet, drops.stet, harms.stet |
+| A drop at such a start lands just there, and alters no other run. | drops.stet, plan.stet |
+| A start, ramp, peak or hold goes to the closest value that's allowed by its limits, the run that it waits for, and the morning, for it and for each run that waits for it. | dials.stet, waits.stet, plan.stet |
+| Such a change pushes the runs that wait for it just far enough, and alters nothing else about them or any other run. | waits.stet, plan.stet |
+| Such a change, a new wait and a removal each leave no run starting before the end of the one that it waits for, none past 06:00, and no chain. | plan.stet, harms.stet |
+| A run may wait for another exactly when that makes no chain. The wait is refused exactly when it would pass 06:00, and then nothing changes. Otherwise it moves only that run, and only as far as it must. | harms.stet, plan.stet |
+| Removing a run frees those that wait for it, and moves none. Every other wait is for the same run as before. | plan.stet |
 | The nearest fit is the nearest, or the earlier of a tie, and it's found whenever any start fits. | fit.stet, plan.stet |
-| Adding a run alters no other, and puts it at the nearest fit if there is one. Renaming alters only that run's name. | plan.stet |
+| Adding a run alters no other, keeps its wait, and puts it at the nearest fit if there is one. Renaming alters only that run's name. | plan.stet |
 | A night with no clashes has no instant over a ceiling, and a drop at an underlined start makes no overload worse. | harms.stet |
 | A run that's alone clashes exactly when a service's share of its peak is more than the ceiling, in requests a second. | harms.stet |
 
@@ -123,12 +128,18 @@ The views draw from one `Board`, which only board.stet can build or change. So t
 whatever the handlers do, and in whatever order:
 
 - Its clashes and underlines are those of its plan and chosen run, even in the middle of a drag.
+  While a run is being moved, the underlines are those of the plan from before the move.
 - A drag turns only the dial that it holds, of the run that it took hold of, and follows only its
-  own pointer. Any other change to runs alters only the chosen one, or adds or removes one.
+  own pointer. Any other change to runs alters only the chosen one, or adds or removes one. Either
+  may push the runs that wait for the chosen one, but none is left earlier than the last finished
+  change had it.
+- Each move of a drag or a slide, and each key of a typed number, works from the plan as it was when
+  that began. So going back takes its pushes back.
 - An edit of the system alters no run. The board refuses it exactly when a run's target would go, and
   then stays just as it was.
 - Giving up a change brings back the plan from before it.
-- A run that's put within half a step of one of its underlines lands on it, and is in no clash.
+- A run that's put within half a step of one of its underlines lands on it, is in no clash, and
+  leaves every other run where it was before the move.
 - No two of its runs have the same name, and no two services, whatever was saved. Mending names
   alters nothing else.
 
@@ -138,17 +149,20 @@ Where the proofs stop:
 - A drag's pixels become minutes in floating point, which is only tested.
 - Undo, starting over and another tab's change each replace the board. The rules hold of the new
   one, but that it has the right plan is only tested.
-- They're about calls that return. Finding the clashes and the fits, and a drag's change to the
-  board, are proved never to panic. Nothing else is, and no claim says that the search for a free
-  name ends. That working out the shares can't overflow is only tested, on the largest system.
+- They're about calls that return. Finding the clashes and the fits, a drag's change to the board,
+  and setting a wait or removing a run in a plan are proved never to panic. Nothing else is, and no
+  claim says that the search for a free name ends. That working out the shares can't overflow is
+  only tested, on the largest system.
 
 ## What's checked as it runs
 
-A saved plan is checked against the rules for runs and systems as it's read, and the sample night
-stands in for one that fails. The page says so, and at the next change the old text is kept in the
-browser's storage as "plan.unread". A page from before systems could be edited treats today's plans
-that way too. That every run is aimed at a service that exists is checked at each change to a plan,
-wherever it isn't proved. So are indexes and `require` lines, at each call.
+A saved plan is checked against the rules for runs, waits and systems as it's read, and the sample
+night stands in for one that fails. The page says so, and at the next change the old text is kept in
+the browser's storage as "plan.unread". A page from before systems could be edited treats today's
+plans that way too. One from before runs could wait opens them with no waits, and drops the waits if
+it saves. That every run is aimed at a service that exists, and that every wait is kept, are checked
+at each change to a plan, wherever they aren't proved. So are indexes and `require` lines, at each
+call.
 
 ## What's only tested
 
@@ -162,13 +176,17 @@ No proof covers what's drawn, or which change a handler asks the board for. Thes
   peaks, in Chromium.
 - The peaks that are reported, the number that a taken name gets, and that no name is left blank
   or is cut off in its lane.
-- What each run sends at a clash's highest point, and where a new run is aimed.
+- The minute of a clash's highest point, what each run sends then, and where a new run is aimed.
+- What the "Waits for" list shows, the "after" in a lane and in the schedule, the wording of a wait's
+  refusal, and that a change and its pushes are one step to undo.
 - Reading a typed number, the wording of a refusal and the route or runs that it names, and that it
   leaves Undo and Redo alone. No key but Undo's and Redo's reaches a run from the system's panel.
 - That the map has callers above what they call and no box on another, on generated systems. Where
   many calls cross, their labels may touch.
+- That a long word stays whole and inside its box on the map, and a lane's hours on one line.
 - That the top three strips stay in view at 1366 by 768, and that the lowest run is plain to see.
-- That a plan from before systems could be edited opens on the sample system.
+- That a plan from before systems could be edited opens on the sample system, and one from
+  before runs could wait opens with no waits.
 - Undo, two tabs at once, narrow screens, and saving. A `tested claim` checks after every event of
   every test that each finished change has been saved, and no unfinished one.
 - That the page's own style sheets and views use color only for a clash's marks, however the color
@@ -179,7 +197,7 @@ The clashes are also compared with a slow exact model, on generated systems and 
 page with a plain list of runs, after generated steps.
 
 No test limits how long a drag takes. To time one on the largest system with 16 runs, run
-`stet profile site/src/largest.tests --only dragged`.
+`stet profile site/src/largest.tests --only dragged`, or `--only pushes` for one that pushes 15.
 
 ## The code
 
@@ -192,4 +210,5 @@ extra/sortable puts rows in order, and a run is dragged to a time. The lanes and
 on one axis, and not tables. The tables have plain fields in place of extra/data_table/grid, which
 changes whole blocks of cells, since each edit here is refused or undone by itself. extra/zoomable
 would take over the drag, and the whole night fits on the screen. extra/panes would let the lanes be
-dragged over the strips that have to stay in view.
+dragged over the strips that have to stay in view. "Waits for" is a plain select and not
+widgets/combobox, since it has at most 16 options.
