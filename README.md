@@ -177,8 +177,8 @@ No proof covers what's drawn, or which change a handler asks the board for. Thes
 - The peaks that are reported, the number that a taken name gets, and that no name is left blank
   or is cut off in its lane.
 - The minute of a clash's highest point, what each run sends then, and where a new run is aimed.
-- What the "Waits for" list shows, the "after" in a lane and in the schedule, the wording of a wait's
-  refusal, and that a change and its pushes are one step to undo.
+- What the "Waits for" list shows, the "after" in a lane and in the schedule, the wording of a
+  wait's refusal, and that a change and its pushes are one step to undo.
 - Reading a typed number, the wording of a refusal and the route or runs that it names, and that it
   leaves Undo and Redo alone. No key but Undo's and Redo's reaches a run from the system's panel.
 - That the map has callers above what they call and no box on another, on generated systems. Where

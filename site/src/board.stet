@@ -164,9 +164,9 @@ pub fn Board.preview(edit self, dial: Dial, wanted: Int) {
   turn = Turn { dial, from: starting_point(dial, @turn, @plan) }
   var draft = turn.from
   draft.adjust(index, dial, wanted)
-  prove turn.from.is_named_apart()
 
-  // Turning a dial renames nothing. Without this step, the proof needs the longer search.
+  // Turning a dial renames nothing.
+  prove turn.from.is_named_apart()
   prove draft.is_named_apart()
   prove draft.differs_only_by_pushes(@plan, index)
 

@@ -190,6 +190,7 @@ pub fn Plan.rename(edit self, index: Size, typed: Str) {
   claim @differs_only_at(old self, index)
   claim @runs[index] == Run { ..(old @runs)[index], name: @runs[index].name }
   claim @names() == (old @names()).with_item_at(index, @runs[index].name)
+  claim if are_named_apart(old @names()) { are_named_apart(@names()) }
 
   spec trimmed = unicode.trim(typed)
   claim if is_blank(trimmed) { self == old self }
