@@ -67,7 +67,7 @@ are experimental, and it has only been tried in Chromium.
 ## Choices where the brief is silent
 
 - The night is 22:00 to 06:00, with up to 16 runs. Starts, ramps and holds go in steps of 5 minutes.
-  A ramp is 5 to 60 minutes, a hold up to 240, and a peak 10 to 1,500 requests a second.
+  A ramp is 5 to 60 minutes, a hold up to 240, and a peak 10 to 1,500 requests a second, in tens.
 - A run ramps down as it ramped up. It stops moving or growing where it would pass 06:00.
 - Traffic that equals a ceiling is no clash.
 - A clash is given in whole minutes, rounded outward. So an overload that ends at 22:19:10 and one
@@ -106,53 +106,54 @@ never to round.
 |-|-|
 | A service gets what's aimed at it, and the stated share of what each of its callers gets. | calls.stet, services.stet |
 | No route is a loop or has more than four calls. No call is repeated, or names a service that isn't there. | system.stet, harms.stet |
-| A new call is refused exactly when it's a repeat, a 25th, or would make such a route. So is a 13th service, and removing the last. | system.stet |
-| An edit alters only the service or call that it names. Removing a service removes just its own calls. | system.stet |
-| A run's traffic climbs evenly to exactly that share of its peak, holds, and falls. | run.stet |
+| A new call is refused exactly when it's a repeat, a 25th, or would make a loop or too long a route. A 13th service is refused, and so is removing the last. | system.stet |
+| An edit of the system alters only the service or call that it names. Removing a service removes just its own calls. | system.stet |
+| A run's traffic at a service climbs evenly to exactly that service's share of its peak, holds, and falls. | run.stet |
 | A minute is in a clash exactly when the service passes its ceiling at some instant of it, however brief. | instants.stet, clashes.stet |
 | A clash is never split in two or given twice, and the earliest comes first. | clashes.stet |
 | A run is held responsible exactly when it sends that service traffic during the clash, and every clash has such a run. | clashes.stet, harms.stet |
-| A start is among those to underline exactly when a run that's dropped there ends by morning, is in no clash, and keeps every wait with no push. A move that pushes nothing doesn't change them. | fit.stet, drops.stet, harms.stet |
-| A drop at such a start lands just there, and alters no other run. | drops.stet, plan.stet |
-| A start, ramp, peak or hold goes to the closest value that's allowed by its limits, the run that it waits for, and the morning, for it and for each run that waits for it. | dials.stet, waits.stet, plan.stet |
-| Such a change pushes the runs that wait for it just far enough, and alters nothing else about them or any other run. | waits.stet, plan.stet |
-| Such a change, a new wait and a removal each leave no run starting before the end of the one that it waits for, none past 06:00, and no chain. | plan.stet, harms.stet |
-| A run may wait for another exactly when that makes no chain. The wait is refused exactly when it would pass 06:00, and then nothing changes. Otherwise it moves only that run, and only as far as it must. | harms.stet, plan.stet |
+| A start fits exactly when the run, put there, ends by 06:00, is in no clash, starts no sooner than its wait allows, and pushes no run. Moving it doesn't change where it fits, unless that pushes a run. | fit.stet, drops.stet, harms.stet |
+| A run that's moved straight to a fit lands just there, and alters no other run. | drops.stet, plan.stet |
+| A start, ramp, peak or hold goes to the closest allowed value. It stops at its own limits, at the end of the run that's waited for, and where any run would pass 06:00. | dials.stet, waits.stet, plan.stet |
+| Moving or reshaping a run pushes the runs that wait for it just far enough, and alters nothing else about them or any other run. | waits.stet, plan.stet |
+| After a move, a reshape, a new wait or a removal, no run starts before the end of the one that it waits for, none passes 06:00, and none both waits and is waited for. | plan.stet, harms.stet |
+| A run may wait for another exactly when no run would then both wait and be waited for. The wait is refused exactly when it would pass 06:00, and then nothing changes. Otherwise it moves only that run, and only as far as it must. | harms.stet, plan.stet |
 | Removing a run frees those that wait for it, and moves none. Every other wait is for the same run as before. | plan.stet |
 | The nearest fit is the nearest, or the earlier of a tie, and it's found whenever any start fits. | fit.stet, plan.stet |
 | Adding a run alters no other, keeps its wait, and puts it at the nearest fit if there is one. Renaming alters only that run's name. | plan.stet |
 | A night with no clashes has no instant over a ceiling, and a drop at an underlined start makes no overload worse. | harms.stet |
 | A run that's alone clashes exactly when a service's share of its peak is more than the ceiling, in requests a second. | harms.stet |
 
-The views draw from one `Board`, which only board.stet can build or change. So these hold of it
-whatever the handlers do, and in whatever order:
+The page draws from one `Board`, which holds the plan, the chosen run and any change that's under
+way. board.stet proves these of it:
 
-- Its clashes and underlines are those of its plan and chosen run, even in the middle of a drag.
-  While a run is being moved, the underlines are those of the plan from before the move.
-- A drag turns only the dial that it holds, of the run that it took hold of, and follows only its
-  own pointer. Any other change to runs alters only the chosen one, or adds or removes one. Either
-  may push the runs that wait for the chosen one, but none is left earlier than the last finished
-  change had it.
-- Each move of a drag or a slide, and each key of a typed number, works from the plan as it was when
-  that began. So going back takes its pushes back.
-- An edit of the system alters no run. The board refuses it exactly when a run's target would go, and
-  then stays just as it was.
-- Giving up a change brings back the plan from before it.
-- A run that's put within half a step of one of its underlines lands on it, is in no clash, and
-  leaves every other run where it was before the move.
-- No two of its runs have the same name, and no two services, whatever was saved. Mending names
-  alters nothing else.
+- Its clashes are those of its plan, even in the middle of a drag, and its underlines are the chosen
+  run's fits. While a run is being moved, they're the fits from before the move.
+- A drag changes just one of a run's start, ramp, peak and hold, and follows only its own pointer.
+- A change to the runs alters only the chosen one, or adds or removes one. It may also push those
+  that wait for it, but never leaves them earlier than the last finished change did.
+- Until a drag, a slide or a typed number is finished, going back takes its pushes back, and giving
+  it up brings back the plan from before it.
+- A run that's dropped within half a step of one of its underlines lands on it, is in no clash, and
+  leaves every other run where it was when the move began.
+- An edit of the system alters no run. One that would remove a run's target is refused, and changes
+  nothing.
+- No two runs have the same name, and no two services, whatever was saved. Mending names alters
+  nothing else.
 
 Where the proofs stop:
 
+- They don't say when a drag, a slide or typing begins or is finished. That's only tested, and the
+  rules about going back, giving up and dropping at an underline all depend on it. Today a slide can
+  be finished too soon, if the cursor was in a field (bug 1 in REVIEWS.md).
 - They take as given which names count as the same or blank.
 - A drag's pixels become minutes in floating point, which is only tested.
 - Undo, starting over and another tab's change each replace the board. The rules hold of the new
   one, but that it has the right plan is only tested.
-- They're about calls that return. Finding the clashes and the fits, a drag's change to the board,
-  and setting a wait or removing a run in a plan are proved never to panic. Nothing else is, and no
-  claim says that the search for a free name ends. That working out the shares can't overflow is
-  only tested, on the largest system.
+- They say nothing of code that stops with an error, or never ends. Only these are proved never to
+  stop with one: finding the clashes and the fits, a drag's change to the board, and setting a wait
+  or removing a run in a plan. That the search for a free name ends isn't proved. That working out
+  the shares can't overflow is only tested, on the largest system.
 
 ## What's checked as it runs
 
