@@ -54,3 +54,52 @@ These look deliberate, but could hurt.
 4. **A rollback drops the waits without a word,** at the first change on the older page. The old
    text is kept in the browser's storage as "plan.replaced", but the page offers no way to it, nor to
    an unreadable plan's "plan.unread". Should it?
+
+## 2027-01-08, a second look (ade19d6)
+
+Tried in Chromium, where the review above didn't look: shortcuts in fields, lists, Help, the menu and
+the middle of a drag; double clicks; Back, and a reload while typing; blocked storage; oddly written
+numbers; an input method; Hebrew names; dark mode, high contrast and short windows. About 1,100
+random steps, most of them edits of the system, with refusals, Undo, Redo and starting over, were
+compared with a separate exact model. The drawn curves, red bands, sentences, readings, the map's
+shares, the copied schedule and what's saved never differed.
+
+### Bugs
+
+These two are akin to bug 2, but need no wait, so mending only its push would leave them. Both begin
+from the sample night, and were seen in the released build too. Bugs 1 and 2 are still open.
+
+**3. Ctrl+Z after a typed peak sets a peak that she never chose, and that hides a clash.**
+
+- Input: with Checkout rush chosen, select its peak of 780, type 900 and press Enter. Press Ctrl+Z
+  once, and then click Browse soak's name.
+- Right: the peak is 780 again, with both of the sample's clashes. Help gives Ctrl+Z as Undo, and
+  Enter had finished the change.
+- Seen: the field reads "9", the peak becomes 10, and the click saves that. The Database clash is
+  gone. It then takes two presses of the Undo button, by way of 900, to get 780 back. Typing 500 or
+  650 ends at 10 too. A second Ctrl+Z, before the click, does bring back 780.
+- It also happens from another field. Click in Name after the Enter, and Ctrl+Z there still makes the
+  peak 10.
+
+**4. Ctrl+Z after a typed ceiling shows the old ceiling while the new one still holds, or does
+nothing.**
+
+- Input: edit the system, type 900 as Database's ceiling and press Enter. Press Ctrl+Z.
+- Right: the ceiling is 750, and the Database clash is back. README.md says that each edit of the
+  system shows at once and is one step to undo, and that Undo's key works from that panel.
+- Seen: the field reads 750, but the strip says "peak 851 of 900 req/s" and Database has no clash,
+  until she leaves the field.
+- With 2000 in place of 900, Ctrl+Z in the field does nothing, however often it's pressed. The same
+  goes for a hold of 62, which the page rewrites as 60.
+
+### For the owner to decide
+
+5. **After Ctrl+Z, an arrow can move a run that isn't the chosen one.** Click Checkout rush's shape
+   and press Right. Click Search spike's shape, and press Ctrl+Z, which chooses Checkout rush again.
+   Right now moves Search spike, which kept the focus. Should the focus follow the choice?
+6. **Only Escape lets go of the chosen run without changing the plan,** so a finger can't put the
+   editor away. On a phone that's held sideways, at 667 by 320, it covers 182 pixels, and the first
+   screen shows no run. Should it have a button that closes it?
+7. **A service with a Hebrew name turns its lanes' hours around.** Rename Checkout to "קופה", and
+   Checkout rush's 23:40–00:50 is drawn as "00:50–23:40", among lanes that read left to right.
+   Should hours always read that way?
