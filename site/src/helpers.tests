@@ -1,5 +1,5 @@
 import json
-import test_tabs { BrowserTab, css, open_blank_tab }
+import test_tabs { BrowserTab, css, open_blank_tab, open_tab }
 import ./calls { ServiceId }
 import ./load { Runs }
 import ./plan { Plan }
@@ -31,6 +31,22 @@ pub fn open_plan(plan: Plan) -> BrowserTab {
   tab = open_blank_tab()
   tab.store(:local, "plan", json.encode(plan))
   tab.visit("/")
+  tab
+}
+
+// This moves a test to Chromium, which has real sliders and lists, and an undo of its own.
+pub fn open_in_chromium() -> BrowserTab {
+  tab = open_tab("/")
+  _ = tab.bounding_box(css("h1"))
+  tab
+}
+
+// Search spike waits for Catalog crawl, at 03:30, and Catalog crawl is chosen.
+pub fn open_waiting_plan() -> BrowserTab {
+  tab = open_in_chromium()
+  tab.click("Choose Search spike")
+  tab.type("Waits for", "Catalog crawl")
+  tab.click("Choose Catalog crawl")
   tab
 }
 
