@@ -50,6 +50,11 @@ pub fn open_waiting_plan() -> BrowserTab {
   tab
 }
 
+pub fn enter(tab: BrowserTab, field: Str, text: Str) {
+  tab.type(field, text)
+  tab.press("enter")
+}
+
 pub fn sentences(tab: BrowserTab) -> List<Text> { tab.texts(css(".clash-card p")) }
 
 pub fn names(tab: BrowserTab) -> List<Text> { tab.texts(css(".lane strong")) }

@@ -1,5 +1,5 @@
 import test_tabs { BrowserTab, css, open_tab }
-import ./helpers { dial_readings, fit_summary, hours, names, open_plan, pull, sentences }
+import ./helpers { dial_readings, enter, fit_summary, hours, names, open_plan, pull, sentences }
 import ./plan { Plan }
 
 with test_tabs
@@ -11,11 +11,6 @@ fn edit_sample() -> BrowserTab {
   tab = open_tab("/")
   tab.click("Edit the system")
   tab
-}
-
-fn enter(tab: BrowserTab, field: Str, text: Str) {
-  tab.type(field, text)
-  tab.press("enter")
 }
 
 fn add_call(tab: BrowserTab, caller: Str, share: Str, callee: Str) {
