@@ -91,6 +91,8 @@ are experimental, and it has only been tried in Chromium.
   and number of spaces, and characters that don't show don't count. You can type 40 characters. A
   saved plan is mended as it's read, and a blank name there is "Unnamed run". Services' names follow
   the same rules among themselves, with "Unnamed service".
+- Wherever the cursor was, a drag or a slide is one change from press to release. The press takes
+  the cursor out of its field, and what was typed there is kept, as its own step to undo.
 - Choosing another run, or hiding or leaving the page, keeps what a drag, a slide or typing has done
   so far. Escape takes it back, and so does an interrupted touch. Tab alone never chooses a run.
 - A change in another tab replaces this tab's plan, ends any drag, and clears its Undo.
@@ -144,8 +146,7 @@ way. board.stet proves these of it:
 Where the proofs stop:
 
 - They don't say when a drag, a slide or typing begins or is finished. That's only tested, and the
-  rules about going back, giving up and dropping at an underline all depend on it. Today a slide can
-  be finished too soon, if the cursor was in a field (bug 1 in REVIEWS.md).
+  rules about going back, giving up and dropping at an underline all depend on it.
 - They take as given which names count as the same or blank.
 - A drag's pixels become minutes in floating point, which is only tested.
 - Undo, starting over and another tab's change each replace the board. The rules hold of the new
@@ -172,6 +173,7 @@ No proof covers what's drawn, or which change a handler asks the board for. Thes
 - That the sentences, figures, curves, red marks and underlines show what's on the board.
 - Turning a drag, a slider or a key into a change, and the ways in which one can end. A slider lets
   go when another run is chosen, and the right button takes hold of nothing.
+- That typing and the drag or slide after it are two whole changes, by mouse and by finger.
 - That Tab reaches the chosen run's settings and a minute's totals, and changes nothing on its way.
 - That the handles leave a run's middle, its underlines and each other free to press, at several
   peaks, in Chromium.

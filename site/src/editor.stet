@@ -2,6 +2,7 @@
 import icons { Icon }
 import widgets/toasts
 import ./dials { Dial }
+import ./field
 import ./naming { max_typed_length }
 import ./planner
 import ./run { Run }
@@ -151,8 +152,10 @@ view Slider(dial: Dial, run: Run) {
       value={dial.read(run)}
       on.input={planner.preview(dial, value)}
       on.change={planner.keep_draft()}
-      // A finger leaves the focus in the name, which mustn't be taken back along with the slide.
-      on.pointerdown={planner.keep_draft()}
+      on.pointerdown={
+        field.leave()
+        planner.keep_draft()
+      }
       // There's no change event if a slide ends where it began, or is interrupted.
       on.pointerup={planner.keep_draft()}
       on.pointercancel={planner.discard_draft()}

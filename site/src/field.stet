@@ -1,5 +1,14 @@
 // A field whose text takes effect once it's finished: at Enter, or when she leaves it or the page.
 // Escape takes the text back.
+import browser
+
+// Takes the cursor out of any field, which finishes its typing as soon as this handler is over. A
+// drag or a slide begins with this, since a mouse moves the focus too late, and a finger not at all.
+pub fn leave() {
+  if document.query_selector("input:not([type=range]):focus")?.as<HTMLElement>() is some(field) {
+    field.blur()
+  }
+}
 
 pub view Field(text: Str, on.finish: Text, max_length: Int? = none, ...input) {
   var typed: Text? = none

@@ -1,6 +1,7 @@
 // A run as it's drawn in its lane, where the pointer and the keys move and reshape it.
 import page
 import ./dials { Dial }
+import ./field
 import ./grip { Grip }
 import ./night
 import ./planner
@@ -18,6 +19,7 @@ pub view RunShape(index: Size, run: Run) {
     if pointer.button != 0 { return }
 
     track = page.rect(".lane .track") else return
+    field.leave()
     planner.grab(Grip {
       pointer: pointer.id,
       index,
