@@ -1,6 +1,12 @@
 // Ctrl+Z and Ctrl+Shift+Z in a field. These use Chromium, which has an undo of its own there.
 import test_tabs { BrowserTab, css }
-import ./helpers { enter, hours, open_in_chromium, open_waiting_plan, sentences, waits }
+import ./calls { Call }
+import ./helpers {
+  enter, heavy, hours, open_in_chromium, open_plan, open_waiting_plan, sentences, waits,
+}
+import ./plan { Plan }
+import ./run { Run }
+import ./system { Entry, System }
 
 with test_tabs
 
@@ -56,4 +62,67 @@ test "Ctrl+Z takes back a service's ceiling or name, in the field and on the pag
     expect tab.is_focused(field) and tab.value(field) == before and sentences(tab) == clashes
     expect tab.texts(css(".strip .caption"))[0] == "Database peak 851 of 750 req/s"
   }
+}
+
+const fields: List<Text> = [
+  "Name", "Ramp in min", "Peak in req/s", "Hold in min", "Name of A", "Name of B", "Name of C",
+  "Ceiling of A", "Ceiling of B", "Ceiling of C", "Share from B to A", "New call's share",
+]
+
+// It has few fields, a run to push, a step to undo and a step to redo.
+fn open_small_plan() -> BrowserTab {
+  entries = List.filled_by(3, id => Entry { id, name: ["A", "B", "C"][id], ceiling: 700 })
+  system = System.of(entries, [Call { caller: 1, callee: 0, percent: 10 }]) else panic("it's valid")
+  first = Run { ..heavy, target: 0 }
+  waiting = Run { ..first, name: "Next", start: first.end(), waits_for: 0 }
+  tab = open_plan(Plan { system, runs: [first, waiting] })
+  _ = tab.bounding_box(css("h1"))  // This moves the test to Chromium.
+  for peak in ["760", "770"] { enter(tab, "Peak in req/s", peak) }
+  tab.click("Undo")
+  tab.click("Edit the system")
+  tab
+}
+
+// All that's on show, with what's in each field, and all that's saved.
+fn state_of(tab: BrowserTab) -> (Text, Text?) {
+  tab.hover(css("h1"))  // A button's tip isn't part of it.
+  (tab.screen(), tab.stored(:local, "plan"))
+}
+
+test "in every field, the keys take back unfinished typing, or else do what the buttons do" {
+  set_time_limit(120s)
+  tab = open_small_plan()
+  expect tab.count(css("input:not([type=range]), textarea")) == fields.size
+  field = fields[each(0..fields.size)]
+
+  before = state_of(tab)
+  for text in ["55", ""] {
+    tab.type(field, text)
+    typing = state_of(tab)
+    tab.press("ctrl+shift+z")
+    expect typing != before and state_of(tab) == typing
+    tab.press("ctrl+z")
+    expect state_of(tab) == before
+  }
+
+  enter(tab, field, "55")
+  entered = state_of(tab)
+  tab.press("ctrl+z")
+  undone = state_of(tab)
+  expect undone.1 == before.1 and entered.1 != before.1
+  tab.press("ctrl+shift+z")
+  expect state_of(tab) == entered
+  tab.click("Undo")
+  expect state_of(tab) == undone
+}
+
+test "Ctrl+Z in a new service's name removes the service, and the keys go on working" {
+  set_time_limit(120s)
+  tab = open_small_plan()
+  tab.click("Add a service")
+  expect tab.is_focused("Name of New service")
+  tab.press("ctrl+z")
+  expect tab.count(css(".strip")) == 3
+  tab.press("ctrl+shift+z")
+  expect tab.count(css(".strip")) == 4
 }
