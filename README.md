@@ -95,6 +95,9 @@ are experimental, and it has only been tried in Chromium.
   the cursor out of its field, and what was typed there is kept, as its own step to undo.
 - Choosing another run, or hiding or leaving the page, keeps what a drag, a slide or typing has done
   so far. Escape takes it back, and so does an interrupted touch. Tab alone never chooses a run.
+- In every field, Ctrl+Z and Ctrl+Shift+Z do what the Undo and Redo buttons do, unless there's
+  unfinished typing. Then Ctrl+Z takes back all of that, with its pushes, and nothing else, and
+  Ctrl+Shift+Z does nothing. Unless you're typing in it, a field shows the value that's in use.
 - A change in another tab replaces this tab's plan, ends any drag, and clears its Undo.
 - The plan is kept in the browser's ordinary storage, so a browser that's killed can lose up to a
   minute of changes.
@@ -174,6 +177,7 @@ No proof covers what's drawn, or which change a handler asks the board for. Thes
 - Turning a drag, a slider or a key into a change, and the ways in which one can end. A slider lets
   go when another run is chosen, and the right button takes hold of nothing.
 - That typing and the drag or slide after it are two whole changes, by mouse and by finger.
+- What Undo's and Redo's keys do in each field, and what the field shows afterward.
 - That Tab reaches the chosen run's settings and a minute's totals, and changes nothing on its way.
 - That the handles leave a run's middle, its underlines and each other free to press, at several
   peaks, in Chromium.

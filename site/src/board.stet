@@ -88,6 +88,9 @@ fn board_at_rest(take plan: Plan, choice: Size?) -> Board {
 
 pub fn Board.is_at_rest(self) -> Bool { not @has_draft and @grip is none }
 
+// A draft that isn't the turn of a dial is something that she's typing.
+pub fn Board.is_typing(self) -> Bool { @has_draft and @turn is none }
+
 // Ends any gesture, and keeps what it did.
 pub fn Board.keep(edit self) {
   claim @kept == old @plan and @is_at_rest() and @chosen == old @chosen
@@ -147,7 +150,7 @@ pub fn Board.drag(edit self, pointer: Int, x: F64, y: F64) {
 
 // Shows the chosen run with one of its dials turned, but doesn't keep that yet.
 pub fn Board.preview(edit self, dial: Dial, wanted: Int) {
-  claim @continues(old self)
+  claim @continues(old self) and not @is_typing()
   claim if @chosen is some(index) { @has_turned(old self, index, dial, wanted) }
 
   // Put within half a step of an underline on show, a run lands on it, is in no clash on show, and
@@ -211,7 +214,8 @@ pub fn Board.nearest_underline(self) -> Stepped? {
 
 // This starts from the kept name each time, so that clearing the field brings that back.
 pub fn Board.preview_name(edit self, typed: Str) {
-  claim @continues(old self) and differ_only_in_names(@plan.runs, @kept.runs)
+  claim @continues(old self) and @is_typing() == (@chosen is not none)
+  claim differ_only_in_names(@plan.runs, @kept.runs)
 
   index = @chosen else return
   var draft = @kept
@@ -221,7 +225,7 @@ pub fn Board.preview_name(edit self, typed: Str) {
 
 // So does this, so that a number which goes on to be spoiled changes nothing.
 pub fn Board.preview_typed(edit self, dial: Dial, number: Int?) {
-  claim @continues(old self)
+  claim @continues(old self) and @is_typing() == (@chosen is not none)
   claim if @chosen is some(index) and number is some(wanted) {
     @plan.is_adjustment_of(@kept, index, dial, wanted)
   } else {
@@ -245,7 +249,7 @@ fn Board.show_draft(edit self, take draft: Plan, index: Size, take turn: Turn? =
     next.from.follows_from(@kept, index) and next.from.is_named_apart()
   }
 
-  claim @plan == draft and @turn == turn and @continues(old self)
+  claim @plan == draft and @has_draft and @turn == turn and @continues(old self)
 
   unmoved = starting_point(:start, turn, draft)
   if unmoved != starting_point(:start, @turn, @plan) {

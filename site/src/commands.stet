@@ -3,6 +3,7 @@ import icons { Icon }
 import widgets/menus
 import widgets/shortcuts
 import widgets/toasts
+import ./field { is_undo_or_redo, redo_keys, undo_keys }
 import ./plan { Plan }
 import ./planner
 import ./run { Run }
@@ -22,8 +23,8 @@ pub live commands = [
   },
   shortcuts.Command { id: Action.duplicate, label: "Duplicate the chosen run", keys: "d" },
   shortcuts.Command { id: Action.remove, label: "Remove the chosen run", keys: "delete" },
-  shortcuts.Command { id: Action.undo, label: "Undo", keys: "mod+z" },
-  shortcuts.Command { id: Action.redo, label: "Redo", keys: "mod+shift+z" },
+  shortcuts.Command { id: Action.undo, label: "Undo", keys: undo_keys },
+  shortcuts.Command { id: Action.redo, label: "Redo", keys: redo_keys },
 ]
 
 var listener = shortcuts.Listener()
@@ -31,14 +32,16 @@ var listener = shortcuts.Listener()
 pub fn press(key: KeyEvent) {
   if key.key == "Escape" { return planner.back_out() }
 
-  pressed = @listener.press(key, @commands) else return
+  // The listener would leave these two to a field, where the browser's undo knows only the text.
+  in_text_field = key.in_text_field and not is_undo_or_redo(key)
+  pressed = @listener.press(KeyEvent { ..key, in_text_field }, @commands) else return
   match pressed {
     :add => add_run()
     :duplicate => planner.duplicate()
     :remove => planner.remove()
     :nearest_fit => planner.move_to_nearest_fit()
-    :undo => planner.undo()
-    :redo => planner.redo()
+    :undo => if planner.is_typing { planner.discard_draft() } else { planner.undo() }
+    :redo => if not planner.is_typing { planner.redo() }
   }
 }
 

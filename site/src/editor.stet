@@ -34,7 +34,7 @@ pub view Editor() {
 view NameAndTarget(run: Run) {
   // What's in the field while it's being typed, which may be blank or end in a space.
   var typed: Text? = none
-  live name: Text = @typed else run.name
+  live name: Text = if planner.is_typing and @typed is some(text) { text } else { run.name }
 
   fn type_name(text: Str) {
     @typed = text
@@ -56,7 +56,6 @@ view NameAndTarget(run: Run) {
       on.input={type_name(value)}
       on.blur={finish()}
       on.keydown.enter={finish()}
-      on.keydown.escape={@typed = none}
     />
     <span aria-hidden="true">"aimed at"</span>
     <select aria-label="Aimed at" value={run.target} on.change={planner.aim_at(value)}>
@@ -170,18 +169,17 @@ view Slider(dial: Dial, run: Run) {
 }
 
 view DialField(dial: Dial, run: Run) {
-  // What's being typed, and the run as that left it. A finger may change the run again
-  // without taking the focus, and then the text is out of date.
-  var typed: (Text, Run?)? = none
-  live shown: Text = if @typed is some((text, left)) and left == run {
+  // The text is out of date once the typing has been kept or taken back, wherever the focus is.
+  var typed: Text? = none
+  live shown: Text = if planner.is_typing and @typed is some(text) {
     text
   } else {
     dial.read(run).with_commas()
   }
 
   fn type_number(text: Str) {
+    @typed = text
     planner.preview_typed(dial, text)
-    @typed = (text, planner.chosen_run)
   }
 
   fn finish() {
@@ -197,6 +195,5 @@ view DialField(dial: Dial, run: Run) {
     on.input={type_number(value)}
     on.blur={finish()}
     on.keydown.enter={finish()}
-    on.keydown.escape={@typed = none}
   />
 }

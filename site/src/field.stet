@@ -1,6 +1,14 @@
 // A field whose text takes effect once it's finished: at Enter, or when she leaves it or the page.
-// Escape takes the text back.
+// Until then, Escape or Undo's key takes the text back.
 import browser
+import widgets/shortcuts
+
+pub const undo_keys: shortcuts.Keys = "mod+z"
+pub const redo_keys: shortcuts.Keys = "mod+shift+z"
+
+pub fn is_undo_or_redo(key: KeyEvent) -> Bool {
+  shortcuts.keys_of(key) is some(keys) and (keys == undo_keys or keys == redo_keys)
+}
 
 // Takes the cursor out of any field, which finishes its typing as soon as this handler is over. A
 // drag or a slide begins with this, since a mouse moves the focus too late, and a finger not at all.
@@ -18,6 +26,15 @@ pub view Field(text: Str, on.finish: Text, max_length: Int? = none, ...input) {
     if @typed.take() is some(finished) { on.finish(finished) }
   }
 
+  // While there's unfinished text, these keys don't reach the plan.
+  fn press(key: KeyEvent) {
+    if @typed is none or not is_undo_or_redo(key) { return }
+
+    key.prevent_default()
+    key.stop_propagation()
+    if shortcuts.keys_of(key) == undo_keys { @typed = none }
+  }
+
   task finish_on_leaving {
     run while @typed is not none
 
@@ -33,6 +50,7 @@ pub view Field(text: Str, on.finish: Text, max_length: Int? = none, ...input) {
     value={@shown}
     on.input={@typed = value}
     on.blur={finish()}
+    on.keydown={press(event)}
     on.keydown.enter={finish()}
     on.keydown.escape={@typed = none}
   />

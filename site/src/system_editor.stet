@@ -189,12 +189,12 @@ view NewCall() {
       <ServiceOptions/>
     </select>
     <span>
-      <input
+      <Field
         class="figure"
         aria-label="New call's share"
         inputmode="numeric"
-        autocomplete="off"
-        value={edit @share}
+        text={@share}
+        on.finish={@share = value}
       />
       " %"
     </span>
