@@ -1,6 +1,6 @@
 // Making a run wait from the editor's list, and what follows, on the sample night.
 import test_tabs { BrowserTab, css, open_tab }
-import ./helpers { hours, names, pull, sentences, waits }
+import ./helpers { hours, names, open_in_chromium, pull, sentences, waits }
 
 with test_tabs
 
@@ -153,4 +153,23 @@ test "a letter that's pressed in the list picks from it, and isn't a shortcut" {
   _ = tab.bounding_box("Waits for")  // This moves the test to Chromium, which has real lists.
   for key in ["n", "d", "delete"] { tab.press_in("Waits for", key) }
   expect picked(tab) == ["Nothing"] and names(tab).size == 5
+}
+
+test "arrows in the closed list are one change, and each works from the plan before the first" {
+  set_time_limit(120s)
+  tab = open_in_chromium()
+  before = hours(tab)
+  for start in ["01:15", "03:30", "02:10"] {
+    tab.press_in("Waits for", "down")
+    expect hours(tab)[1].starts_with(start)
+  }
+
+  expect waits(tab) == ["Checkout rush after Search spike"]
+  tab.press("tab")
+  tab.click("Undo")
+  expect hours(tab) == before and waits(tab) == []
+
+  tab.click("Choose Search spike")
+  for key in ["down", "down", "down", "up", "up", "up", "enter"] { tab.press_in("Waits for", key) }
+  expect hours(tab) == before and waits(tab) == [] and tab.is_disabled("Undo")
 }
