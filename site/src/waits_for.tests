@@ -1,6 +1,9 @@
 // Making a run wait from the editor's list, and what follows, on the sample night.
 import test_tabs { BrowserTab, css, open_tab }
-import ./helpers { hours, names, open_in_chromium, pull, sentences, waits }
+import ./helpers { heavy, hours, names, open_in_chromium, open_with, pull, sentences, waits }
+import ./night
+import ./run { Run }
+import ./sample { sample_plan }
 
 with test_tabs
 
@@ -172,4 +175,87 @@ test "arrows in the closed list are one change, and each works from the plan bef
   tab.click("Choose Search spike")
   for key in ["down", "down", "down", "up", "up", "up", "enter"] { tab.press_in("Waits for", key) }
   expect hours(tab) == before and waits(tab) == [] and tab.is_disabled("Undo")
+}
+
+type ListKey = down | up | home | end
+
+table Ending | key: Str | is_kept: Bool {
+  entered    | "enter"  | true
+  left       | "tab"    | true
+  escaped    | "escape" | false
+  undone     | "ctrl+z" | false
+}
+
+test "whatever keys lead to an option, only that option counts, as one change" (
+  lane: u8,
+  keys: [ListKey; 5],
+  ending: Ending,
+) {
+  set_time_limit(120s)
+  tab = open_tab("/")
+  (runs, before) = (sample_plan.runs, hours(tab))
+  index = Int(lane) % runs.size
+  tab.click("Choose {runs[index].name}")
+
+  var expected = copy before
+
+  // Until a key has changed the list, Enter would open it.
+  for pressed in [ListKey.down] + keys[..] {
+    tab.press_in("Waits for", pressed.name)
+    first = runs.first_where(run => picked(tab) == [run.name])
+    start = max(runs[index].start, first.map(run => run.end()) else 0)
+    expected[index] = night.span(start, start + runs[index].duration())
+    expect hours(tab) == expected and tab.stored(:local, "plan") is none
+  }
+
+  shown = waits(tab)
+  tab.press(ending.key)
+  is_changed = ending.is_kept and not shown.is_empty()
+  expect (tab.stored(:local, "plan") is not none) == is_changed and tab.is_disabled("Redo")
+  if is_changed {
+    expect hours(tab) == expected and waits(tab) == shown
+    tab.click("Undo")
+  }
+
+  tab.click("Choose {runs[index].name}")
+  expect hours(tab) == before and picked(tab) == ["Nothing"] and tab.is_disabled("Undo")
+}
+
+// Load is chosen, and the focus is in its list. The last option is the first to end.
+fn open_list_of_three() -> BrowserTab {
+  runs = [("Load", 0), ("S", 300), ("S 1", 200), ("S 2", 100)].map(((name, start)) => Run {
+    ..heavy,
+    name,
+    start,
+  })
+
+  tab = open_with(runs)
+  tab.click("Choose Load")
+  _ = tab.bounding_box("Waits for")  // This moves the test to Chromium, which has real lists.
+  tab.focus("Waits for")
+  tab
+}
+
+test "so it is with the other keys that a real list takes" {
+  set_time_limit(120s)
+  tab = open_list_of_three()
+  keys = each("s s s", "right right right", "down pageup pagedown")
+  for ending in Ending.all {
+    for key in keys.words() { tab.press_in("Waits for", key) }
+    expect hours(tab)[0] == "00:40–01:40" and picked(tab) == ["S 2"]
+    tab.press(ending.key)
+
+    // An open list would take this key for itself.
+    if ending.is_kept { tab.press("ctrl+z") }
+    expect hours(tab)[0] == "22:00–23:00" and picked(tab) == ["Nothing"] and tab.is_disabled("Undo")
+    tab.reload()
+    tab.click("Choose Load")
+  }
+}
+
+test "and with a space in the middle of a name" {
+  set_time_limit(120s)
+  tab = open_list_of_three()
+  for key in ["s", "space", "2"] { tab.press(key) }
+  expect hours(tab)[0] == "00:40–01:40" and picked(tab) == ["S 2"] and tab.is_disabled("Undo")
 }
