@@ -31,6 +31,10 @@ are experimental, and it has only been tried in Chromium.
 - Picking a run to wait for moves the chosen one to that run's end, if it started earlier. If it
   would then pass 06:00, the pick is refused. It says why, and changes nothing. Picking "Nothing"
   frees a run where it is.
+- Key presses in the closed list count as typing. They're one change, and each works from the plan
+  before the first. Enter or leaving the list finishes it, and Escape or Ctrl+Z takes it back. A key
+  that's refused leaves those before it as they were. A pick from the open list is always a change
+  of its own, and keeps what any keys before it did.
 - A waiting run that's moved earlier stops at that end.
 - When the first run is moved later or lengthened, it pushes each run that waits for it just far
   enough, even into a clash. It stops where any of them would pass 06:00. A push changes only their
@@ -139,6 +143,7 @@ way. board.stet proves these of it:
   that wait for it, but never leaves them earlier than the last finished change did.
 - Until a drag, a slide or a typed number is finished, going back takes its pushes back, and giving
   it up brings back the plan from before it.
+- Each option that's tried in "Waits for" works from the last finished change.
 - A run that's dropped within half a step of one of its underlines lands on it, is in no clash, and
   leaves every other run where it was when the move began.
 - An edit of the system alters no run. One that would remove a run's target is refused, and changes
@@ -185,7 +190,8 @@ No proof covers what's drawn, or which change a handler asks the board for. Thes
   or is cut off in its lane.
 - The minute of a clash's highest point, what each run sends then, and where a new run is aimed.
 - What the "Waits for" list shows, the "after" in a lane and in the schedule, the wording of a
-  wait's refusal, and that a change and its pushes are one step to undo.
+  wait's refusal, and that a change and its pushes are one step to undo. Telling a key in the closed
+  list from a pick in the open one.
 - Reading a typed number, the wording of a refusal and the route or runs that it names, and that it
   leaves Undo and Redo alone. No key but Undo's and Redo's reaches a run from the system's panel.
 - That the map has callers above what they call and no box on another, on generated systems. Where

@@ -88,7 +88,7 @@ fn board_at_rest(take plan: Plan, choice: Size?) -> Board {
 
 pub fn Board.is_at_rest(self) -> Bool { not @has_draft and @grip is none }
 
-// A draft that isn't the turn of a dial is something that she's typing.
+// A draft that isn't the turn of a dial is her typing, in a field or in the closed list of waits.
 pub fn Board.is_typing(self) -> Bool { @has_draft and @turn is none }
 
 // Ends any gesture, and keeps what it did.
@@ -238,6 +238,25 @@ pub fn Board.preview_typed(edit self, dial: Dial, number: Int?) {
   @show_draft(draft, index)
 }
 
+// And this, so that an option which she passes on her way to another leaves no mark.
+pub fn Board.preview_wait(edit self, first: Size?) {
+  require if @chosen is some(index) and first is some(other) {
+    may_wait_for(@kept.runs, index, other)
+  }
+
+  claim fails == (old @chosen is some(index) and (old @kept).is_too_late(index, first))
+  claim if succeeds and old @chosen is some(index) {
+    @plan.has_new_wait(@kept, index, first) and @continues(old self) and @is_typing()
+  } else {
+    identical(self, old self)
+  }
+
+  index = @chosen else return
+  var draft = @kept
+  draft.set_wait(index, first)
+  @show_draft(draft, index)
+}
+
 // It's still the same gesture, and nothing has been kept.
 spec fn Board.continues(self, before: Board) -> Bool {
   @kept == before.kept and @chosen == before.chosen and identical(@grip, before.grip)
@@ -277,24 +296,6 @@ pub fn Board.aim_at(edit self, target: ServiceId) {
   draft.runs[index].target = target
   @show_draft(draft, index)
   @keep()
-}
-
-pub fn Board.set_wait(edit self, first: Size?) {
-  require if @chosen is some(index) and first is some(other) {
-    may_wait_for(@plan.runs, index, other)
-  }
-
-  claim fails == (old @chosen is some(index) and (old @plan).is_too_late(index, first))
-  claim if succeeds and old @chosen is some(index) {
-    @kept.has_new_wait(old @plan, index, first) and @is_at_rest()
-  } else {
-    identical(self, old self)
-  }
-
-  index = @chosen else return
-  var edited = @plan
-  edited.set_wait(index, first)
-  self = board_at_rest(edited, index)
 }
 
 pub fn Board.add(edit self, run: Run) {

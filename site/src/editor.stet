@@ -64,16 +64,49 @@ view NameAndTarget(run: Run) {
   </div>
 }
 
+// For this many milliseconds after a letter, a list takes a space as more of an option's name.
+const spelling_pause = 1000.0
+
 view WaitsFor(run: Run) {
+  // A list doesn't say whether it was open when it changed. But the page only hears keys while it's
+  // closed, so a change comes from the closed list if a key that moves through it is down.
+  var is_stepping = false
+  var last_letter_at: F64? = none
+
+  fn press(key: KeyEvent) {
+    if key.ctrl or key.meta or key.alt { return }
+
+    is_spelling = @last_letter_at is some(time) and key.time_stamp - time < spelling_pause
+    is_letter = key.key.char_count() == 1 and (key.key != " " or is_spelling)
+    if is_letter { @last_letter_at = key.time_stamp }
+
+    is_step = key.key.starts_with("Arrow") or key.key is "Home" | "End" | "PageUp" | "PageDown"
+    @is_stepping = is_letter or is_step
+
+    if key.key == "Enter" and planner.is_typing {
+      key.prevent_default()  // It would open the list too.
+      planner.finish_typing()
+    }
+  }
+
   fn pick(first: Size?) {
-    planner.set_wait(first) catch refusal {
+    {
+      if @is_stepping { planner.preview_wait(first) } else { planner.set_wait(first) }
+    } catch refusal {
       toasts.show(wording.why_too_late(refusal), duration: 12s)
     }
   }
 
   <div class="waits-for">
     <label for="waits-for">"Waits for"</label>
-    <select id="waits-for" value={run.waits_for} on.change={pick(value)}>
+    <select
+      id="waits-for"
+      value={run.waits_for}
+      on.change={pick(value)}
+      on.keydown={press(event)}
+      on.keyup={@is_stepping = false}
+      on.blur={planner.finish_typing()}
+    >
       <option value="">"Nothing"</option>
       for first, other in planner.plan.runs key first {
         if planner.chosen is some(index) and may_wait_for(planner.plan.runs, index, first) {

@@ -10,12 +10,11 @@ pub fn is_undo_or_redo(key: KeyEvent) -> Bool {
   shortcuts.keys_of(key) is some(keys) and (keys == undo_keys or keys == redo_keys)
 }
 
-// Takes the cursor out of any field, which finishes its typing as soon as this handler is over. A
-// drag or a slide begins with this, since a mouse moves the focus too late, and a finger not at all.
+// Takes the cursor out of any field, which finishes its typing once this handler is over. A drag or
+// a slide begins with this, since a mouse moves the focus too late, and a finger not at all.
 pub fn leave() {
-  if document.query_selector("input:not([type=range]):focus")?.as<HTMLElement>() is some(field) {
-    field.blur()
-  }
+  focused = document.query_selector(":is(input:not([type=range]), select):focus")
+  if focused?.as<HTMLElement>() is some(field) { field.blur() }
 }
 
 pub view Field(text: Str, on.finish: Text, max_length: Int? = none, ...input) {

@@ -58,14 +58,20 @@ pub fn preview_name(typed: Str) { @board.preview_name(typed) }
 
 pub fn preview_typed(dial: Dial, typed: Str) { @board.preview_typed(dial, dial.wanted_by(typed)) }
 
-// A field may hear that it has lost the focus after a drag or a slide has begun, and mustn't end that.
+// A field may lose the focus after a drag or a slide has begun, and mustn't end that.
 pub fn finish_typing() {
   if @is_typing { keep_draft() }
 }
 
 pub fn aim_at(target: ServiceId) { change(it => it.aim_at(target)) }
 
-pub fn set_wait(first: Size?) { change(it => it.set_wait(first)) }
+pub fn preview_wait(first: Size?) { @board.preview_wait(first) }
+
+pub fn set_wait(first: Size?) {
+  keep_draft()
+  preview_wait(first)
+  keep_draft()
+}
 
 pub fn move_to_nearest_fit() {
   if @board.nearest_underline() is some(start) { adjust(:start, start) }

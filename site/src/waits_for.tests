@@ -202,7 +202,8 @@ test "whatever keys lead to an option, only that option counts, as one change" (
   // Until a key has changed the list, Enter would open it.
   for pressed in [ListKey.down] + keys[..] {
     tab.press_in("Waits for", pressed.name)
-    first = runs.first_where(run => picked(tab) == [run.name])
+    option = picked(tab)
+    first = runs.first_where(run => option == [run.name])
     start = max(runs[index].start, first.map(run => run.end()) else 0)
     expected[index] = night.span(start, start + runs[index].duration())
     expect hours(tab) == expected and tab.stored(:local, "plan") is none
@@ -258,4 +259,37 @@ test "and with a space in the middle of a name" {
   tab = open_list_of_three()
   for key in ["s", "space", "2"] { tab.press(key) }
   expect hours(tab)[0] == "00:40–01:40" and picked(tab) == ["S 2"] and tab.is_disabled("Undo")
+}
+
+test "a pick from the open list is finished at once, and is a step apart from keys before it" {
+  set_time_limit(120s)
+  tab = open_list_of_three()
+  opener = each("click", "space", "alt+down")
+  tab.press("end")
+  if opener == "click" { tab.click("Waits for") } else { tab.press(opener) }
+  for key in ["up", "enter"] { tab.press(key) }
+  expect hours(open_tab("/"))[0] == "02:20–03:20" and picked(tab) == ["S 1"]
+  tab.click("Undo")
+  expect hours(tab)[0] == "00:40–01:40" and picked(tab) == ["S 2"]
+}
+
+test "a key that reaches a refused option says why, and leaves the keys before it unfinished" {
+  set_time_limit(120s)
+  tab = open_in_chromium()
+  for key in ["down", "end"] { tab.press_in("Waits for", key) }
+  expect tab.has_text(css(".toast"), "Checkout rush can't wait for Refund batch.")
+  expect hours(tab)[1] == "01:15–02:25" and picked(tab) == ["Browse soak"]
+  tab.press("escape")
+  expect hours(tab)[1] == "23:40–00:50" and picked(tab) == ["Nothing"] and tab.is_disabled("Undo")
+}
+
+test "a slide finishes the keys in the list, and is a change of its own" {
+  set_time_limit(120s)
+  tab = open_list_of_three()
+  tab.press("end")
+  pull(tab, "Start", minutes: 30)
+  expect hours(tab)[0] != "00:40–01:40"
+  tab.press("escape")
+  tab.pointer_up()
+  expect hours(open_tab("/"))[0] == "00:40–01:40" and picked(tab) == ["S 2"]
 }
