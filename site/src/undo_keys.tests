@@ -1,4 +1,4 @@
-// Ctrl+Z and Ctrl+Shift+Z in a field. These use Chromium, which has an undo of its own there.
+// Ctrl+Z and Ctrl+Shift+Z, wherever the focus is. These use Chromium, which has an undo of its own.
 import test_tabs { BrowserTab, css }
 import ./calls { Call }
 import ./helpers {
@@ -125,4 +125,15 @@ test "Ctrl+Z in a new service's name removes the service, and the keys go on wor
   expect tab.count(css(".strip")) == 3
   tab.press("ctrl+shift+z")
   expect tab.count(css(".strip")) == 4
+}
+
+test "after Ctrl+Z, an arrow moves the run that it chose" {
+  set_time_limit(120s)
+  tab = open_in_chromium()
+  tab.click("Start of Checkout rush")
+  tab.press("right")
+  tab.click("Start of Search spike")
+  for key in ["ctrl+z", "right"] { tab.press(key) }
+  expect tab.texts(css(".lane.chosen strong")) == ["Checkout rush"]
+  expect hours(tab)[1] == "23:45–00:55" and hours(tab)[3] == "01:40–02:10"
 }
