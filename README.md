@@ -102,6 +102,8 @@ are experimental, and it has only been tried in Chromium.
 - In every field, Ctrl+Z and Ctrl+Shift+Z do what the Undo and Redo buttons do, unless there's
   unfinished typing. Then Ctrl+Z takes back all of that, with its pushes, and nothing else, and
   Ctrl+Shift+Z does nothing. Unless you're typing in it, a field shows the value that's in use.
+- If a run's shape has the focus when Undo, Redo or a finger chooses another, the focus goes to that
+  one's.
 - A change in another tab replaces this tab's plan, ends any drag, and clears its Undo.
 - The plan is kept in the browser's ordinary storage, so a browser that's killed can lose up to a
   minute of changes.
@@ -183,6 +185,7 @@ No proof covers what's drawn, or which change a handler asks the board for. Thes
   go when another run is chosen, and the right button takes hold of nothing.
 - That typing and the drag or slide after it are two whole changes, by mouse and by finger.
 - What Undo's and Redo's keys do in each field, and what the field shows afterward.
+- That the focus on a run's shape follows the choice.
 - That Tab reaches the chosen run's settings and a minute's totals, and changes nothing on its way.
 - That the handles leave a run's middle, its underlines and each other free to press, at several
   peaks, in Chromium.

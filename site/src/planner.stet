@@ -1,4 +1,5 @@
 // The page's state, which is a board that's saved in the browser and can be taken back by Undo.
+import page
 import storage
 import extra/undo { History }
 import ./board { Board }
@@ -123,6 +124,11 @@ fn take_snapshot() -> Snapshot { Snapshot { plan: @board.kept, choice: @board.ch
 fn restore(snapshot: Snapshot) {
   @saved.set(snapshot.plan)
   @board = Board(snapshot.plan, snapshot.choice)
+
+  // An arrow moves the run whose shape has the focus.
+  if @chosen is some(index) and page.exists(".run:focus:not(#run-{index})") {
+    Window.focus("run-{index}")
+  }
 }
 
 pub fn keep_draft() { change(it => it.keep()) }

@@ -1,4 +1,5 @@
 // A run as it's drawn in its lane, where the pointer and the keys move and reshape it.
+import browser
 import page
 import ./dials { Dial }
 import ./field
@@ -29,6 +30,11 @@ pub view RunShape(index: Size, run: Run) {
       y: pointer.client_y,
       track_width: track.width,
     })
+
+    // A finger leaves the focus where it was, and an arrow would then move that run.
+    if pointer.touch and page.exists(".run:focus") {
+      document.element("div#run-{index}").focus(prevent_scroll: true)
+    }
   }
 
   fn press(key: KeyEvent) {

@@ -137,3 +137,13 @@ test "after Ctrl+Z, an arrow moves the run that it chose" {
   expect tab.texts(css(".lane.chosen strong")) == ["Checkout rush"]
   expect hours(tab)[1] == "23:45–00:55" and hours(tab)[3] == "01:40–02:10"
 }
+
+test "so it does when Ctrl+Z removes the shape that had the focus, or Ctrl+Shift+Z brings it back" {
+  set_time_limit(120s)
+  tab = open_in_chromium()
+  tab.click("Start of Search spike")
+  for key in ["d", "ctrl+z"] { tab.press(key) }
+  expect tab.is_focused("Start of Search spike")
+  tab.press("ctrl+shift+z")
+  expect tab.is_focused("Start of Search spike 2")
+}
