@@ -1,6 +1,8 @@
 // Making a run wait from the editor's list, and what follows, on the sample night.
 import test_tabs { BrowserTab, css, open_tab }
-import ./helpers { heavy, hours, names, open_in_chromium, open_with, pull, sentences, waits }
+import ./helpers {
+  fit_summary, heavy, hours, names, open_in_chromium, open_with, pull, sentences, waits,
+}
 import ./night
 import ./run { Run }
 import ./sample { sample_plan }
@@ -292,4 +294,25 @@ test "a slide finishes the keys in the list, and is a change of its own" {
   tab.press("escape")
   tab.pointer_up()
   expect hours(open_tab("/"))[0] == "00:40–01:40" and picked(tab) == ["S 2"]
+}
+
+test "when only a wait keeps a run from fitting, the page says so" {
+  set_time_limit(120s)
+  tab = open_in_chromium()
+  make_wait(tab, "Catalog crawl", "Checkout rush")
+  tab.click("Choose Checkout rush")
+  expect fit_summary(tab) == "No start fits while Catalog crawl waits for it."
+  make_wait(tab, "Search spike", "Checkout rush")
+  tab.click("Choose Checkout rush")
+  expect fit_summary(tab) == "No start fits while Catalog crawl and Search spike wait for it."
+}
+
+test "and so it does for the run that waits, until it wouldn't fit anyway" {
+  set_time_limit(120s)
+  tab = open_in_chromium()
+  make_wait(tab, "Checkout rush", "Catalog crawl")
+  tab.type("Hold in min", "60")
+  expect fit_summary(tab) == "No start fits while it waits for Catalog crawl."
+  tab.type("Hold in min", "120")
+  expect fit_summary(tab) == "No start fits. Shorten it, lower its peak or move another run."
 }
