@@ -44,6 +44,9 @@ are experimental, and it has only been tried in Chromium.
 - A drop at an underline never moves another run. So a start isn't underlined if it would push one,
   or if it's before the end of the run that's waited for. The arrow buttons, the F key, a card's
   buttons and a duplicate go only to such fits. During a move, the underlines stay as they were.
+- If a run has no fit, but would have one with no waits, the page says "No start fits while", and
+  names the run that it waits for, or all that wait for it, in lane order. During a move, that goes
+  by the plan from before it, as the underlines do.
 - Several runs may wait for the same one, but no run both waits and is waited for.
 - A waiting run's lane and its line in the copied schedule say "after" and the other's name.
 - Removing a run frees those that wait for it, where they are. A duplicate waits for whatever its
@@ -124,6 +127,7 @@ never to round.
 | A clash is never split in two or given twice, and the earliest comes first. | clashes.stet |
 | A run is held responsible exactly when it sends that service traffic during the clash, and every clash has such a run. | clashes.stet, harms.stet |
 | A start fits exactly when the run, put there, ends by 06:00, is in no clash, starts no sooner than its wait allows, and pushes no run. Moving it doesn't change where it fits, unless that pushes a run. | fit.stet, drops.stet, harms.stet |
+| A run would fit with no waits exactly when some start that ends by 06:00 leaves it in no clash. | fit.stet, drops.stet |
 | A run that's moved straight to a fit lands just there, and alters no other run. | drops.stet, plan.stet |
 | A start, ramp, peak or hold goes to the closest allowed value. It stops at its own limits, at the end of the run that's waited for, and where any run would pass 06:00. | dials.stet, waits.stet, plan.stet |
 | Moving or reshaping a run pushes the runs that wait for it just far enough, and alters nothing else about them or any other run. | waits.stet, plan.stet |
@@ -200,6 +204,7 @@ No proof covers what's drawn, or which change a handler asks the board for. Thes
 - That the map has callers above what they call and no box on another, on generated systems. Where
   many calls cross, their labels may touch.
 - That a long word stays whole and inside its box on the map, and a lane's hours on one line.
+- Which reason is given when no start fits, and the runs that it names.
 - That the top three strips stay in view at 1366 by 768, and that the lowest run is plain to see.
 - That a plan from before systems could be edited opens on the sample system, and one from
   before runs could wait opens with no waits.

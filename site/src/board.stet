@@ -91,6 +91,13 @@ pub fn Board.is_at_rest(self) -> Bool { not @has_draft and @grip is none }
 // A draft that isn't the turn of a dial is her typing, in a field or in the closed list of waits.
 pub fn Board.is_typing(self) -> Bool { @has_draft and @turn is none }
 
+// The plan whose fits are underlined, which during a move is the one from before it.
+pub fn Board.unmoved(self) -> read Plan {
+  claim if @chosen is some(index) { @underlined == fitting_starts(result.runs, @services, index) }
+
+  starting_point(:start, @turn, @plan)
+}
+
 // Ends any gesture, and keeps what it did.
 pub fn Board.keep(edit self) {
   claim @kept == old @plan and @is_at_rest() and @chosen == old @chosen

@@ -1,6 +1,6 @@
 // Dropping a run at a new start, and the proof that an underlined start is a safe one.
 import ./clashes { Clash, find_clashes, is_genuine, marks_up_to }
-import ./fit { fits, fits_on, fitting_starts, room_at }
+import ./fit { fits, fits_on, fitting_starts, has_room_from, room_at }
 import ./load { Runs, is_over, limit, total }
 import ./night { Stepped }
 import ./run { Run, traffic_at }
@@ -29,6 +29,18 @@ pub proof fn underlines_are_exact(runs: Runs, services: Services, index: Size, s
   claim fitting_starts(runs, services, index).has(start)
     == (is_in_order(runs, index, start)
       and every clash in find_clashes(after, services) { not clash.involves(after[index]) })
+
+  room_is_being_clear(runs, services, index, start)
+}
+
+// Waits aside, a run has room at a start exactly when no clash would name it there. So a wait is
+// blamed only if some start really is clear, and she's told to weaken the run only if none is.
+pub proof fn room_is_being_clear(runs: Runs, services: Services, index: Size, start: Stepped) {
+  require index < runs.size and start <= runs[index].latest_start()
+
+  spec after = dropped(runs, index, start)
+  claim has_room_from(runs, services, index, start)
+    == every clash in find_clashes(after, services) { not clash.involves(after[index]) }
 
   prove every service in services {
     fits_on(runs, index, after[index], service) == is_clear_on(after, after[index], service)

@@ -120,6 +120,9 @@ view WaitsFor(run: Run) {
 view FitSummary(run: Run) {
   live earlier = planner.underlined.filter(start => start < run.start).max()
   live later = planner.underlined.filter(start => start > run.start).min()
+  live sentence = planner.chosen.map(
+    index => wording.fit_sentence(planner.unmoved, planner.services, index, planner.underlined)
+  )
 
   <div class="fits">
     <button
@@ -140,7 +143,7 @@ view FitSummary(run: Run) {
     >
       <Icon name={icons.chevron_right}/>
     </button>
-    <p>{wording.fit_sentence(run, planner.services, planner.underlined)}</p>
+    if @sentence is some(sentence) { <p>{sentence}</p> }
   </div>
 }
 

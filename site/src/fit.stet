@@ -17,6 +17,26 @@ pub fn fitting_starts(runs: Runs, services: Services, index: Size) -> List<Stepp
   Headroom(runs, services).fitting_starts(index)
 }
 
+// Whether the run at `index` would fit at some start, if there were no waits.
+pub fn would_fit_without_waits(runs: Runs, services: Services, index: Size) -> Bool {
+  require index < runs.size
+  claim result == any start: Stepped { has_room_from(runs, services, index, start) }
+
+  run = runs[index]
+  allowed = Headroom(runs, services).climbs_allowed(index)
+  for steps in 0..run.latest_start() / night.step + 1 {
+    invariant every start: Stepped {
+      if start < steps * night.step { not has_room_from(runs, services, index, start) }
+    }
+
+    moved = run.starting_at(steps * night.step)
+    proof steps_settle_a_fit(runs, services, index, moved.start, allowed)
+    if stays_within(moved, allowed) { return true }
+  }
+
+  false
+}
+
 // What the runs leave of each ceiling. It's worked out once, and serves for every run and start.
 pub type Headroom {
   pub readonly runs: Runs,
@@ -146,8 +166,7 @@ proof fn steps_settle_a_fit(
   require every at in 0..=night.steps { is_climb_limit(runs, services, index, at, allowed[at]) }
 
   spec moved = runs[index].starting_at(start)
-  claim fits(runs, services, index, start)
-    == (stays_within(moved, allowed) and is_in_order(runs, index, start))
+  claim has_room_from(runs, services, index, start) == stays_within(moved, allowed)
 
   prove every at in 0..=night.steps {
     (moved.climbed(at * night.step) <= allowed[at]) == every service in services {
@@ -219,11 +238,15 @@ pub spec fn room_at(runs: Runs, index: Size, service: Service, minute: Minute) -
 pub spec fn fits(runs: Runs, services: Services, index: Size, start: Stepped) -> Bool {
   require index < runs.size
 
-  start <= runs[index].latest_start()
-    and is_in_order(runs, index, start)
-    and every service in services {
-      fits_on(runs, index, runs[index].starting_at(start), service)
-    }
+  has_room_from(runs, services, index, start) and is_in_order(runs, index, start)
+}
+
+pub spec fn has_room_from(runs: Runs, services: Services, index: Size, start: Stepped) -> Bool {
+  require index < runs.size
+
+  start <= runs[index].latest_start() and every service in services {
+    fits_on(runs, index, runs[index].starting_at(start), service)
+  }
 }
 
 // It fits, and no start that fits is closer to the run's own, or as close and earlier.

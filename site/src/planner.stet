@@ -35,6 +35,7 @@ pub live chosen = @board.chosen
 pub live chosen_run: Run? = @chosen.map(index => @plan.runs[index])
 pub live clashes = @board.clashes
 pub live underlined = @board.underlined
+pub live unmoved = @board.unmoved()
 
 // Every finished change is saved, and no draft is.
 tested claim @board.kept == @saved.value.named_apart()

@@ -316,3 +316,16 @@ test "and so it does for the run that waits, until it wouldn't fit anyway" {
   tab.type("Hold in min", "120")
   expect fit_summary(tab) == "No start fits. Shorten it, lower its peak or move another run."
 }
+
+test "the sentence stays during a move, as the underlines do, and the push clears every clash" {
+  set_time_limit(120s)
+  tab = open_in_chromium()
+  make_wait(tab, "Catalog crawl", "Checkout rush")
+  pull(tab, "Start of Checkout rush", minutes: 120)
+  expect fit_summary(tab) == "No start fits while Catalog crawl waits for it."
+  tab.press("escape")
+  tab.pointer_up()
+  pull(tab, "Start of Checkout rush", minutes: 60)
+  tab.pointer_up()
+  expect sentences(tab) == [] and fit_summary(tab).starts_with("Fits if it starts at 00:40")
+}

@@ -2,11 +2,12 @@
 import ./calls { Share, max_calls, max_percent, max_route_length, max_services, whole_share }
 import ./clashes { Clash }
 import ./dials { Dial }
+import ./fit { would_fit_without_waits }
 import ./load { Runs, highest, highest_point, limit }
 import ./night { Stepped, clock }
 import ./plan { Plan }
 import ./run { Run, requests }
-import ./services { Service }
+import ./services { Services }
 import ./system { Refusal, max_ceiling }
 import ./waits { TooLate }
 
@@ -76,22 +77,40 @@ pub table dial_unit(dial: Dial) -> Str {
   else  => "min"
 }
 
-pub fn fit_sentence(run: Run, services: [Service], starts: [Stepped]) -> Text {
-  if starts.is_empty() { return why_nothing_fits(run, services) }
+// `starts` are the fits of the run at `index` in this plan.
+pub fn fit_sentence(plan: Plan, services: Services, index: Size, starts: [Stepped]) -> Text {
+  if starts.is_empty() { return why_nothing_fits(plan, services, index) }
 
   spans = stretches(starts)
     .map(((from, to)) => if from == to { "at {clock(from)}" } else { night.span(from, to) })
   "Fits if it starts {listed(spans, "or")}."
 }
 
-fn why_nothing_fits(run: Run, services: [Service]) -> Text {
+fn why_nothing_fits(plan: Plan, services: Services, index: Size) -> Text {
+  run = plan.runs[index]
   for service in services {
     if run.traffic(service, run.start + run.ramp) > limit(service) {
       return "No start fits: by itself it takes {service.name} past its ceiling. Lower its peak."
     }
   }
 
+  if wait_clause(plan, index) is some(wait)
+      and would_fit_without_waits(plan.runs, services, index) {
+    return "No start fits while {wait}."
+  }
+
   "No start fits. Shorten it, lower its peak or move another run."
+}
+
+// It's none if the run at `index` neither waits nor is waited for.
+fn wait_clause(plan: Plan, index: Size) -> Text? {
+  if plan.awaited_by(plan.runs[index]) is some(first) { return "it waits for {first.name}" }
+
+  names = plan.runs.filter(run => run.waits_for == index).map(run => run.name)
+  if names.is_empty() { return none }
+
+  verb = if names.size == 1 { "waits" } else { "wait" }
+  "{listed(names, "and")} {verb} for it"
 }
 
 pub fn reason(refusal: Refusal) -> Text {

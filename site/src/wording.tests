@@ -1,16 +1,17 @@
 import test_tabs
-import ./helpers { fit_summary, open_with }
+import ./helpers { fit_summary, open_plan }
 import ./load { Runs }
 import ./model { Seed }
-import ./sample
+import ./plan { Plan }
+import ./system { System }
 
 with test_tabs
 
-// Every run is aimed at the database, and the second and fourth wait for the first if they can.
+// Every run is aimed at the one service, and the second and fourth wait for the first if they can.
 fn crowded_night(seeds: [Seed; 4]) -> Runs {
   var runs: Runs = List.filled_by(4, i => {
-    run = seeds[i].run(sample.sample_system)
-    Run { ..run, name: "Run {i}", target: sample.database, peak: 100 + run.peak % 700 }
+    run = seeds[i].run(System())
+    Run { ..run, name: "Run {i}", peak: 100 + run.peak % 1000 }
   })
 
   for i in [1, 3] {
@@ -22,7 +23,7 @@ fn crowded_night(seeds: [Seed; 4]) -> Runs {
 }
 
 fn summaries(runs: Runs) -> List<Text> {
-  tab = open_with(runs)
+  tab = open_plan(Plan { system: System(), runs })
   var said = List<Text>()
   for run in runs {
     tab.click("Choose {run.name}")
