@@ -93,6 +93,7 @@ are experimental, and it has only been tried in Chromium.
 - The map keeps a word of up to 15 lower-case letters whole, even if the first is a capital. One
   that's too wide for its box is drawn narrower. A lane's hours stay on one line.
 - In a window that's 1024 pixels wide or more, the lanes scroll to keep the top three strips in view.
+  The sentence about fits scrolls if it takes more than three lines.
 - A run may be dropped where it doesn't fit. A new or duplicated one goes to a fit, if there is one.
 - A name that's taken gets a number, so no two runs in a sentence have the same one. Case, the kind
   and number of spaces, and characters that don't show don't count. You can type 40 characters. A

@@ -1,7 +1,7 @@
 // The most services, calls and runs that there can be, with the highest shares and the most routes.
 import test_tabs { css }
 import ./calls { Call, Percent }
-import ./helpers { hours, open_plan, pull }
+import ./helpers { fit_summary, hours, open_plan, pull }
 import ./plan { Plan }
 import ./run { Run }
 import ./system { Ceiling, Entry, System }
@@ -101,4 +101,21 @@ test "with the longest names and figures, nothing is cut off and the top strips 
       expect not tab.overflows_horizontally(css(part))
     }
   }
+}
+
+test "a sentence that names 14 waiting runs leaves the top strips in view, and fits a phone" {
+  set_time_limit(120s)
+  first = Run { ..flat_out, ramp: 10, hold: 40 }
+  waiting = Run { ..first, name: "W".repeat(38), start: 60, peak: 10, waits_for: 0 }
+  runs = [first, Run { ..first, name: "In the way" }] + List.filled(14, waiting)
+  tab = open_plan(Plan { system: largest_system(1, 2000), runs })
+  tab.click("Choose Flat out")
+  expect fit_summary(tab).ends_with("W 13 and {waiting.name} 14 wait for it.")
+  tab.resize(1366, 768)
+  third = tab.bounding_boxes(css(".strip"))[2]
+  expect third.y + third.height <= tab.bounding_box(css(".editor")).y
+
+  tab.resize(340, 640)
+  expect tab.bounding_box(css(".editor")).height < 320.0
+  expect not tab.overflows_horizontally(css("html, .fits p"))
 }

@@ -67,8 +67,16 @@
   flex: 1;
 }
 
+/* It may name many runs, and mustn't make the editor cover the top strips. The padding keeps a
+   tall font from giving a short sentence a scroll bar. */
 .fits p {
-  padding-left: 0.25rem;
+  box-sizing: content-box;
+  max-height: 3lh;
+  margin-block: -0.125rem;
+  padding: 0.125rem 0 0.125rem 0.25rem;
+  overflow-y: auto;
+  scrollbar-width: thin;
+  scrollbar-color: var(--shade-1) transparent;
   line-height: 1.2;
   overflow-wrap: anywhere;
 }
