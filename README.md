@@ -40,7 +40,7 @@ are experimental, and it has only been tried in Chromium.
   enough, even into a clash. It stops where any of them would pass 06:00. A push changes only their
   starts, and is one step to undo with the change that made it.
 - No run is pulled earlier, except that going back during one drag, slide or typing takes that push
-  back. Each press of an arrow key is a change of its own.
+  back. Each press of an arrow key on a run is a change of its own.
 - A drop at an underline never moves another run. So a start isn't underlined if it would push one,
   or if it's before the end of the run that's waited for. The arrow buttons, the F key, a card's
   buttons and a duplicate go only to such fits. During a move, the underlines stay as they were.
@@ -111,6 +111,13 @@ are experimental, and it has only been tried in Chromium.
 - A change in another tab replaces this tab's plan, ends any drag, and clears its Undo.
 - The plan is kept in the browser's ordinary storage, so a browser that's killed can lose up to a
   minute of changes.
+
+## Limits
+
+- A finger can't put the editor away.
+- A right-to-left service name reverses its lanes' hours.
+- Delete removes the chosen run even while the More menu is open.
+- The page offers no way to a replaced or unreadable save.
 
 ## What's proved
 

@@ -1,5 +1,8 @@
 # Reviews
 
+These are as they were written. Bugs 1 to 4 have since been mended, and questions 1, 2 and 5 were
+answered by changing the page. For 3, 4, 6 and 7 the owner kept it as built, as README.md says.
+
 ## 2027-01-08, after "Let a run wait for another" (6a16397)
 
 Tried in Chromium, by mouse, keys and touch: waits, pushes and Undo; typed numbers; two tabs; full
