@@ -1,6 +1,7 @@
 import test_tabs { BrowserTab, css, open_tab }
 import ./helpers {
-  dial_readings, fit_summary, heavy, hours, names, open_with, other, pull, sentences,
+  dial_readings, fit_summary, heavy, hours, names, open_in_chromium, open_with, other, pull,
+  sentences,
 }
 import ./load { Runs }
 import ./run { Run }
@@ -39,6 +40,23 @@ test "the fitting starts follow the run's peak and target" {
     == "No start fits: by itself it takes Database past its ceiling. Lower its peak."
   tab.type("Aimed at", "Cache")
   expect fit_summary(tab) == "Fits if it starts 22:00–05:00."
+}
+
+test "each key in the closed list of targets aims the run at once, as its own step to undo" {
+  set_time_limit(120s)
+  (second, tab) = (open_tab("/"), open_in_chromium())
+  target = css(".lane:nth-child(2) small")
+  for service in ["Catalog", "Payments"] {
+    tab.press_in("Aimed at", "down")
+    for shown in [tab, second] { expect shown.texts(target) == ["{service} · 23:40–00:50"] }
+  }
+
+  expect fit_summary(tab)
+    == "No start fits: by itself it takes Payments past its ceiling. Lower its peak."
+  for service in ["Catalog", "Checkout"] {
+    tab.press("ctrl+z")
+    expect tab.texts(target) == ["{service} · 23:40–00:50"]
+  }
 }
 
 test "a run that's crowded out says so, and a single fitting start is one time" {

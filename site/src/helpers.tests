@@ -19,6 +19,9 @@ pub const heavy = Run {
 
 pub const other = Run { ..heavy, name: "Other", start: 0 }
 
+pub const catalog_clash =
+  "Catalog crawl and Search spike push Catalog past its ceiling from 01:52 to 02:01."
+
 pub const sample_services = services_of(sample.sample_system)
 
 pub fn sample_service(id: ServiceId) -> Service { sample_services[id] }
@@ -68,6 +71,9 @@ pub fn waits(tab: BrowserTab) -> List<Text> {
   after = tab.texts(css(".lane .wait"))
   List.filled_by(after.size, i => "{waiting[i]} {after[i]}")
 }
+
+// Each strip's caption, as in "Database peak 851 of 750 req/s".
+pub fn strips(tab: BrowserTab) -> List<Text> { tab.texts(css(".strip .caption")) }
 
 pub fn underlined(tab: BrowserTab) -> List<Text> { tab.texts(css(".underline")) }
 

@@ -1,11 +1,11 @@
 import test_tabs { BrowserTab, css, open_tab }
-import ./helpers { dial_readings, enter, fit_summary, hours, names, open_plan, pull, sentences }
+import ./helpers {
+  catalog_clash, dial_readings, enter, fit_summary, hours, names, open_in_chromium, open_plan, pull,
+  sentences, strips,
+}
 import ./plan { Plan }
 
 with test_tabs
-
-const catalog_clash =
-  "Catalog crawl and Search spike push Catalog past its ceiling from 01:52 to 02:01."
 
 fn edit_sample() -> BrowserTab {
   tab = open_tab("/")
@@ -32,8 +32,6 @@ fn pick_from_more(tab: BrowserTab, item: Str) {
 }
 
 fn details(tab: BrowserTab) -> List<Text> { tab.texts(css(".clash-card > small")) }
-
-fn strips(tab: BrowserTab) -> List<Text> { tab.texts(css(".strip .caption")) }
 
 fn state_of(tab: BrowserTab) -> (List<Text>, Text?, Bool, Bool) {
   shown = tab.texts(css(".timeline, .sidebar"))
@@ -205,6 +203,26 @@ test "a loop, a repeated call and a share outside its limits are refused" {
     expect_refusal(tab, reason, () => add_call(tab, "Search", typed, "Cache"))
     expect_refusal(tab, reason, () => enter(tab, "Share from Search to Catalog", typed))
   }
+}
+
+test "Escape takes back a new call's share, Enter adds the call, and Ctrl+Z leaves the share" {
+  set_time_limit(120s)
+  tab = open_in_chromium()
+  before = sentences(tab)
+  tab.click("Edit the system")
+  tab.type("New call from", "Search")
+  tab.type("New call to", "Cache")
+  tab.type("New call's share", "30")
+  tab.press("escape")
+  expect tab.value("New call's share") == "100"
+
+  enter(tab, "New call's share", "90")
+  expect tab.value("Share from Search to Cache") == "90"
+  expect strips(tab).has("Cache peak 1,603 of 1,500 req/s")
+  expect sentences(tab)
+    == before + ["Catalog crawl and Search spike push Cache past its ceiling from 01:53 to 01:57."]
+  tab.press("ctrl+z")
+  expect sentences(tab) == before and tab.value("New call's share") == "90"
 }
 
 test "removing a call takes away just its traffic" {

@@ -2,7 +2,7 @@
 import test_tabs { BrowserTab, css }
 import ./calls { Call }
 import ./helpers {
-  enter, heavy, hours, open_in_chromium, open_plan, open_waiting_plan, sentences, waits,
+  enter, heavy, hours, open_in_chromium, open_plan, open_waiting_plan, pull, sentences, waits,
 }
 import ./plan { Plan }
 import ./run { Run }
@@ -44,6 +44,20 @@ test "Ctrl+Z takes back a hold that's being typed, and then each change, with th
   // That chose another run, so the field has gone. The keys still work.
   tab.press("ctrl+shift+z")
   expect hours(tab)[3] == "03:30–04:00" and waits(tab).size == 1
+}
+
+test "Ctrl+Z in the middle of a drag ends it and undoes it, with its push" {
+  set_time_limit(120s)
+  tab = open_waiting_plan()
+  pull(tab, "Start of Catalog crawl", minutes: 60)
+  expect hours(tab)[2..4] == ["02:10–04:30", "04:30–05:00"]
+  tab.press("ctrl+z")
+  expect hours(tab)[2..4] == ["01:10–03:30", "03:30–04:00"]
+  tab.point_at(css(".lane.chosen .track"), 100.0, 20.0)
+  tab.pointer_up()
+  expect hours(tab)[2..4] == ["01:10–03:30", "03:30–04:00"]
+  tab.press("ctrl+shift+z")
+  expect hours(tab)[2..4] == ["02:10–04:30", "04:30–05:00"]
 }
 
 test "Ctrl+Z takes back a service's ceiling or name, in the field and on the page" {

@@ -329,3 +329,18 @@ test "the sentence stays during a move, as the underlines do, and the push clear
   tab.pointer_up()
   expect sentences(tab) == [] and fit_summary(tab).starts_with("Fits if it starts at 00:40")
 }
+
+test "a peak that's too high by itself is blamed before a wait is" {
+  set_time_limit(120s)
+  tab = open_in_chromium()
+  make_wait(tab, "Catalog crawl", "Checkout rush")
+  tab.click("Choose Checkout rush")
+  before = hours(tab)
+  tab.press("f")
+  expect hours(tab) == before
+  enter(tab, "Checkout rush", "Peak in req/s", "810")
+  expect fit_summary(tab)
+    == "No start fits: by itself it takes Checkout past its ceiling. Lower its peak."
+  enter(tab, "Checkout rush", "Peak in req/s", "500")
+  expect fit_summary(tab) == "Fits if it starts 22:00–00:00."
+}
