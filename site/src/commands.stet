@@ -3,13 +3,13 @@ import icons { Icon }
 import widgets/menus
 import widgets/shortcuts
 import widgets/toasts
-import ./field { is_undo_or_redo, redo_keys, undo_keys }
 import ./plan { Plan }
 import ./planner
 import ./run { Run }
 import ./sample { new_run, sample_plan }
 import ./system { System }
 import ./system_editor { EditSystemButton }
+import ./undo_keys { is_redo, is_undo }
 import ./wording
 
 pub type Action = add | duplicate | remove | nearest_fit | undo | redo
@@ -23,26 +23,33 @@ pub live commands = [
   },
   shortcuts.Command { id: Action.duplicate, label: "Duplicate the chosen run", keys: "d" },
   shortcuts.Command { id: Action.remove, label: "Remove the chosen run", keys: "delete" },
-  shortcuts.Command { id: Action.undo, label: "Undo", keys: undo_keys },
-  shortcuts.Command { id: Action.redo, label: "Redo", keys: redo_keys },
+  shortcuts.Command { id: Action.undo, label: "Undo", keys: undo_keys.undo },
+  shortcuts.Command { id: Action.redo, label: "Redo", keys: undo_keys.redo },
 ]
 
 var listener = shortcuts.Listener()
 
+// A key that takes back unfinished typing has been dealt with by now, in typing.stet.
 pub fn press(key: KeyEvent) {
   if key.key == "Escape" { return planner.back_out() }
 
-  // The listener would leave these two to a field, where the browser's undo knows only the text.
-  in_text_field = key.in_text_field and not is_undo_or_redo(key)
-  pressed = @listener.press(KeyEvent { ..key, in_text_field }, @commands) else return
+  pressed = action_for(key) else return
   match pressed {
     :add => add_run()
     :duplicate => planner.duplicate()
     :remove => planner.remove()
     :nearest_fit => planner.move_to_nearest_fit()
-    :undo => if planner.is_typing { planner.discard_draft() } else { planner.undo() }
-    :redo => if not planner.is_typing { planner.redo() }
+    :undo => planner.undo()
+    :redo => planner.redo()
   }
+}
+
+fn action_for(key: KeyEvent) -> Action? {
+  if not is_undo(key) and not is_redo(key) { return @listener.press(key, @commands) }
+
+  // The listener would leave these two to a field, where the browser's undo knows only the text.
+  key.prevent_default()
+  if is_undo(key) { :undo } else { :redo }
 }
 
 fn add_run() {

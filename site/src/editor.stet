@@ -2,11 +2,12 @@
 import icons { Icon }
 import widgets/toasts
 import ./dials { Dial }
-import ./field
+import ./focus
 import ./naming { max_typed_length }
 import ./planner
 import ./run { Run }
 import ./system_editor { ServiceOptions }
+import ./typing { RunField }
 import ./waits { may_wait_for }
 import ./wording
 
@@ -32,30 +33,12 @@ pub view Editor() {
 }
 
 view NameAndTarget(run: Run) {
-  // What's in the field while it's being typed, which may be blank or end in a space.
-  var typed: Text? = none
-  live name: Text = if planner.is_typing and @typed is some(text) { text } else { run.name }
-
-  fn type_name(text: Str) {
-    @typed = text
-    planner.preview_name(text)
-  }
-
-  fn finish() {
-    @typed = none
-    planner.finish_typing()
-  }
-
   <div class="identity">
-    <input
+    <RunField
       aria-label="Name"
-      // The number that a taken name gets may make it longer than one that's typed.
-      maxlength={max(max_typed_length, @name.utf16_size())}
-      autocomplete="off"
-      value={@name}
-      on.input={type_name(value)}
-      on.blur={finish()}
-      on.keydown.enter={finish()}
+      max_length={max_typed_length}
+      text={run.name}
+      on.type={planner.preview_name(value)}
     />
     <span aria-hidden="true">"aimed at"</span>
     <select aria-label="Aimed at" value={run.target} on.change={planner.aim_at(value)}>
@@ -74,6 +57,7 @@ view WaitsFor(run: Run) {
   var last_letter_at: F64? = none
 
   fn press(key: KeyEvent) {
+    typing.press_in_draft(key)
     if key.ctrl or key.meta or key.alt { return }
 
     is_spelling = @last_letter_at is some(time) and key.time_stamp - time < spelling_pause
@@ -83,9 +67,9 @@ view WaitsFor(run: Run) {
     is_step = key.key.starts_with("Arrow") or key.key is "Home" | "End" | "PageUp" | "PageDown"
     @is_stepping = is_letter or is_step
 
-    if key.key == "Enter" and planner.is_typing {
+    if key.key == "Enter" and planner.has_typed_draft {
       key.prevent_default()  // It would open the list too.
-      planner.finish_typing()
+      planner.keep_typed_draft()
     }
   }
 
@@ -105,7 +89,7 @@ view WaitsFor(run: Run) {
       on.change={pick(value)}
       on.keydown={press(event)}
       on.keyup={@is_stepping = false}
-      on.blur={planner.finish_typing()}
+      on.blur={planner.keep_typed_draft()}
     >
       <option value="">"Nothing"</option>
       for first, other in planner.plan.runs key first {
@@ -188,7 +172,7 @@ view Slider(dial: Dial, run: Run) {
       on.input={planner.preview(dial, value)}
       on.change={planner.keep_draft()}
       on.pointerdown={
-        field.leave()
+        focus.leave_field()
         planner.keep_draft()
       }
       // There's no change event if a slide ends where it began, or is interrupted.
@@ -199,37 +183,15 @@ view Slider(dial: Dial, run: Run) {
     if dial == :start {
       <b>{wording.dial_reading(dial, run)}</b>
     } else {
-      <b><DialField dial={dial} run={run}/>{wording.dial_unit(dial)}</b>
+      <b>
+        <RunField
+          aria-label="{dial.label} in {wording.dial_unit(dial)}"
+          inputmode="numeric"
+          text={dial.read(run).with_commas()}
+          on.type={planner.preview_typed(dial, value)}
+        />
+        {wording.dial_unit(dial)}
+      </b>
     }
   </div>
-}
-
-view DialField(dial: Dial, run: Run) {
-  // The text is out of date once the typing has been kept or taken back, wherever the focus is.
-  var typed: Text? = none
-  live shown: Text = if planner.is_typing and @typed is some(text) {
-    text
-  } else {
-    dial.read(run).with_commas()
-  }
-
-  fn type_number(text: Str) {
-    @typed = text
-    planner.preview_typed(dial, text)
-  }
-
-  fn finish() {
-    @typed = none
-    planner.finish_typing()
-  }
-
-  <input
-    aria-label="{dial.label} in {wording.dial_unit(dial)}"
-    inputmode="numeric"
-    autocomplete="off"
-    value={@shown}
-    on.input={type_number(value)}
-    on.blur={finish()}
-    on.keydown.enter={finish()}
-  />
 }

@@ -27,7 +27,7 @@ var history = History<Snapshot>.new()
 pub live is_saved_plan_unreadable = @saved.is_unreadable
 pub live can_undo = @history.can_undo()
 pub live can_redo = @history.can_redo()
-pub live is_typing = @board.is_typing()
+pub live has_typed_draft = @board.is_typing()
 pub live plan = @board.plan
 pub live system = @board.plan.system
 pub live services = @board.services
@@ -61,8 +61,8 @@ pub fn preview_name(typed: Str) { @board.preview_name(typed) }
 pub fn preview_typed(dial: Dial, typed: Str) { @board.preview_typed(dial, dial.wanted_by(typed)) }
 
 // A field may lose the focus after a drag or a slide has begun, and mustn't end that.
-pub fn finish_typing() {
-  if @is_typing { keep_draft() }
+pub fn keep_typed_draft() {
+  if @has_typed_draft { keep_draft() }
 }
 
 pub fn aim_at(target: ServiceId) { change(it => it.aim_at(target)) }

@@ -2,7 +2,7 @@
 import browser
 import page
 import ./dials { Dial }
-import ./field
+import ./focus
 import ./grip { Grip }
 import ./night
 import ./planner
@@ -20,7 +20,7 @@ pub view RunShape(index: Size, run: Run) {
     if pointer.button != 0 { return }
 
     track = page.rect(".lane .track") else return
-    field.leave()
+    focus.leave_field()
     planner.grab(Grip {
       pointer: pointer.id,
       index,

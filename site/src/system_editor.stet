@@ -4,11 +4,11 @@ import icons { Icon }
 import extra/data_table
 import widgets/toasts
 import ./calls { Call, Percent, ServiceId, max_calls }
-import ./field { Field }
 import ./naming { max_typed_length }
 import ./numbers { read_whole }
 import ./planner
 import ./system { Ceiling, Entry, Refusal, System }
+import ./typing { Field }
 import ./wording
 
 const one_page = data_table.Query { page_size: max_calls }
@@ -51,7 +51,7 @@ pub view SystemEditor() {
       id="system"
       aria-label="The system"
       tabindex="-1"
-      // Delete, or a letter that picks from a list, mustn't reach the chosen run. Undo still works.
+      // Escape, Delete or a letter mustn't reach the chosen run. Undo's keys still work.
       on.keydown={if not event.ctrl and not event.meta { event.stop_propagation() }}
     >
       <header>
