@@ -1,4 +1,7 @@
 // All that's on show: a plan, its marks, the run that's chosen, and any change that's under way.
+//
+// A change is one step to undo. While it's under way, the plan on show is a draft, which is then
+// either kept or discarded. A move is a change that turns a run's start.
 import ./calls { ServiceId }
 import ./clashes { Clash, find_clashes }
 import ./dials { Dial }
@@ -12,18 +15,24 @@ import ./services { Services }
 import ./system { System }
 import ./waits { is_wait_kept, may_wait_for }
 
-// A dial that's being turned, and the plan from before it was.
-data Turn { dial: Dial, from: Plan }
+// The two kinds of change that can be under way.
+type Change =
+  // She's typing in one of the run's fields, or in its closed list of waits. Each key's draft is
+  // made from the kept plan.
+  | typing
+  // A drag or a slide is turning a dial. Each draft is made from the plan from before it began.
+  | turning(dial: Dial, from: Plan)
 
 // No other file can write these fields, so the claims hold whatever a handler does.
 pub type Board {
   // The plan as the last finished change left it.
   pub readonly kept: Plan,
-  // The plan on show, which is a draft while a gesture is under way.
+  // The plan on show, which is a draft while a change is under way.
   pub readonly plan: Plan,
-  pub readonly has_draft: Bool = false,
+  change: Change? = none,
+  // The pointer that holds the chosen run. That's no change until it moves, and she may type
+  // meanwhile.
   pub readonly grip: Grip? = none,
-  turn: Turn? = none,
   pub readonly chosen: Size?,
   pub readonly services: Services,
   pub readonly clashes: List<Clash>,
@@ -34,24 +43,21 @@ pub type Board {
   claim @services == @plan.services()
   claim @clashes == find_clashes(@plan.runs, @services)
   claim if @chosen is some(index) {
-    unmoved = starting_point(:start, @turn, @plan)
+    unmoved = starting_point(:start, @change, @plan)
     index < unmoved.runs.size and @underlined == fitting_starts(unmoved.runs, @services, index)
   } else {
     @underlined.is_empty()
   }
   // A draft changes only the chosen run and the starts of those that wait for it. A run stays
   // chosen for as long as it's held.
-  claim if @has_draft {
+  claim if @change is not none {
     @chosen is some(index) and @plan.follows_from(@kept, index)
   } else {
     @plan == @kept
   }
   claim if @grip is some(grip) { @chosen == grip.index }
-  claim if @turn is some(turn) {
-    @has_draft
-      and @chosen is some(index)
-      and turn.from.follows_from(@kept, index)
-      and turn.from.is_named_apart()
+  claim if @change is some(:turning(_, from)) {
+    @chosen is some(index) and from.follows_from(@kept, index) and from.is_named_apart()
   }
   claim @plan.is_named_apart() and @kept.is_named_apart()
   // This covers any method that's added later, too.
@@ -63,9 +69,10 @@ pub type Board {
     }
   }
 
-// Each move in one turn of a dial starts from the same plan, so going back takes its pushes back.
-fn starting_point(dial: Dial, turn: Turn?, shown: Plan) -> read Plan {
-  if turn is some(under_way) and under_way.dial == dial { under_way.from } else { shown }
+// The plan that a turn of this dial works from. It's the same one throughout a drag or a slide, so
+// going back takes its pushes back.
+fn starting_point(dial: Dial, change: Change?, shown: Plan) -> read Plan {
+  if change is some(:turning(turned, from)) and turned == dial { from } else { shown }
 }
 
 pub fn Board.new(saved: Plan, choice: Size?) -> Board {
@@ -86,34 +93,52 @@ fn board_at_rest(take plan: Plan, choice: Size?) -> Board {
   board
 }
 
-pub fn Board.is_at_rest(self) -> Bool { not @has_draft and @grip is none }
+pub fn Board.is_at_rest(self) -> Bool { @change is none and @grip is none }
 
-// A draft that isn't the turn of a dial is her typing, in a field or in the closed list of waits.
-pub fn Board.is_typing(self) -> Bool { @has_draft and @turn is none }
+pub fn Board.has_typed_draft(self) -> Bool { @change is some(:typing) }
 
 // The plan whose fits are underlined, which during a move is the one from before it.
 pub fn Board.unmoved(self) -> read Plan {
   claim if @chosen is some(index) { @underlined == fitting_starts(result.runs, @services, index) }
 
-  starting_point(:start, @turn, @plan)
+  starting_point(:start, @change, @plan)
 }
 
-// Ends any gesture, and keeps what it did.
+// Ends any change, and keeps its draft.
 pub fn Board.keep(edit self) {
   claim @kept == old @plan and @is_at_rest() and @chosen == old @chosen
 
-  if @chosen is some(index) { @show_draft(@plan, index) }
-  @kept = @plan
-  @has_draft = false
-  @grip = none
+  @come_to_rest(@plan)
 }
 
-// Ends any gesture, and takes back what it did.
+// Ends any change, and goes back to the plan from before it.
 pub fn Board.discard(edit self) {
   claim @plan == old @kept and @is_at_rest() and @chosen == old @chosen
 
-  if @chosen is some(index) { @show_draft(@kept, index) }
-  @keep()
+  @come_to_rest(@kept)
+}
+
+// Ends any change and any grip, with `outcome` both on show and kept.
+fn Board.come_to_rest(edit self, take outcome: Plan) {
+  proved require outcome.is_named_apart()
+  proved require if @chosen is some(index) {
+    outcome.follows_from(@kept, index)
+  } else {
+    outcome == @kept
+  }
+
+  claim @kept == outcome and @is_at_rest() and @chosen == old @chosen
+
+  // The underlines stood still during a move, but its pushes may have changed where the run fits.
+  if @chosen is some(index) and outcome != @unmoved() {
+    @underlined = fitting_starts(outcome.runs, @services, index)
+  }
+
+  if outcome != @plan { @clashes = find_clashes(outcome.runs, @services) }
+  @plan = outcome
+  @kept = outcome
+  @change = none
+  @grip = none
 }
 
 pub fn Board.choose(edit self, choice: Size?) {
@@ -133,7 +158,7 @@ pub fn Board.choose(edit self, choice: Size?) {
 }
 
 pub fn Board.grab(edit self, grip: Grip) {
-  claim @kept == old @plan and not @has_draft
+  claim @kept == old @plan and @change is none
   claim if grip.index < @plan.runs.size { identical(@grip, some(grip)) }
 
   @choose(grip.index)
@@ -152,12 +177,13 @@ pub fn Board.drag(edit self, pointer: Int, x: F64, y: F64) {
   }
 
   grip = @grip else return
-  if grip.pointer == pointer { @preview(grip.dial, grip.wanted_at(x, y)) }
+  if grip.pointer == pointer { @preview_turn(grip.dial, grip.wanted_at(x, y)) }
 }
 
-// Shows the chosen run with one of its dials turned, but doesn't keep that yet.
-pub fn Board.preview(edit self, dial: Dial, wanted: Int) {
-  claim @continues(old self) and not @is_typing()
+// Shows a draft with one of the chosen run's dials turned, as each step of a drag or a slide does.
+// A key or a button that turns a dial does this once, and keeps it at once.
+pub fn Board.preview_turn(edit self, dial: Dial, wanted: Int) {
+  claim @continues(old self) and not @has_typed_draft()
   claim if @chosen is some(index) { @has_turned(old self, index, dial, wanted) }
 
   // Put within half a step of an underline on show, a run lands on it, is in no clash on show, and
@@ -165,18 +191,18 @@ pub fn Board.preview(edit self, dial: Dial, wanted: Int) {
   claim every start in old @underlined {
     if @chosen is some(index) and dial == :start and 2 * (wanted - start).abs() < night.step {
       @plan.runs[index].start == start
-        and @plan.differs_only_at(starting_point(:start, old @turn, old @plan), index)
+        and @plan.differs_only_at(starting_point(:start, old @change, old @plan), index)
         and every clash in @clashes { not clash.involves(@plan.runs[index]) }
     }
   }
 
   index = @chosen else return
-  turn = Turn { dial, from: starting_point(dial, @turn, @plan) }
-  var draft = turn.from
+  from = copy starting_point(dial, @change, @plan)
+  prove from.is_named_apart()
+  var draft = from
   draft.adjust(index, dial, wanted)
 
   // Turning a dial renames nothing.
-  prove turn.from.is_named_apart()
   prove draft.is_named_apart()
   prove draft.differs_only_by_pushes(@plan, index)
 
@@ -184,25 +210,25 @@ pub fn Board.preview(edit self, dial: Dial, wanted: Int) {
   prove every start in @underlined {
     if dial == :start and 2 * (wanted - start).abs() < night.step {
       draft.runs[index].start == start
-        and draft.differs_only_at(turn.from, index)
+        and draft.differs_only_at(from, index)
         and every clash in find_clashes(draft.runs, @services) {
           not clash.involves(draft.runs[index])
         }
     }
   } by {
     if dial == :start and 2 * (wanted - start).abs() < night.step {
-      prove fit.fits(turn.from.runs, @services, index, start)
-      underlines_are_exact(turn.from.runs, @services, index, start)
+      prove fit.fits(from.runs, @services, index, start)
+      underlines_are_exact(from.runs, @services, index, start)
     }
   }
 
-  @show_draft(draft, index, turn: turn)
+  @show_draft(draft, index, :turning(dial, from))
 }
 
 // The plan on show is what one adjustment makes of the plan from before this dial was first turned.
 spec fn Board.has_turned(self, before: Board, index: Size, dial: Dial, wanted: Int) -> Bool {
-  from = starting_point(dial, before.turn, before.plan)
-  @turn == Turn { dial, from } and @plan.is_adjustment_of(from, index, dial, wanted)
+  from = starting_point(dial, before.change, before.plan)
+  @change == some(Change.turning(dial, from)) and @plan.is_adjustment_of(from, index, dial, wanted)
 }
 
 // The underline that's closest to the chosen run's start, or the earlier of two that are as close.
@@ -219,20 +245,22 @@ pub fn Board.nearest_underline(self) -> Stepped? {
   @underlined.min_by(start => (start - @plan.runs[index].start).abs())
 }
 
-// This starts from the kept name each time, so that clearing the field brings that back.
+// Shows a draft with the name that's being typed. It's made from the kept plan, so clearing the
+// field brings the kept name back.
 pub fn Board.preview_name(edit self, typed: Str) {
-  claim @continues(old self) and @is_typing() == (@chosen is not none)
+  claim @continues(old self) and @has_typed_draft() == (@chosen is not none)
   claim differ_only_in_names(@plan.runs, @kept.runs)
 
   index = @chosen else return
   var draft = @kept
   draft.rename(index, typed)
-  @show_draft(draft, index)
+  @show_draft(draft, index, :typing)
 }
 
-// So does this, so that a number which goes on to be spoiled changes nothing.
-pub fn Board.preview_typed(edit self, dial: Dial, number: Int?) {
-  claim @continues(old self) and @is_typing() == (@chosen is not none)
+// Shows a draft with the number that's being typed, which is none if the text isn't one. It's made
+// from the kept plan, so a number that goes on to be spoiled changes nothing.
+pub fn Board.preview_number(edit self, dial: Dial, number: Int?) {
+  claim @continues(old self) and @has_typed_draft() == (@chosen is not none)
   claim if @chosen is some(index) and number is some(wanted) {
     @plan.is_adjustment_of(@kept, index, dial, wanted)
   } else {
@@ -242,10 +270,11 @@ pub fn Board.preview_typed(edit self, dial: Dial, number: Int?) {
   index = @chosen else return
   var draft = @kept
   if number is some(wanted) { draft.adjust(index, dial, wanted) }
-  @show_draft(draft, index)
+  @show_draft(draft, index, :typing)
 }
 
-// And this, so that an option which she passes on her way to another leaves no mark.
+// Shows a draft in which the chosen run waits for the one at `first`, or for nothing. It's made
+// from the kept plan, so an option that she passes on her way to another leaves no mark.
 pub fn Board.preview_wait(edit self, first: Size?) {
   require if @chosen is some(index) and first is some(other) {
     may_wait_for(@kept.runs, index, other)
@@ -253,7 +282,7 @@ pub fn Board.preview_wait(edit self, first: Size?) {
 
   claim fails == (old @chosen is some(index) and (old @kept).is_too_late(index, first))
   claim if succeeds and old @chosen is some(index) {
-    @plan.has_new_wait(@kept, index, first) and @continues(old self) and @is_typing()
+    @plan.has_new_wait(@kept, index, first) and @continues(old self) and @has_typed_draft()
   } else {
     identical(self, old self)
   }
@@ -261,31 +290,27 @@ pub fn Board.preview_wait(edit self, first: Size?) {
   index = @chosen else return
   var draft = @kept
   draft.set_wait(index, first)
-  @show_draft(draft, index)
+  @show_draft(draft, index, :typing)
 }
 
-// It's still the same gesture, and nothing has been kept.
+// Nothing has been kept, and the same run is chosen and held.
 spec fn Board.continues(self, before: Board) -> Bool {
   @kept == before.kept and @chosen == before.chosen and identical(@grip, before.grip)
 }
 
-fn Board.show_draft(edit self, take draft: Plan, index: Size, take turn: Turn? = none) {
+fn Board.show_draft(edit self, take draft: Plan, index: Size, take change: Change) {
   proved require @chosen == index and draft.follows_from(@kept, index) and draft.is_named_apart()
-  proved require if turn is some(next) {
-    next.from.follows_from(@kept, index) and next.from.is_named_apart()
+  proved require if change is :turning(_, from) {
+    from.follows_from(@kept, index) and from.is_named_apart()
   }
 
-  claim @plan == draft and @has_draft and @turn == turn and @continues(old self)
+  claim @plan == draft and @change == change and @continues(old self)
 
-  unmoved = starting_point(:start, turn, draft)
-  if unmoved != starting_point(:start, @turn, @plan) {
-    @underlined = fitting_starts(unmoved.runs, @services, index)
-  }
+  unmoved = starting_point(:start, change, draft)
+  if unmoved != @unmoved() { @underlined = fitting_starts(unmoved.runs, @services, index) }
+  @change = change
 
-  @has_draft = true
-  @turn = turn
-
-  // Most moves of a pointer stay within one step.
+  // A pointer mostly stays within one step.
   if draft == @plan { return }
 
   @clashes = find_clashes(draft.runs, @services)
@@ -299,10 +324,9 @@ pub fn Board.aim_at(edit self, target: ServiceId) {
   }
 
   index = @chosen else return
-  var draft = @plan
-  draft.runs[index].target = target
-  @show_draft(draft, index)
-  @keep()
+  var aimed = @plan
+  aimed.runs[index].target = target
+  @come_to_rest(aimed)
 }
 
 pub fn Board.add(edit self, run: Run) {
@@ -337,7 +361,7 @@ pub fn Board.set_system(edit self, system: System) {
   claim @plan.runs == (old @plan).runs and @chosen == old @chosen
   claim succeeds == every run in @plan.runs { system.has(run.target) }
   claim if succeeds {
-    @kept.system == system.named_apart() and not @has_draft
+    @kept.system == system.named_apart() and @change is none
   } else {
     identical(self, old self)
   }

@@ -169,7 +169,7 @@ view Slider(dial: Dial, run: Run) {
       max={dial.most}
       step={dial.step}
       value={dial.read(run)}
-      on.input={planner.preview(dial, value)}
+      on.input={planner.preview_turn(dial, value)}
       on.change={planner.keep_draft()}
       on.pointerdown={
         focus.leave_field()
@@ -188,7 +188,7 @@ view Slider(dial: Dial, run: Run) {
           aria-label="{dial.label} in {wording.dial_unit(dial)}"
           inputmode="numeric"
           text={dial.read(run).with_commas()}
-          on.type={planner.preview_typed(dial, value)}
+          on.type={planner.preview_number(dial, value)}
         />
         {wording.dial_unit(dial)}
       </b>

@@ -27,7 +27,7 @@ var history = History<Snapshot>.new()
 pub live is_saved_plan_unreadable = @saved.is_unreadable
 pub live can_undo = @history.can_undo()
 pub live can_redo = @history.can_redo()
-pub live has_typed_draft = @board.is_typing()
+pub live has_typed_draft = @board.has_typed_draft()
 pub live plan = @board.plan
 pub live system = @board.plan.system
 pub live services = @board.services
@@ -47,25 +47,25 @@ pub fn target_of(run: Run) -> Service {
 // A view that reads only these needn't be redrawn while some other run is dragged.
 pub fn runs_in(clash: Clash) -> Runs { @plan.runs.filter(run => clash.involves(run)) }
 
-pub fn choose(index: Size?) { change(it => it.choose(index)) }
+pub fn choose(index: Size?) { update_board(it => it.choose(index)) }
 
-pub fn preview(dial: Dial, wanted: Int) { @board.preview(dial, wanted) }
+pub fn preview_turn(dial: Dial, wanted: Int) { @board.preview_turn(dial, wanted) }
 
 pub fn adjust(dial: Dial, wanted: Int) {
-  preview(dial, wanted)
+  preview_turn(dial, wanted)
   keep_draft()
 }
 
 pub fn preview_name(typed: Str) { @board.preview_name(typed) }
 
-pub fn preview_typed(dial: Dial, typed: Str) { @board.preview_typed(dial, dial.wanted_by(typed)) }
+pub fn preview_number(dial: Dial, typed: Str) { @board.preview_number(dial, dial.wanted_by(typed)) }
 
 // A field may lose the focus after a drag or a slide has begun, and mustn't end that.
 pub fn keep_typed_draft() {
   if @has_typed_draft { keep_draft() }
 }
 
-pub fn aim_at(target: ServiceId) { change(it => it.aim_at(target)) }
+pub fn aim_at(target: ServiceId) { update_board(it => it.aim_at(target)) }
 
 pub fn preview_wait(first: Size?) { @board.preview_wait(first) }
 
@@ -82,7 +82,7 @@ pub fn move_to_nearest_fit() {
 pub fn add(take run: Run) {
   if @plan.is_full() { return }
 
-  change(it => it.add(run))
+  update_board(it => it.add(run))
   Window.focus("run-{@plan.runs.size - 1}")
 }
 
@@ -90,18 +90,18 @@ pub fn duplicate() {
   if @chosen is some(index) { add(@plan.runs[index]) }
 }
 
-pub fn remove() { change(it => it.remove()) }
+pub fn remove() { update_board(it => it.remove()) }
 
-pub fn set_system(edited: System) { change(it => it.set_system(edited)) }
+pub fn set_system(edited: System) { update_board(it => it.set_system(edited)) }
 
-pub fn start_over(fresh: Plan) { change(it => it = Board(fresh, fresh.first_to_move())) }
+pub fn start_over(fresh: Plan) { update_board(it => it = Board(fresh, fresh.first_to_move())) }
 
-// Changes the board. If that keeps a new plan, this saves it, as one step to undo.
-fn change<E>(make_change: fn(edit Board) fails E) fails E {
+// If an update keeps a new plan, that's a change, so this saves it as one step to undo.
+fn update_board<E>(update: fn(edit Board) fails E) fails E {
   before = take_snapshot()
-  var changed = @board
-  make_change(edit changed)
-  @board = changed
+  var updated = @board
+  update(edit updated)
+  @board = updated
   if @board.kept != before.plan {
     @history.record(before)
     @saved.set(@board.kept)
@@ -132,7 +132,7 @@ fn restore(snapshot: Snapshot) {
   }
 }
 
-pub fn keep_draft() { change(it => it.keep()) }
+pub fn keep_draft() { update_board(it => it.keep()) }
 
 pub fn discard_draft() { @board.discard() }
 
@@ -141,7 +141,7 @@ pub fn back_out() {
   if @board.is_at_rest() { choose(none) } else { discard_draft() }
 }
 
-pub fn grab(grip: Grip) { change(it => it.grab(grip)) }
+pub fn grab(grip: Grip) { update_board(it => it.grab(grip)) }
 
 pub fn is_held_by(pointer: Int) -> Bool { @board.grip?.pointer == pointer }
 
