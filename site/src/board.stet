@@ -10,6 +10,7 @@ import ./fit { fitting_starts }
 import ./grip { Grip }
 import ./night { Stepped }
 import ./plan { Plan, differ_only_in_names }
+import ./room { fits }
 import ./run { Run }
 import ./services { Services }
 import ./system { System }
@@ -217,7 +218,7 @@ pub fn Board.preview_turn(edit self, dial: Dial, wanted: Int) {
     }
   } by {
     if dial == :start and 2 * (wanted - start).abs() < night.step {
-      prove fit.fits(from.runs, @services, index, start)
+      prove fits(from.runs, @services, index, start)
       underlines_are_exact(from.runs, @services, index, start)
     }
   }

@@ -1,8 +1,9 @@
 // Dropping a run at a new start, and the proof that an underlined start is a safe one.
 import ./clashes { Clash, find_clashes, is_genuine, marks_up_to }
-import ./fit { fits, fits_on, fitting_starts, has_room_from, room_at }
+import ./fit { fitting_starts }
 import ./load { Runs, is_over, limit, total }
 import ./night { Stepped }
+import ./room { fits, has_room_every_minute, fits_but_for_waits, room_at }
 import ./run { Run, traffic_at }
 import ./services { Service, Services }
 import ./waits { is_in_order }
@@ -39,11 +40,12 @@ pub proof fn room_is_being_clear(runs: Runs, services: Services, index: Size, st
   require index < runs.size and start <= runs[index].latest_start()
 
   spec after = dropped(runs, index, start)
-  claim has_room_from(runs, services, index, start)
+  claim fits_but_for_waits(runs, services, index, start)
     == every clash in find_clashes(after, services) { not clash.involves(after[index]) }
 
   prove every service in services {
-    fits_on(runs, index, after[index], service) == is_clear_on(after, after[index], service)
+    has_room_every_minute(runs, index, after[index], service)
+      == is_clear_on(after, after[index], service)
   } by {
     fitting_is_being_clear(runs, index, start, service)
   }
@@ -78,7 +80,8 @@ proof fn fitting_is_being_clear(runs: Runs, index: Size, start: Stepped, service
   require index < runs.size and start <= runs[index].latest_start()
 
   spec after = dropped(runs, index, start)
-  claim fits_on(runs, index, after[index], service) == is_clear_on(after, after[index], service)
+  claim has_room_every_minute(runs, index, after[index], service)
+    == is_clear_on(after, after[index], service)
 
   prove every minute in 0..=night.length {
     room_at(runs, index, service, minute) - after[index].traffic(service, minute)

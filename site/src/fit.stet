@@ -1,9 +1,12 @@
-// The times at which a run could start without being in any clash, or upsetting a wait.
-import ./load { Runs, limit, spare_by_step, total }
-import ./night { Minute, Stepped }
+// The search for the starts at which a run fits. room.stet says what that means.
+import ./load { Runs, spare_by_step }
+import ./night { Stepped }
+import ./room {
+  fits, has_room_every_minute, has_room_to_climb, has_room_every_step, fits_but_for_waits,
+  is_climb_limit, is_nearest_fit, steps_settle_a_fit_on,
+}
 import ./run { Run, Traffic }
-import ./services { Service, Services }
-import ./steps { total_blends, traffic_blends }
+import ./services { Services }
 import ./waits { is_in_order }
 
 // Every start at which the run at `index` would fit, in order. drops.stet proves that these agree
@@ -20,13 +23,13 @@ pub fn fitting_starts(runs: Runs, services: Services, index: Size) -> List<Stepp
 // Whether the run at `index` would fit at some start, if there were no waits.
 pub fn would_fit_without_waits(runs: Runs, services: Services, index: Size) -> Bool {
   require index < runs.size
-  claim result == any start: Stepped { has_room_from(runs, services, index, start) }
+  claim result == any start: Stepped { fits_but_for_waits(runs, services, index, start) }
 
   run = runs[index]
   allowed = Headroom(runs, services).climbs_allowed(index)
   for steps in 0..run.latest_start() / night.step + 1 {
     invariant every start: Stepped {
-      if start < steps * night.step { not has_room_from(runs, services, index, start) }
+      if start < steps * night.step { not fits_but_for_waits(runs, services, index, start) }
     }
 
     moved = run.starting_at(steps * night.step)
@@ -106,14 +109,15 @@ fn Headroom.climb_allowed(self, index: Size, slopes: [Traffic], at: Size) -> i12
   for i, slope in slopes {
     // It's the limit that the services so far would set.
     invariant every climb in 0..=run.ramp {
-      (climb <= allowed) == every j in 0..i { has_room(@runs, index, @services[j], at, climb) }
+      (climb <= allowed)
+        == every j in 0..i { has_room_to_climb(@runs, index, @services[j], at, climb) }
     }
 
     if slope == 0 { continue }
 
     most = climbed + @spare[i][at].floor_div(slope)
     prove every climb in 0..=run.ramp {
-      (climb <= most) == has_room(@runs, index, @services[i], at, climb)
+      (climb <= most) == has_room_to_climb(@runs, index, @services[i], at, climb)
     } by {
       dividing_is_exact(@spare[i][at], slope, climb - climbed)
     }
@@ -129,22 +133,6 @@ proof fn dividing_is_exact(spare: i128, slope: Traffic, more: Int) {
   claim (more <= spare.floor_div(slope)) == (slope * more <= spare)
 }
 
-spec fn is_climb_limit(runs: Runs, services: Services, index: Size, at: Size, most: i128) -> Bool {
-  require index < runs.size and at <= night.steps
-
-  every climb in 0..=runs[index].ramp {
-    (climb <= most) == every service in services { has_room(runs, index, service, at, climb) }
-  }
-}
-
-spec fn has_room(runs: Runs, index: Size, service: Service, at: Size, climb: Int) -> Bool {
-  require index < runs.size and at <= night.steps
-
-  if runs[index].reaches(service) {
-    runs[index].slope(service) * climb <= room_at(runs, index, service, at * night.step)
-  }
-}
-
 fn stays_within(run: Run, allowed: [i128]) -> Bool {
   require allowed.size == night.steps + 1
 
@@ -153,7 +141,7 @@ fn stays_within(run: Run, allowed: [i128]) -> Bool {
   }
 }
 
-// A run that has room at each of its steps has room at every minute between them.
+// A run that stays within the climbs allowed at its steps has room on every service throughout.
 proof fn steps_settle_a_fit(
   runs: Runs,
   services: Services,
@@ -166,108 +154,18 @@ proof fn steps_settle_a_fit(
   require every at in 0..=night.steps { is_climb_limit(runs, services, index, at, allowed[at]) }
 
   spec moved = runs[index].starting_at(start)
-  claim has_room_from(runs, services, index, start) == stays_within(moved, allowed)
+  claim fits_but_for_waits(runs, services, index, start) == stays_within(moved, allowed)
 
   prove every at in 0..=night.steps {
     (moved.climbed(at * night.step) <= allowed[at]) == every service in services {
-      has_room(runs, index, service, at, moved.climbed(at * night.step))
+      has_room_to_climb(runs, index, service, at, moved.climbed(at * night.step))
     }
   }
 
   prove every service in services {
-    fits_on(runs, index, moved, service) == has_room_at_steps(runs, index, moved, service)
+    has_room_every_minute(runs, index, moved, service)
+      == has_room_every_step(runs, index, moved, service)
   } by {
     steps_settle_a_fit_on(runs, index, start, service)
-  }
-}
-
-spec fn has_room_at_steps(runs: Runs, index: Size, moved: Run, service: Service) -> Bool {
-  require index < runs.size
-
-  every at in moved.start / night.step..=moved.end() / night.step {
-    has_room(runs, index, service, at, moved.climbed(at * night.step))
-  }
-}
-
-proof fn steps_settle_a_fit_on(runs: Runs, index: Size, start: Stepped, service: Service) {
-  require index < runs.size and start <= runs[index].latest_start()
-
-  spec moved = runs[index].starting_at(start)
-  claim fits_on(runs, index, moved, service) == has_room_at_steps(runs, index, moved, service)
-
-  if moved.reaches(service) {
-    if has_room_at_steps(runs, index, moved, service) {
-      prove every minute in moved.start..=moved.end() {
-        is_within(runs, index, moved, service, minute)
-      } by {
-        room_lasts_a_step(runs, index, moved, service, minute)
-      }
-    }
-  }
-}
-
-spec fn is_within(runs: Runs, index: Size, moved: Run, service: Service, minute: Minute) -> Bool {
-  require index < runs.size
-
-  moved.traffic(service, minute) <= room_at(runs, index, service, minute)
-}
-
-proof fn room_lasts_a_step(runs: Runs, index: Size, moved: Run, service: Service, minute: Minute) {
-  require index < runs.size
-
-  spec at = minute / night.step
-  spec past = minute % night.step
-  claim if is_within(runs, index, moved, service, at * night.step)
-      and (past == 0 or is_within(runs, index, moved, service, (at + 1) * night.step)) {
-    is_within(runs, index, moved, service, minute)
-  }
-
-  total_blends(runs, service, at, past)
-  traffic_blends(runs[index], service, at, past)
-  traffic_blends(moved, service, at, past)
-}
-
-// How much of a service's ceiling the other runs leave, as a minute begins.
-pub spec fn room_at(runs: Runs, index: Size, service: Service, minute: Minute) -> Int {
-  require index < runs.size
-
-  others = total(runs, service, minute) - runs[index].traffic(service, minute)
-  limit(service) - others
-}
-
-pub spec fn fits(runs: Runs, services: Services, index: Size, start: Stepped) -> Bool {
-  require index < runs.size
-
-  has_room_from(runs, services, index, start) and is_in_order(runs, index, start)
-}
-
-pub spec fn has_room_from(runs: Runs, services: Services, index: Size, start: Stepped) -> Bool {
-  require index < runs.size
-
-  start <= runs[index].latest_start() and every service in services {
-    fits_on(runs, index, runs[index].starting_at(start), service)
-  }
-}
-
-// It fits, and no start that fits is closer to the run's own, or as close and earlier.
-pub spec fn is_nearest_fit(runs: Runs, services: Services, index: Size, start: Stepped) -> Bool {
-  require index < runs.size
-
-  own = runs[index].start
-  fits(runs, services, index, start) and every other: Stepped {
-    if fits(runs, services, index, other) {
-      (start - own).abs() < (other - own).abs()
-        or ((start - own).abs() == (other - own).abs() and start <= other)
-    }
-  }
-}
-
-pub spec fn fits_on(runs: Runs, index: Size, moved: Run, service: Service) -> Bool {
-  require index < runs.size
-
-  if moved.reaches(service) {
-    every minute in moved.start..=moved.end() {
-      moved.traffic(service, minute) <= room_at(runs, index, service, minute)
-    }
   }
 }

@@ -2,11 +2,12 @@
 import ./calls { Call, Calls, has_route_to, whole_share }
 import ./clashes { Clash, find_clashes }
 import ./drops { dropped }
-import ./fit { fits_on, fitting_starts }
+import ./fit { fitting_starts }
 import ./instants { is_over_at, no_instant_is_missed }
 import ./load { Runs, is_over, limit, total }
 import ./night { Minute, Stepped }
 import ./plan { Plan }
+import ./room { has_room_every_minute }
 import ./run { Run, traffic_at }
 import ./services { Service, Services, share }
 import ./system { System }
@@ -47,7 +48,7 @@ pub proof fn a_drop_makes_nothing_worse(
   claim after <= limit(service) or after <= total(runs, service, minute)
 
   spec moved = runs[index].starting_at(start)
-  prove fits_on(runs, index, moved, service)
+  prove has_room_every_minute(runs, index, moved, service)
   sum_with(runs, index, moved, run => traffic_at(run, service, minute, 1))
 }
 

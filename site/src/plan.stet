@@ -4,11 +4,12 @@ import unicode
 import ./clashes { find_clashes }
 import ./dials { Dial }
 import ./drops { dropped, underlines_stay_put }
-import ./fit { Headroom, fits, fitting_starts, is_nearest_fit }
+import ./fit { Headroom, fitting_starts }
 import ./load { Runs, max_runs }
 import ./naming { are_named_apart, free_name, is_blank, is_taken, mended_names, or_unnamed }
 import ./night { Stepped }
 import ./plan_v1 { PlanV1 }
+import ./room { fits, is_nearest_fit }
 import ./run { Run }
 import ./sample { sample_system }
 import ./services { Services, services_of }
