@@ -6,11 +6,11 @@ import ./calls { ServiceId }
 import ./clashes { Clash, find_clashes }
 import ./dials { Dial }
 import ./drops { dropped, underlines_are_exact }
-import ./fit { fitting_starts }
+import ./fit { fitting_starts, nearest_start }
 import ./grip { Grip }
 import ./night { Stepped }
 import ./plan { Plan, differ_only_in_names }
-import ./room { fits }
+import ./room { fits, is_preferred }
 import ./run { Run }
 import ./services { Services }
 import ./system { System }
@@ -232,18 +232,16 @@ spec fn Board.has_turned(self, before: Board, index: Size, dial: Dial, wanted: I
   @change == some(Change.turning(dial, from)) and @plan.is_adjustment_of(from, index, dial, wanted)
 }
 
-// The underline that's closest to the chosen run's start, or the earlier of two that are as close.
+// The underline that's nearest to the chosen run's start.
 pub fn Board.nearest_underline(self) -> Stepped? {
   claim (result is none) == @underlined.is_empty()
   claim if result is some(start) and @chosen is some(index) {
-    own = @plan.runs[index].start
-    @underlined.has(start) and every other in @underlined {
-      ((start - own).abs(), start) <= ((other - own).abs(), other)
-    }
+    @underlined.has(start)
+      and every other in @underlined { is_preferred(start, other, @plan.runs[index].start) }
   }
 
   index = try @chosen
-  @underlined.min_by(start => (start - @plan.runs[index].start).abs())
+  nearest_start(@underlined, @plan.runs[index].start)
 }
 
 // Shows a draft with the name that's being typed. It's made from the kept plan, so clearing the

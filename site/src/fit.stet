@@ -1,12 +1,12 @@
 // The search for the starts at which a run fits. room.stet says what that means.
-import ./load { Runs, spare_by_step }
+import ./load { Runs, limit, spare_by_step }
 import ./night { Stepped }
 import ./room {
   fits, has_room_every_minute, has_room_to_climb, has_room_every_step, fits_but_for_waits,
-  is_climb_limit, is_nearest_fit, steps_settle_a_fit_on,
+  is_climb_limit, is_nearest_fit, is_preferred, steps_settle_a_fit_on,
 }
 import ./run { Run, Traffic }
-import ./services { Services }
+import ./services { Service, Services }
 import ./waits { is_in_order }
 
 // Every start at which the run at `index` would fit, in order. drops.stet proves that these agree
@@ -25,19 +25,23 @@ pub fn would_fit_without_waits(runs: Runs, services: Services, index: Size) -> B
   require index < runs.size
   claim result == any start: Stepped { fits_but_for_waits(runs, services, index, start) }
 
-  run = runs[index]
-  allowed = Headroom(runs, services).climbs_allowed(index)
-  for steps in 0..run.latest_start() / night.step + 1 {
-    invariant every start: Stepped {
-      if start < steps * night.step { not fits_but_for_waits(runs, services, index, start) }
-    }
+  not Headroom(runs, services).starts_with_room(index).is_empty()
+}
 
-    moved = run.starting_at(steps * night.step)
-    proof steps_settle_a_fit(runs, services, index, moved.start, allowed)
-    if stays_within(moved, allowed) { return true }
+// The first service that a run's peak would take past its ceiling, with no other run there at all.
+pub fn first_overloaded_alone(run: Run, services: Services) -> Service? {
+  services.first_where(service => run.traffic(service, run.start + run.ramp) > limit(service))
+}
+
+// The one of these starts that's nearest to `own`.
+pub fn nearest_start(starts: [Stepped], own: Stepped) -> Stepped? {
+  proved require every i in 1..starts.size { starts[i - 1] < starts[i] }
+  claim (result is none) == starts.is_empty()
+  claim if result is some(start) {
+    starts.has(start) and every other in starts { is_preferred(start, other, own) }
   }
 
-  false
+  starts.min_by(start => (start - own).abs())
 }
 
 // What the runs leave of each ceiling. It's worked out once, and serves for every run and start.
@@ -55,13 +59,12 @@ pub fn Headroom.new(runs: Runs, services: Services) -> Headroom {
   Headroom { runs, services, spare: services.map(service => spare_by_step(runs, service)) }
 }
 
-// The fitting start that's closest to the run's own, or the earlier of two that are as close.
 pub fn Headroom.nearest_fit(self, index: Size) -> Stepped? {
   require index < @runs.size
   claim (result is none) == every start: Stepped { not fits(@runs, @services, index, start) }
   claim if result is some(start) { is_nearest_fit(@runs, @services, index, start) }
 
-  @fitting_starts(index).min_by(start => (start - @runs[index].start).abs())
+  nearest_start(@fitting_starts(index), @runs[index].start)
 }
 
 fn Headroom.fitting_starts(self, index: Size) -> List<Stepped> {
@@ -69,19 +72,30 @@ fn Headroom.fitting_starts(self, index: Size) -> List<Stepped> {
   claim every start: Stepped { result.has(start) == fits(@runs, @services, index, start) }
   claim every i in 1..result.size { result[i - 1] < result[i] }
 
+  @starts_with_room(index).filter(start => is_in_order(@runs, index, start))
+}
+
+// Every start at which the run would fit if there were no waits, in order.
+fn Headroom.starts_with_room(self, index: Size) -> List<Stepped> {
+  require index < @runs.size
+  claim every start: Stepped {
+    result.has(start) == fits_but_for_waits(@runs, @services, index, start)
+  }
+
+  claim every i in 1..result.size { result[i - 1] < result[i] }
+
   run = @runs[index]
   allowed = @climbs_allowed(index)
   var starts = List<Stepped>()
   for steps in 0..run.latest_start() / night.step + 1 {
     invariant every start: Stepped {
-      starts.has(start) == (start < steps * night.step and fits(@runs, @services, index, start))
+      starts.has(start)
+        == (start < steps * night.step and fits_but_for_waits(@runs, @services, index, start))
     }
 
     moved = run.starting_at(steps * night.step)
     proof steps_settle_a_fit(@runs, @services, index, moved.start, allowed)
-    if stays_within(moved, allowed) and is_in_order(@runs, index, moved.start) {
-      starts.push(moved.start)
-    }
+    if stays_within(moved, allowed) { starts.push(moved.start) }
   }
 
   starts

@@ -26,6 +26,15 @@ test "a run that passes a ceiling by itself fits nowhere" {
   expect fitting_starts([Run { ..heavy, peak: 751 }], sample_services, 0) == []
 }
 
+test "a run overloads a service by itself only past its ceiling, and the oldest is named" {
+  expect first_overloaded_alone(heavy, sample_services) is none
+  expect first_overloaded_alone(Run { ..heavy, peak: 751 }, sample_services)?.name == "Database"
+
+  // This passes the ceilings of Checkout, Payments and Database.
+  rush = Run { ..heavy, target: sample.checkout, peak: 1500 }
+  expect first_overloaded_alone(rush, sample_services)?.name == "Checkout"
+}
+
 test "one run may climb while another falls" {
   expect fitting_starts([heavy, heavy], sample_services, 1)
     == steps_between(0, 150) + steps_between(250, 420)

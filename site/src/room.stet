@@ -14,17 +14,19 @@ pub spec fn fits(runs: Runs, services: Services, index: Size, start: Stepped) ->
   fits_but_for_waits(runs, services, index, start) and is_in_order(runs, index, start)
 }
 
-// It fits, and no start that fits is closer to the run's own, or as close and earlier.
+// It fits, and it's to be preferred to every other start that does.
 pub spec fn is_nearest_fit(runs: Runs, services: Services, index: Size, start: Stepped) -> Bool {
   require index < runs.size
 
-  own = runs[index].start
   fits(runs, services, index, start) and every other: Stepped {
-    if fits(runs, services, index, other) {
-      (start - own).abs() < (other - own).abs()
-        or ((start - own).abs() == (other - own).abs() and start <= other)
-    }
+    if fits(runs, services, index, other) { is_preferred(start, other, runs[index].start) }
   }
+}
+
+// `start` is closer to `own` than `other` is, or it's as close and no later.
+pub spec fn is_preferred(start: Stepped, other: Stepped, own: Stepped) -> Bool {
+  (start - own).abs() < (other - own).abs()
+    or ((start - own).abs() == (other - own).abs() and start <= other)
 }
 
 // Started here, the run would end by morning and have room on every service.

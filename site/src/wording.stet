@@ -2,8 +2,8 @@
 import ./calls { Share, max_calls, max_percent, max_route_length, max_services, whole_share }
 import ./clashes { Clash }
 import ./dials { Dial }
-import ./fit { would_fit_without_waits }
-import ./load { Runs, highest, highest_point, limit }
+import ./fit { first_overloaded_alone, would_fit_without_waits }
+import ./load { Runs, highest, highest_point }
 import ./night { Stepped, clock }
 import ./plan { Plan }
 import ./run { Run, requests }
@@ -87,11 +87,8 @@ pub fn fit_sentence(plan: Plan, services: Services, index: Size, starts: [Steppe
 }
 
 fn why_nothing_fits(plan: Plan, services: Services, index: Size) -> Text {
-  run = plan.runs[index]
-  for service in services {
-    if run.traffic(service, run.start + run.ramp) > limit(service) {
-      return "No start fits: by itself it takes {service.name} past its ceiling. Lower its peak."
-    }
+  if first_overloaded_alone(plan.runs[index], services) is some(service) {
+    return "No start fits: by itself it takes {service.name} past its ceiling. Lower its peak."
   }
 
   if wait_clause(plan, index) is some(wait)
