@@ -1,6 +1,7 @@
 // An arrow moves the run whose shape has the focus, so that has to be the chosen one.
-import test_tabs { css }
+import test_tabs { BrowserTab, css }
 import ./helpers { heavy, hours, names, open_with, other }
+import ./run { Run }
 
 with test_tabs
 
@@ -41,4 +42,35 @@ test "even a finger, which doesn't move the focus by itself" {
   tab.finger_up()
   tab.press("home")
   expect hours(tab) == ["01:20–02:20", "22:00–23:00"]
+}
+
+// The focus is on the last of 16 runs, and the lanes have scrolled to it. The first has been moved.
+fn open_scrolled_lanes() -> BrowserTab {
+  tab = open_with(List.filled_by(16, i => Run { ..heavy, name: "Run {i}" }))
+  tab.resize(1366, 768)
+  tab.press_in("Start of Run 0", "right")
+  tab.focus("Start of Run 15")
+  tab
+}
+
+test "the lanes scroll to the run that Undo gives the focus to" {
+  set_time_limit(120s)
+  tab = open_scrolled_lanes()
+  top = tab.bounding_box(css(".lanes ul")).y
+  expect tab.bounding_box("Start of Run 0").y < top
+  tab.press("ctrl+z")
+  expect tab.is_focused("Start of Run 0") and tab.bounding_box("Start of Run 0").y >= top
+}
+
+test "the lanes don't scroll under a finger that takes the focus to a half-hidden run" {
+  set_time_limit(120s)
+  tab = open_scrolled_lanes()
+  (lanes, shape) = (css(".lanes ul"), "Start of Run 4")
+  tab.scroll_by(lanes, 0.0, tab.bounding_box(shape).y + 15.0 - tab.bounding_box(lanes).y)
+  (before, frame) = (tab.bounding_box(shape), tab.bounding_box(lanes))
+  expect before.y < frame.y
+
+  // A step that named the shape would scroll to it first.
+  tab.finger_down(lanes, before.x - frame.x + 30.0, before.y - frame.y + 28.0)
+  expect tab.is_focused(shape) and tab.bounding_box(shape) == before
 }

@@ -1,11 +1,11 @@
 // The page's state, which is a board that's saved in the browser and can be taken back by Undo.
-import page
 import storage
 import extra/undo { History }
 import ./board { Board }
 import ./calls { ServiceId }
 import ./clashes { Clash }
 import ./dials { Dial }
+import ./focus
 import ./grip { Grip }
 import ./load { Runs }
 import ./plan { Plan }
@@ -83,7 +83,7 @@ pub fn add(take run: Run) {
   if @plan.is_full() { return }
 
   update_board(it => it.add(run))
-  Window.focus("run-{@plan.runs.size - 1}")
+  Window.focus(focus.shape_id(@plan.runs.size - 1))
 }
 
 pub fn duplicate() {
@@ -125,11 +125,7 @@ fn take_snapshot() -> Snapshot { Snapshot { plan: @board.kept, choice: @board.ch
 fn restore(snapshot: Snapshot) {
   @saved.set(snapshot.plan)
   @board = Board(snapshot.plan, snapshot.choice)
-
-  // An arrow moves the run whose shape has the focus.
-  if @chosen is some(index) and page.exists(".run:focus:not(#run-{index})") {
-    Window.focus("run-{index}")
-  }
+  if @chosen is some(index) { focus.follow_choice(index) }
 }
 
 pub fn keep_draft() { update_board(it => it.keep()) }

@@ -1,5 +1,4 @@
 // A run as it's drawn in its lane, where the pointer and the keys move and reshape it.
-import browser
 import page
 import ./dials { Dial }
 import ./focus
@@ -31,10 +30,8 @@ pub view RunShape(index: Size, run: Run) {
       track_width: track.width,
     })
 
-    // A finger leaves the focus where it was, and an arrow would then move that run.
-    if pointer.touch and page.exists(".run:focus") {
-      document.element("div#run-{index}").focus(prevent_scroll: true)
-    }
+    // A finger leaves the focus where it was, and the lane mustn't scroll from under it.
+    if pointer.touch { focus.follow_choice(index, may_scroll: false) }
   }
 
   fn press(key: KeyEvent) {
@@ -45,7 +42,7 @@ pub view RunShape(index: Size, run: Run) {
   }
 
   <div
-    id="run-{index}"
+    id={focus.shape_id(index)}
     class="run shade-{shapes.shade(index)}"
     style.left="{percent(run.start)}%"
     style.width="{percent(run.duration())}%"
