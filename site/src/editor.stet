@@ -1,6 +1,5 @@
 // The bar along the bottom, with the chosen run's settings.
 import icons { Icon }
-import widgets/toasts
 import ./dials { Dial }
 import ./focus
 import ./naming { max_typed_length }
@@ -8,7 +7,7 @@ import ./planner
 import ./run { Run }
 import ./system_editor { ServiceOptions }
 import ./typing { RunField }
-import ./waits { may_wait_for }
+import ./waits_for { WaitsFor }
 import ./wording
 
 pub view Editor() {
@@ -43,60 +42,6 @@ view NameAndTarget(run: Run) {
     <span aria-hidden="true">"aimed at"</span>
     <select aria-label="Aimed at" value={run.target} on.change={planner.aim_at(value)}>
       <ServiceOptions/>
-    </select>
-  </div>
-}
-
-// For this many milliseconds after a letter, a list takes a space as more of an option's name.
-const spelling_pause = 1000.0
-
-view WaitsFor(run: Run) {
-  // A list doesn't say whether it was open when it changed. But the page only hears keys while it's
-  // closed, so a change comes from the closed list if a key that moves through it is down.
-  var is_stepping = false
-  var last_letter_at: F64? = none
-
-  fn press(key: KeyEvent) {
-    typing.press_in_draft(key)
-    if key.ctrl or key.meta or key.alt { return }
-
-    is_spelling = @last_letter_at is some(time) and key.time_stamp - time < spelling_pause
-    is_letter = key.key.char_count() == 1 and (key.key != " " or is_spelling)
-    if is_letter { @last_letter_at = key.time_stamp }
-
-    is_step = key.key.starts_with("Arrow") or key.key is "Home" | "End" | "PageUp" | "PageDown"
-    @is_stepping = is_letter or is_step
-
-    if key.key == "Enter" and planner.has_typed_draft {
-      key.prevent_default()  // It would open the list too.
-      planner.keep_typed_draft()
-    }
-  }
-
-  fn pick(first: Size?) {
-    {
-      if @is_stepping { planner.preview_wait(first) } else { planner.set_wait(first) }
-    } catch refusal {
-      toasts.show(wording.why_too_late(refusal), duration: 12s)
-    }
-  }
-
-  <div class="waits-for">
-    <label for="waits-for">"Waits for"</label>
-    <select
-      id="waits-for"
-      value={run.waits_for}
-      on.change={pick(value)}
-      on.keydown={press(event)}
-      on.keyup={@is_stepping = false}
-      on.blur={planner.keep_typed_draft()}
-    >
-      <option value="">"Nothing"</option>
-      for first, other in planner.plan.runs key first {
-        if planner.chosen is some(index) and may_wait_for(planner.plan.runs, index, first) {
-          <option value={first}>{other.name}</option>
-        }
-      }
     </select>
   </div>
 }
