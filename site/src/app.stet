@@ -5,8 +5,8 @@ import ./commands { Toolbar }
 import ./editor { Editor }
 import ./help { HelpButton, Legend }
 import ./planner
-import ./strips { LanesAndStrips }
 import ./system_editor { SystemEditor }
+import ./timeline { Timeline }
 import ./traffic_map { TrafficMap }
 
 view Page() {
@@ -31,7 +31,7 @@ view Page() {
     <main>
       <div class="timeline">
         <ClashLink/>
-        <LanesAndStrips/>
+        <Timeline/>
       </div>
       <SystemEditor/>
     </main>

@@ -5,8 +5,7 @@ import widgets/shortcuts
 import widgets/toasts
 import ./plan { Plan }
 import ./planner
-import ./run { Run }
-import ./sample { new_run, sample_plan }
+import ./sample { sample_plan }
 import ./system { System }
 import ./system_editor { EditSystemButton }
 import ./undo_keys { is_redo, is_undo }
@@ -52,9 +51,7 @@ fn action_for(key: KeyEvent) -> Action? {
   if is_undo(key) { :undo } else { :redo }
 }
 
-fn add_run() {
-  planner.add(Run { ..new_run, target: planner.system.usual_target() })
-}
+fn add_run() { planner.add(planner.plan.new_run()) }
 
 action copy_schedule() {
   skip if running

@@ -5,7 +5,7 @@ import ./focus
 import ./naming { max_typed_length }
 import ./planner
 import ./run { Run }
-import ./system_editor { ServiceOptions }
+import ./service_options { ServiceOptions }
 import ./typing { RunField }
 import ./waits_for { WaitsFor }
 import ./wording

@@ -134,6 +134,11 @@ pub fn Plan.first_to_move(self) -> Size? {
 
 pub fn Plan.is_full(self) -> Bool { @runs.size == max_runs }
 
+// The run that "Add a run" asks for, before it's given a free name and a start that fits.
+pub fn Plan.new_run(self) -> Run {
+  Run { name: "New run", target: @system.usual_target(), start: 0, ramp: 15, peak: 700, hold: 30 }
+}
+
 // Adds a run at the nearest start that fits, if there is one.
 pub fn Plan.add(edit self, run: Run) {
   require not @is_full() and is_wait_kept(run, @runs)

@@ -1,6 +1,8 @@
 import ./clashes { Clash, find_clashes }
 import ./helpers { on_sample, sample_service, sample_services }
-import ./sample { new_run, sample_plan }
+import ./sample { sample_plan }
+
+const new_run = sample_plan.new_run()
 
 test "the sample has a long clash and a brief one, and two moves clear it" {
   var plan = sample_plan

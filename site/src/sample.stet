@@ -45,5 +45,3 @@ pub const sample_plan = Plan {
     Run { name: "Refund batch", target: payments, start: 400, ramp: 10, peak: 550, hold: 45 },
   ],
 }
-
-pub const new_run = Run { name: "New run", target: search, start: 0, ramp: 15, peak: 700, hold: 30 }

@@ -1,6 +1,5 @@
 // The bottom half of the timeline, where each service has a strip of stacked curves.
 import ./clashes { Clash }
-import ./lanes { HourAxis, Lanes }
 import ./load { highest, total }
 import ./night
 import ./planner
@@ -9,60 +8,14 @@ import ./services { Service, share }
 import ./shapes
 
 // Runs meet on the services that are most shared, so those go nearest to the lanes.
-live most_shared_first = planner.services.sorted_by(
+pub live most_shared_first = planner.services.sorted_by(
   service => -planner.services.count(target => share(target.id, service) > 0)
 )
 
-// The lanes scroll, if they have to, to keep this many strips on the screen.
-const strips_in_view = 3
-
-pub view LanesAndStrips() {
-  // The minute that the pointer or the keys are on, at which every strip gives its reading.
-  var probed: Int? = none
-  live top = min(strips_in_view, @most_shared_first.size)
-
-  <div class="in-view">
-    <Lanes/>
-    <section class="strips" id="strips">
-      <ProbeKeys probed={edit @probed}/>
-      <HourAxis title="Services" marked={@probed}/>
-      <StripList services={@most_shared_first[..@top]} probed={edit @probed}/>
-    </section>
-  </div>
-  <div id="lower-strips">
-    <StripList services={@most_shared_first[@top..]} probed={edit @probed}/>
-  </div>
-}
-
-view StripList(services: [Service], edit probed: Int?) {
+pub view StripList(services: [Service], edit probed: Int?) {
   <ul>
     for service in services { <Strip service={service} probed={edit @probed}/> }
   </ul>
-}
-
-// An unseen slider, by which the keys do what pointing at a strip does.
-view ProbeKeys(edit probed: Int?) {
-  var minute = 0
-
-  <input
-    type="range"
-    class="sr-only"
-    aria-label="Minute to read"
-    aria-valuetext={night.clock(@minute)}
-    min="0"
-    max={night.length}
-    value={@minute}
-    on.focus={
-      @probed = @minute
-      Window.scroll_into_view("lower-strips")
-      Window.scroll_into_view("strips")
-    }
-    on.input={
-      @minute = value
-      @probed = value
-    }
-    on.blur={@probed = none}
-  />
 }
 
 view Strip(service: Service, edit probed: Int?) {

@@ -7,6 +7,7 @@ import ./calls { Call, Percent, ServiceId, max_calls }
 import ./naming { max_typed_length }
 import ./numbers { read_whole }
 import ./planner
+import ./service_options { ServiceOptions }
 import ./system { Ceiling, Entry, Refusal, System }
 import ./typing { Field }
 import ./wording
@@ -200,10 +201,6 @@ view NewCall() {
     </span>
     <button class="small"><Icon name={icons.plus}/>"Add a call"</button>
   </form>
-}
-
-pub view ServiceOptions() {
-  for entry in planner.system.entries { <option value={entry.id}>{entry.name}</option> }
 }
 
 view RemoveButton(...button) {
