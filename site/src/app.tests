@@ -1,5 +1,5 @@
 import test_tabs { css, open_tab }
-import ./helpers { heavy, hours, open_with, pull }
+import ./helpers { choose_heavy, heavy, hours, open_with, pull }
 import ./run { Run }
 import ./sample
 
@@ -30,8 +30,7 @@ test "a wait for a run with the longest name fits any screen, and its refusal co
   set_time_limit(120s)
   first = Run { ..heavy, name: "W".repeat(40) }
   late = Run { ..heavy, name: "Late", start: 420 }
-  tab = open_with([first, Run { ..heavy, start: 300, waits_for: 0 }, late])
-  tab.click("Choose Heavy")
+  tab = choose_heavy([first, Run { ..heavy, start: 300, waits_for: 0 }, late])
   tab.type("Waits for", "Late")
   for width in [340, 390, 700, 1024, 1280] {
     tab.resize(width, 800)

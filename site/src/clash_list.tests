@@ -1,6 +1,8 @@
 import json
 import test_tabs { css, open_tab }
-import ./helpers { heavy, hours, names, on_sample, open_with, other, sentences }
+import ./helpers {
+  choose_heavy, enter, heavy, hours, names, on_sample, open_with, other, sentences,
+}
 import ./run { Run }
 import ./sample
 
@@ -73,10 +75,8 @@ test "runs that were saved under one name are told apart, here or from another t
 }
 
 test "renaming one of two runs that were saved under one name doesn't rename the other" {
-  tab = open_with([heavy, heavy])
-  tab.click("Choose Heavy")
-  tab.type("Name", "Light")
-  tab.press("enter")
+  tab = choose_heavy([heavy, heavy])
+  enter(tab, "Name", "Light")
   tab.reload()
   expect names(tab) == ["Light", "Heavy 2"]
 }

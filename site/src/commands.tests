@@ -1,6 +1,8 @@
 import json
-import test_tabs { css, open_tab }
-import ./helpers { heavy, hours, names, on_sample, open_with, other, pull, sentences }
+import test_tabs { open_tab }
+import ./helpers {
+  choose_heavy, heavy, hours, names, on_sample, open_with, other, pick_from_more, pull, sentences,
+}
 import ./run { Run }
 
 with test_tabs
@@ -15,8 +17,7 @@ test "an empty night says what to do, and a new run is chosen" {
 }
 
 test "a duplicate goes where it fits" {
-  tab = open_with([heavy])
-  tab.click("Choose Heavy")
+  tab = choose_heavy([heavy])
   tab.click("Duplicate")
   expect names(tab) == ["Heavy", "Heavy 2"] and hours(tab) == ["01:20–02:20", "00:30–01:30"]
 }
@@ -30,8 +31,7 @@ test "a full night takes no more runs" {
 }
 
 test "deleting twice removes one run, and Undo brings it back chosen" {
-  tab = open_with([heavy, other])
-  tab.click("Choose Heavy")
+  tab = choose_heavy([heavy, other])
   tab.click("Remove")
   tab.press("delete")
   expect names(tab) == ["Other"]
@@ -42,8 +42,7 @@ test "deleting twice removes one run, and Undo brings it back chosen" {
 }
 
 test "Delete removes the run that the focus has moved to" {
-  tab = open_with([heavy, other])
-  tab.click("Choose Heavy")
+  tab = choose_heavy([heavy, other])
   tab.press_in("Start of Other", "delete")
   expect names(tab) == ["Heavy"]
 }
@@ -71,11 +70,9 @@ test "F moves the chosen run to its nearest fit, but is only a letter in a name"
 
 test "starting over can be undone" {
   tab = open_with([heavy])
-  tab.click("More")
-  tab.click("Restore the sample night")
+  pick_from_more(tab, "Restore the sample night")
   expect names(tab).size == 5
-  tab.click("More")
-  tab.click("Remove every run")
+  pick_from_more(tab, "Remove every run")
   expect names(tab) == []
   tab.click("Undo")
   tab.click("Undo")
@@ -113,8 +110,7 @@ test "the page still works if the plan can't be read or saved" {
 
 test "the schedule is copied in order of time, with its clashes" {
   tab = open_with([Run { ..heavy, peak: 751 }, other])
-  tab.click("More")
-  tab.click("Copy the schedule")
+  pick_from_more(tab, "Copy the schedule")
   expect tab.copied() == """
     22:00–23:00 Other: 750 req/s at Database, ramp 10 min, hold 40 min
     01:20–02:20 Heavy: 751 req/s at Database, ramp 10 min, hold 40 min

@@ -1,14 +1,8 @@
 // A change that's under way is on show but isn't saved. These try each way in which one can end.
 import test_tabs { BrowserTab, css, open_tab }
-import ./helpers { dial_readings, heavy, hours, names, open_with, pull }
+import ./helpers { choose_heavy, dial_readings, heavy, hours, names, pull }
 
 with test_tabs
-
-fn edit_heavy() -> BrowserTab {
-  tab = open_with([heavy])
-  tab.click("Choose Heavy")
-  tab
-}
 
 // The run's name, its hours and its four dials.
 fn settings(tab: BrowserTab) -> List<Text> { tab.texts(css(".lane .caption")) + dial_readings(tab) }
@@ -20,7 +14,7 @@ fn saved_settings() -> List<Text> {
 }
 
 test "a name that's typed outlasts a reload, even without Enter" {
-  tab = edit_heavy()
+  tab = choose_heavy([heavy])
   tab.type("Name", "Index rebuild")
   tab.reload()
   expect names(tab) == ["Index rebuild"]
@@ -28,7 +22,7 @@ test "a name that's typed outlasts a reload, even without Enter" {
 
 test "whatever is on show when she leaves is there when she comes back" {
   set_time_limit(120s)
-  tab = edit_heavy()
+  tab = choose_heavy([heavy])
   before = settings(tab)
   match each("name", "number", "run", "handle", "slider") {
     "name" => tab.type("Name", "Light")
@@ -50,7 +44,7 @@ test "whatever is on show when she leaves is there when she comes back" {
 }
 
 test "a slide that's interrupted changes nothing" {
-  tab = edit_heavy()
+  tab = choose_heavy([heavy])
   box = tab.bounding_box("Start")
   tab.finger_down("Start", box.width * 0.42, box.height / 2.0)
   tab.finger_move("Start", box.width * 0.6, box.height / 2.0)
@@ -59,7 +53,7 @@ test "a slide that's interrupted changes nothing" {
 }
 
 test "Escape puts a slider back, and the pointer no longer moves it" {
-  tab = edit_heavy()
+  tab = choose_heavy([heavy])
   pull(tab, "Start", minutes: 30)
   tab.press("escape")
   tab.point_at("Start", 150.0, 10.0)
@@ -99,7 +93,7 @@ fn make_gesture(tab: BrowserTab, control: Str, across: F64, ending: Ending) -> L
 
 test "however a gesture ends, it's either saved or taken back, and it's over" {
   set_time_limit(120s)
-  tab = edit_heavy()
+  tab = choose_heavy([heavy])
   before = settings(tab)
   holds: List<(Text, F64)> = [
     ("Start of Heavy", 0.5), (css(".handle.hold"), 0.5), ("Start", 0.424), ("Ramp", 0.13),
@@ -119,7 +113,7 @@ test "however a gesture ends, it's either saved or taken back, and it's over" {
 }
 
 test "an interrupted slide doesn't take back a name that was typed before it" {
-  tab = edit_heavy()
+  tab = choose_heavy([heavy])
   tab.type("Name", "Light")
   _ = make_gesture(tab, "Start", 0.424, :interrupted)
   expect names(tab) == ["Light"] and hours(tab) == ["01:20–02:20"]
@@ -128,7 +122,7 @@ test "an interrupted slide doesn't take back a name that was typed before it" {
 // When the browser's own menu takes the release, all that the page hears is that it lost the
 // pointer.
 test "a run stops following a mouse whose release the page never heard" {
-  tab = edit_heavy()
+  tab = choose_heavy([heavy])
   pull(tab, "Start of Heavy", minutes: 30)
   tab.fire_event("Start of Heavy", "lostpointercapture")
   tab.point_at("Start of Heavy", 5.0, 30.0)
@@ -138,7 +132,7 @@ test "a run stops following a mouse whose release the page never heard" {
 // The sliders are the browser's own, and end such a slide by themselves.
 test "whatever part of a run is held, losing the pointer saves what's on show" {
   set_time_limit(120s)
-  tab = edit_heavy()
+  tab = choose_heavy([heavy])
   before = settings(tab)
   part = each(".run", ".handle.ramp", ".handle.peak", ".handle.hold")
   pull(tab, css(part), minutes: 10, pixels_down: 5.0)

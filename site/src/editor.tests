@@ -1,21 +1,14 @@
 import test_tabs { BrowserTab, css, open_tab }
 import ./helpers {
-  dial_readings, fit_summary, heavy, hours, names, open_in_chromium, open_with, other, pull,
-  sentences,
+  choose_heavy, dial_readings, enter, fit_summary, heavy, hours, names, open_in_chromium, open_with,
+  other, pull, sentences, use_chromium,
 }
-import ./load { Runs }
 import ./run { Run }
 
 with test_tabs
 
-fn edit_heavy(runs: Runs) -> BrowserTab {
-  tab = open_with(runs)
-  tab.click("Choose Heavy")
-  tab
-}
-
 test "the sliders set the start, ramp, peak and hold, and those are saved" {
-  tab = edit_heavy([heavy, other])
+  tab = choose_heavy([heavy, other])
   tab.type("Start", "100")
   tab.type("Ramp", "25")
   tab.type("Peak", "600")
@@ -26,14 +19,14 @@ test "the sliders set the start, ramp, peak and hold, and those are saved" {
 }
 
 test "a slider stops where the run would go past morning" {
-  tab = edit_heavy([Run { ..heavy, start: 400 }])
+  tab = choose_heavy([Run { ..heavy, start: 400 }])
   tab.type("Hold", "200")
   tab.type("Hold", "220")
   expect hours(tab) == ["04:40–06:00"] and tab.value("Hold") == "60"
 }
 
 test "the fitting starts follow the run's peak and target" {
-  tab = edit_heavy([heavy, Run { ..other, start: 100 }])
+  tab = choose_heavy([heavy, Run { ..other, start: 100 }])
   expect fit_summary(tab) == "Fits if it starts 22:00–22:50 or 00:30–05:00."
   tab.type("Peak", "1200")
   expect fit_summary(tab)
@@ -61,7 +54,7 @@ test "each key in the closed list of targets aims the run at once, as its own st
 
 test "a run that's crowded out says so, and a single fitting start is one time" {
   long = Run { ..other, hold: 240 }
-  tab = edit_heavy([Run { ..heavy, hold: 210 }, long])
+  tab = choose_heavy([Run { ..heavy, hold: 210 }, long])
   expect fit_summary(tab) == "Fits if it starts at 02:10."
   tab.type("Hold", "215")
   expect fit_summary(tab) == "No start fits. Shorten it, lower its peak or move another run."
@@ -69,7 +62,7 @@ test "a run that's crowded out says so, and a single fitting start is one time" 
 }
 
 test "the arrows jump over the starts that don't fit" {
-  tab = edit_heavy([heavy, Run { ..other, start: 200 }])
+  tab = choose_heavy([heavy, Run { ..other, start: 200 }])
   tab.click("Later fit")
   expect hours(tab) == ["02:10–03:10", "01:20–02:20"]
   tab.click("Earlier fit")
@@ -77,15 +70,14 @@ test "the arrows jump over the starts that don't fit" {
 }
 
 test "a new name goes into the clash's sentence" {
-  tab = edit_heavy([Run { ..heavy, peak: 751 }])
-  tab.type("Name", "Index rebuild")
-  tab.press("enter")
+  tab = choose_heavy([Run { ..heavy, peak: 751 }])
+  enter(tab, "Name", "Index rebuild")
   tab.reload()
   expect sentences(tab)[0].starts_with("Index rebuild alone")
 }
 
 test "a name that's left blank or given up goes back, and one that's taken gets a number" {
-  tab = edit_heavy([heavy, other])
+  tab = choose_heavy([heavy, other])
   tab.type("Name", "H")
   tab.press("backspace")
   tab.press("enter")
@@ -93,14 +85,13 @@ test "a name that's left blank or given up goes back, and one that's taken gets 
   tab.type("Name", "Oops")
   tab.press("escape")
   expect tab.value("Name") == "Heavy" and names(tab) == ["Heavy", "Other"]
-  tab.type("Name", "Other")
-  tab.press("enter")
+  enter(tab, "Name", "Other")
   expect tab.value("Name") == "Other 2" and names(tab) == ["Other 2", "Other"]
 }
 
 test "a half-typed name stays with its run when a drag begins" {
   for dragged in ["Start of Half", "Start of Other"] {
-    tab = edit_heavy([heavy, other])
+    tab = choose_heavy([heavy, other])
     tab.type("Name", "Half")
     pull(tab, dragged, minutes: 30)
     tab.pointer_up()
@@ -115,7 +106,7 @@ test "a half-typed name stays with its run when a drag begins" {
 }
 
 test "a slider that's dragged past its limit is still saved, as one step to undo" {
-  tab = edit_heavy([heavy])
+  tab = choose_heavy([heavy])
   box = tab.bounding_box("Start")
   tab.point_at("Start", box.width * 0.42, box.height / 2.0)
   tab.pointer_down()
@@ -127,8 +118,8 @@ test "a slider that's dragged past its limit is still saved, as one step to undo
 }
 
 test "so is one that a key sends past its limit" {
-  tab = edit_heavy([heavy])
-  _ = tab.bounding_box("Start")  // This moves the test to Chromium, which has real sliders.
+  tab = choose_heavy([heavy])
+  use_chromium(tab)
   tab.press_in("Start", "end")
   tab.reload()
   expect hours(tab) == ["05:00–06:00"]
@@ -141,7 +132,7 @@ fn point_along_start(tab: BrowserTab, part: F64) {
 }
 
 test "a slider that's held doesn't go on to move a run that a key adds" {
-  tab = edit_heavy([heavy])
+  tab = choose_heavy([heavy])
   point_along_start(tab, 0.42)
   tab.pointer_down()
   point_along_start(tab, 0.5)
@@ -164,7 +155,7 @@ test "nor one that Undo puts back in the same lane" {
 }
 
 test "nor one that a second finger chooses" {
-  tab = edit_heavy([heavy, other])
+  tab = choose_heavy([heavy, other])
   box = tab.bounding_box("Start")
   tab.finger_down("Start", box.width * 0.42, box.height / 2.0)
   tab.finger_move("Start", box.width * 0.6, box.height / 2.0)
@@ -184,7 +175,7 @@ test "a long name that the page has numbered isn't marked as a mistake" {
   tab = open_with([Run { ..heavy, name }])
   tab.click("Choose {name}")
   tab.click("Duplicate")
-  _ = tab.bounding_box("Name")  // This moves the test to Chromium, which checks a field's length.
+  use_chromium(tab)
   tab.press_in("Name", "home")
   tab.press("delete")
   tab.press("tab")
@@ -192,7 +183,7 @@ test "a long name that the page has numbered isn't marked as a mistake" {
 }
 
 test "a typed number goes to the closest allowed value, as one step to undo" {
-  tab = edit_heavy([heavy])
+  tab = choose_heavy([heavy])
   cases: List<(Text, Text, Text)> = [
     ("Peak in req/s", "9999", "1,500"),
     ("Peak in req/s", "1,204", "1,200"),
@@ -214,14 +205,14 @@ test "a typed number goes to the closest allowed value, as one step to undo" {
 }
 
 test "a typed number stops where the run would go past morning" {
-  tab = edit_heavy([Run { ..heavy, start: 400 }])
+  tab = choose_heavy([Run { ..heavy, start: 400 }])
   tab.type("Hold in min", "200")
   tab.press("tab")
   expect hours(tab) == ["04:40–06:00"] and tab.value("Hold in min") == "60"
 }
 
 test "anything but a number changes nothing, even if it began as one, and nor does Escape" {
-  tab = edit_heavy([Run { ..heavy, peak: 637 }])
+  tab = choose_heavy([Run { ..heavy, peak: 637 }])
   tab.type("Peak in req/s", "12")
   (typed, key) = each(("soon", "enter"), ("12x", "tab"), ("", "enter"), ("120", "escape"))
   tab.type("Peak in req/s", typed)
@@ -230,7 +221,7 @@ test "anything but a number changes nothing, even if it began as one, and nor do
 }
 
 test "a number that's being typed stays with its run, and gives way to its slider" {
-  tab = edit_heavy([heavy, other])
+  tab = choose_heavy([heavy, other])
   tab.type("Peak in req/s", "300")
   box = tab.bounding_box("Peak")
   tab.finger_down("Peak", box.width * 0.22, box.height / 2.0)

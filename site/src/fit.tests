@@ -1,18 +1,9 @@
 import ./clashes { find_clashes }
 import ./drops { dropped }
-import ./helpers { sample_services }
+import ./helpers { heavy, sample_services }
 import ./model { Seed, SystemSeed }
 import ./sample
 import ./services { services_of }
-
-const heavy = Run {
-  name: "Heavy",
-  target: sample.database,
-  start: 200,
-  ramp: 10,
-  peak: 750,
-  hold: 40,
-}
 
 fn steps_between(first: Stepped, last: Stepped) -> List<Stepped> {
   List.filled_by((last - first) / 5 + 1, i => first + 5 * i)

@@ -1,6 +1,6 @@
 // A handle's unseen margin takes presses too, so these press where a person would aim.
 import test_tabs { BoundingBox, BrowserTab, css }
-import ./helpers { heavy, hours, open_with }
+import ./helpers { choose_heavy, heavy, hours, pixels_for }
 import ./night
 import ./run { Run }
 
@@ -8,12 +8,6 @@ with test_tabs
 
 // With no hold, both the ramp's handle and the peak's are over its middle.
 const pointed = Run { ..heavy, start: 55, ramp: 35, peak: 610, hold: 0 }
-
-fn choose_heavy(runs: [Run]) -> BrowserTab {
-  tab = open_with(runs)
-  tab.click("Choose Heavy")
-  tab
-}
 
 // Points at whatever is on top there. `across` and `down` are fractions of the box.
 fn point_in(tab: BrowserTab, box: BoundingBox, across: F64, down: F64) {
@@ -23,7 +17,7 @@ fn point_in(tab: BrowserTab, box: BoundingBox, across: F64, down: F64) {
 }
 
 fn drag_later(tab: BrowserTab, selector: Str, minutes: Int, down: F64 = 0.5) {
-  pixels = F64(minutes) * tab.bounding_box(css(".lane:first-child .track")).width / 480.0
+  pixels = pixels_for(tab, minutes)
   box = tab.bounding_box(css(selector))
   point_in(tab, box, 0.5, down)
   tab.pointer_down()

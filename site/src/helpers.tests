@@ -30,27 +30,55 @@ pub fn on_sample(runs: Runs) -> Plan { Plan { system: sample.sample_system, runs
 
 pub fn open_with(runs: Runs) -> BrowserTab { open_plan(on_sample(runs)) }
 
-pub fn open_plan(plan: Plan) -> BrowserTab {
+pub fn open_plan(plan: Plan) -> BrowserTab { open_saved(json.encode(plan)) }
+
+pub fn open_saved(text: Str) -> BrowserTab {
   tab = open_blank_tab()
-  tab.store(:local, "plan", json.encode(plan))
+  tab.store(:local, "plan", text)
   tab.visit("/")
   tab
 }
 
-// This moves a test to Chromium, which has real sliders and lists, and an undo of its own.
-pub fn open_in_chromium() -> BrowserTab {
-  tab = open_tab("/")
-  _ = tab.bounding_box(css("h1"))
+// Opens these runs, and chooses the one that's named Heavy.
+pub fn choose_heavy(runs: Runs) -> BrowserTab {
+  tab = open_with(runs)
+  tab.click("Choose Heavy")
   tab
 }
 
-// Search spike waits for Catalog crawl, at 03:30, and Catalog crawl is chosen.
-pub fn open_waiting_plan() -> BrowserTab {
-  tab = open_in_chromium()
-  tab.click("Choose Search spike")
-  tab.type("Waits for", "Catalog crawl")
+// Asking about layout moves a test to Chromium, which has real sliders and lists, checks a field's
+// length, and has an undo of its own.
+pub fn use_chromium(tab: BrowserTab) { _ = tab.bounding_box(css("h1")) }
+
+pub fn open_in_chromium() -> BrowserTab {
+  tab = open_tab("/")
+  use_chromium(tab)
+  tab
+}
+
+// The sample night, with Search spike chosen. It waits for Catalog crawl, so it starts at 03:30.
+pub fn open_with_spike_waiting() -> BrowserTab {
+  tab = open_tab("/")
+  make_wait(tab, "Search spike", "Catalog crawl")
+  tab
+}
+
+// That same night in Chromium, with Catalog crawl chosen.
+pub fn choose_awaited_crawl() -> BrowserTab {
+  tab = open_with_spike_waiting()
+  use_chromium(tab)
   tab.click("Choose Catalog crawl")
   tab
+}
+
+pub fn make_wait(tab: BrowserTab, run: Str, first: Str) {
+  tab.click("Choose {run}")
+  tab.type("Waits for", first)
+}
+
+pub fn pick_from_more(tab: BrowserTab, item: Str) {
+  tab.click("More")
+  tab.click(item)
 }
 
 pub fn enter(tab: BrowserTab, field: Str, text: Str) {
@@ -59,6 +87,9 @@ pub fn enter(tab: BrowserTab, field: Str, text: Str) {
 }
 
 pub fn sentences(tab: BrowserTab) -> List<Text> { tab.texts(css(".clash-card p")) }
+
+// It has the chosen run's name, or is empty.
+pub fn chosen(tab: BrowserTab) -> List<Text> { tab.texts(css(".lane.chosen strong")) }
 
 pub fn names(tab: BrowserTab) -> List<Text> { tab.texts(css(".lane strong")) }
 
@@ -89,9 +120,14 @@ pub fn dial_readings(tab: BrowserTab) -> List<Text> {
   readings
 }
 
+// How wide this many minutes are in a lane.
+pub fn pixels_for(tab: BrowserTab, minutes: Int) -> F64 {
+  F64(minutes) * tab.bounding_box(css(".lane:first-child .track")).width / 480.0
+}
+
 // Presses low in the target and drags from there, without letting go.
 pub fn pull(tab: BrowserTab, target: Str, minutes: Int = 0, pixels_down: F64 = 0.0) {
-  pixels_across = F64(minutes) * tab.bounding_box(css(".lane:first-child .track")).width / 480.0
+  pixels_across = pixels_for(tab, minutes)
   box = tab.bounding_box(target)
   (x, y) = (box.width / 2.0, box.height * 0.8)
   tab.point_at(target, x, y)

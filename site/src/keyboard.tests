@@ -1,6 +1,6 @@
 // These move the focus only with Tab, as someone with no mouse has to. `press_in` would jump there.
 import test_tabs { BrowserTab, css, open_tab, role }
-import ./helpers { names, sample_services }
+import ./helpers { chosen, names, sample_services, strips }
 
 with test_tabs
 
@@ -26,11 +26,11 @@ test "going across the page with Tab, either way, changes neither the plan nor t
   tab = open_tab("/")
   tab.press("escape")
   if names(tab).get(each(0..=5)) is some(name) { tab.click("Choose {name}") }
-  choice = tab.texts(css(".lane.chosen strong"))
+  choice = chosen(tab)
 
   last = if choice.is_empty() { "Move Search spike to 01:30" } else { "Hold" }
   always(
-    () => tab.texts(css(".lane.chosen strong")) == choice and tab.is_disabled("Undo"),
+    () => chosen(tab) == choice and tab.is_disabled("Undo"),
     () => {
       tab_to(tab, last)
       tab_to(tab, role(:button, "Help"), key: "shift+tab")
@@ -50,7 +50,7 @@ test "the keys alone add a service, name it, set its ceiling and call it" {
   for key in ["ctrl+a", "q", "tab", "ctrl+a", "9"] { tab.press(key) }
   tab_to(tab, "New call's share")
   tab.press("enter")
-  expect tab.texts(css(".strip .caption")).has("q peak 1,200 of 9 req/s")
+  expect strips(tab).has("q peak 1,200 of 9 req/s")
   tab_to(tab, "Done", key: "shift+tab")
   tab.press("enter")
   expect tab.is_focused("Edit the system") and not tab.is_visible("Add a call")

@@ -1,5 +1,5 @@
 import test_tabs { css, open_tab }
-import ./helpers { heavy, open_with }
+import ./helpers { enter, heavy, open_with }
 import ./run { Run }
 import ./sample
 
@@ -72,8 +72,7 @@ test "a lane's hours stay on one line, however long its target's name is" {
   one_line = tab.bounding_box(hours).height
   var name = "Catalog"
   for longer in ["elasticsearch", "recommendations", "recommendations-eu", "W".repeat(26)] {
-    tab.type("Name of {name}", longer)
-    tab.press("enter")
+    enter(tab, "Name of {name}", longer)
     name = longer
     expect tab.texts(css(".lane:nth-child(3) small")) == ["{name} · 01:10–03:30"]
     expect tab.bounding_box(hours).height == one_line

@@ -1,7 +1,7 @@
 // The most services, calls and runs that there can be, with the highest shares and the most routes.
 import test_tabs { css }
 import ./calls { Call, Percent }
-import ./helpers { fit_summary, hours, open_plan, pull }
+import ./helpers { fit_summary, hours, open_plan, pull, strips }
 import ./plan { Plan }
 import ./run { Run }
 import ./system { Ceiling, Entry, System }
@@ -29,7 +29,7 @@ test "the highest total that there can be is exact and red, and no more calls ca
   tab = open_plan(Plan { system: largest_system(500, 1), runs: List.filled(16, flat_out) })
 
   // 27 routes each carry 625 times the 24,000 that's sent.
-  expect tab.texts(css(".strip .caption"))[0] == "Service 10 peak 405,000,000 of 1 req/s"
+  expect strips(tab)[0] == "Service 10 peak 405,000,000 of 1 req/s"
   expect tab.texts(css(".senders div")).has("Flat out 25,312,500 req/s")
   band = tab.bounding_box(css("#service-10 .clash-band"))
   expect (band.height - tab.bounding_box(css("#service-10 .plot")).height).abs() < 1.0

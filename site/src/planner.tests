@@ -4,7 +4,7 @@ import test_tabs { BrowserTab, css }
 import ./clashes { find_clashes }
 import ./fit { fitting_starts }
 import ./helpers {
-  heavy, hours, names, on_sample, open_with, other, pull, sample_services, sentences, waits,
+  chosen, heavy, hours, names, on_sample, open_with, other, pull, sample_services, sentences, waits,
 }
 import ./load { Runs }
 import ./model { Seed }
@@ -124,7 +124,7 @@ fn expect_shown(tab: BrowserTab, expected: Expected) {
     expect tab.texts(css("#waits-for option"))
       == ["Nothing"] + model.offered(runs, index).map(first => runs[first].name)
     expect tab.value("Waits for") == (runs[index].waits_for.map(first => "{first}") else "")
-    expect tab.texts(css(".lane.chosen strong")) == [runs[index].name]
+    expect chosen(tab) == [runs[index].name]
     expect helpers.underlined(tab)
       == fitting_starts(runs, sample_services, index).map(start => night.clock(start))
   } else {

@@ -1,6 +1,8 @@
 import json
-import test_tabs { BrowserTab, css, open_tab }
-import ./helpers { heavy, hours, on_sample, open_with, other, pull, sentences, underlined }
+import test_tabs { BrowserTab, css }
+import ./helpers {
+  choose_heavy, heavy, hours, on_sample, open_with, other, pull, sentences, underlined,
+}
 import ./run { Run }
 
 with test_tabs
@@ -35,8 +37,7 @@ test "a run can't be dragged out of the night, and stays put once it's let go" {
 }
 
 test "the handles set the ramp, the hold and the peak" {
-  tab = open_with([heavy])
-  tab.click("Choose Heavy")
+  tab = choose_heavy([heavy])
   pull(tab, css(".handle.ramp"), minutes: 10)
   tab.pointer_up()
   pull(tab, css(".handle.hold"), minutes: 15)
@@ -117,8 +118,7 @@ test "a run is dragged through a full night" {
 }
 
 test "the underlines follow a handle before it's let go" {
-  tab = open_with([heavy])
-  tab.click("Choose Heavy")
+  tab = choose_heavy([heavy])
   pull(tab, css(".handle.hold"), minutes: 30)
   expect underlined(tab).last() == "04:30"
 }

@@ -1,18 +1,13 @@
 import json
-import test_tabs { BrowserTab, css, open_blank_tab, role }
-import ./helpers { heavy, hours, names, on_sample, other, sample_services, waits }
+import test_tabs { BrowserTab, css, role }
+import ./helpers {
+  heavy, hours, names, on_sample, open_saved, other, sample_services, strips, waits,
+}
 import ./night
 import ./plan { Plan }
 import ./run { Run }
 
 with test_tabs
-
-fn open_saved(text: Str) -> BrowserTab {
-  tab = open_blank_tab()
-  tab.store(:local, "plan", text)
-  tab.visit("/")
-  tab
-}
 
 fn says_unreadable(tab: BrowserTab) -> Bool {
   tab.texts(role(:alert)).any(text => text.contains("couldn't be read"))
@@ -50,7 +45,7 @@ test "a plan that was saved before systems could be edited opens on the sample s
   run = `{"name":"Old","target":"TARGET","start":200,"ramp":10,"peak":650,"hold":40}`
   tab = open_saved(`{"runs":[RUN]}`.replace("RUN", run.replace("TARGET", service.lower_ascii())))
   expect tab.texts(css(".lane .caption")) == ["Old {service} · 01:20–02:20"]
-  expect tab.texts(css(".strip .caption")).any(text => text.starts_with("{service} peak 650 of"))
+  expect strips(tab).any(text => text.starts_with("{service} peak 650 of"))
   expect tab.count(css(".call")) == 8 and not says_unreadable(tab)
 }
 

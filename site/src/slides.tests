@@ -1,7 +1,9 @@
 // A slide is one change from press to release, wherever the cursor was.
 import test_tabs { BrowserTab, css, open_tab }
 import ./dials { Dial }
-import ./helpers { enter, fit_summary, hours, names, open_in_chromium, open_waiting_plan }
+import ./helpers {
+  choose_awaited_crawl, enter, fit_summary, hours, names, open_in_chromium, pixels_for,
+}
 
 with test_tabs
 
@@ -21,7 +23,7 @@ fn point_at_value(tab: BrowserTab, dial: Dial, value: Int) {
 
 test "a slide from the track to an underline moves no other run, with the cursor in a field" {
   set_time_limit(120s)
-  tab = open_waiting_plan()
+  tab = choose_awaited_crawl()
   tab.click("Edit the system")
   tab.click(each("Name", "Hold in min", "Ceiling of Database"))
   point_at_value(tab, :start, 260)
@@ -62,7 +64,7 @@ fn move_out_and_back(tab: BrowserTab, move: Move, is_given_up: Bool) {
     (x, y) = if is_slide {
       place_of(tab, :start, start)
     } else {
-      (F64(start + 70) / 480.0 * tab.bounding_box(target).width, 30.0)
+      (pixels_for(tab, start + 70), 30.0)
     }
 
     if not is_finger {
@@ -83,7 +85,7 @@ fn move_out_and_back(tab: BrowserTab, move: Move, is_given_up: Bool) {
 
 test "whatever was being typed, and however a run is then moved, those are two whole changes" {
   set_time_limit(120s)
-  tab = open_waiting_plan()
+  tab = choose_awaited_crawl()
   tab.click("Edit the system")
   (field, text) = each(
     ("Name", "Crawl"),

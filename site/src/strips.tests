@@ -1,5 +1,5 @@
 import test_tabs { css, open_tab }
-import ./helpers { heavy, open_plan, open_with }
+import ./helpers { heavy, open_plan, open_with, strips }
 import ./plan { Plan }
 import ./run { Run }
 import ./sample
@@ -8,7 +8,7 @@ with test_tabs
 
 test "each service shows its highest total against its ceiling" {
   tab = open_tab("/")
-  expect tab.texts(css(".strip .caption")) == [
+  expect strips(tab) == [
     "Database peak 851 of 750 req/s",
     "Cache peak 1,257 of 1,500 req/s",
     "Catalog peak 1,225 of 1,100 req/s",

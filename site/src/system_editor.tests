@@ -1,7 +1,7 @@
 import test_tabs { BrowserTab, css, open_tab }
 import ./helpers {
-  catalog_clash, dial_readings, enter, fit_summary, hours, names, open_in_chromium, open_plan, pull,
-  sentences, strips,
+  catalog_clash, dial_readings, enter, fit_summary, hours, names, open_in_chromium, open_plan,
+  pick_from_more, pull, sentences, strips,
 }
 import ./plan { Plan }
 
@@ -26,23 +26,19 @@ fn add_service(tab: BrowserTab, name: Str, ceiling: Str) {
   enter(tab, "Name of New service", name)
 }
 
-fn pick_from_more(tab: BrowserTab, item: Str) {
-  tab.click("More")
-  tab.click(item)
-}
-
 fn details(tab: BrowserTab) -> List<Text> { tab.texts(css(".clash-card > small")) }
 
-fn state_of(tab: BrowserTab) -> (List<Text>, Text?, Bool, Bool) {
+// The plan as it's drawn and as it's saved, and whether there's a step to undo and to redo.
+fn plan_and_history(tab: BrowserTab) -> (List<Text>, Text?, Bool, Bool) {
   shown = tab.texts(css(".timeline, .sidebar"))
   (shown, tab.stored(:local, "plan"), tab.is_enabled("Undo"), tab.is_enabled("Redo"))
 }
 
 fn expect_refusal(tab: BrowserTab, reason: Str, attempt: fn()) {
-  before = state_of(tab)
+  before = plan_and_history(tab)
   attempt()
   expect tab.texts(css(".toast")).size == 1 and tab.has_text(css(".toast"), reason)
-  expect state_of(tab) == before
+  expect plan_and_history(tab) == before
   tab.click("Dismiss")
 }
 
@@ -140,9 +136,9 @@ test "a press on a run keeps what's typed, and still drags the run" {
 
 test "no key that's pressed in the panel reaches the chosen run" {
   tab = edit_sample()
-  before = state_of(tab)
+  before = plan_and_history(tab)
   for key in ["delete", "d", "f", "n", "escape"] { tab.press_in("Remove Cache", key) }
-  expect state_of(tab) == before
+  expect plan_and_history(tab) == before
 }
 
 test "a share over 100% shows at once, after a reload and in a second tab" {

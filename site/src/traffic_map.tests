@@ -1,4 +1,5 @@
 import test_tabs { css, open_tab, role }
+import ./helpers { enter }
 
 with test_tabs
 
@@ -30,8 +31,7 @@ test "a long word is on one line, inside its box" {
     ("Cache", "m".repeat(15)),
   ]
   for (before, name) in renames {
-    tab.type("Name of {before}", name)
-    tab.press("enter")
+    enter(tab, "Name of {before}", name)
     expect tab.texts(css(".node .name")).has(name)
   }
 

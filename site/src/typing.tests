@@ -1,10 +1,8 @@
 // Typing that isn't finished, in a run's fields and in the system's, and each way in which it ends.
-import test_tabs { BrowserTab, css, open_tab }
-import ./helpers { catalog_clash, enter, open_in_chromium, sentences, strips }
+import test_tabs { open_tab }
+import ./helpers { catalog_clash, chosen, enter, open_in_chromium, sentences, strips }
 
 with test_tabs
-
-fn chosen(tab: BrowserTab) -> List<Text> { tab.texts(css(".lane.chosen strong")) }
 
 test "a typed ceiling waits for Enter, a typed peak shows at once, and Escape takes back either" {
   set_time_limit(120s)

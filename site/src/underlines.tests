@@ -1,5 +1,7 @@
 import test_tabs { css, open_tab }
-import ./helpers { heavy, hours, open_with, other, sentences, underlined }
+import ./helpers {
+  catalog_clash, choose_heavy, chosen, heavy, hours, open_with, other, sentences, underlined,
+}
 import ./run { Run }
 
 with test_tabs
@@ -10,7 +12,7 @@ fn clocks(first: Int, last: Int) -> List<Text> {
 
 test "the page opens with the later run of the first clash chosen" {
   tab = open_tab("/")
-  expect tab.texts(css(".lane.chosen strong")) == ["Checkout rush"]
+  expect chosen(tab) == ["Checkout rush"]
   expect tab.count(css(".layer.chosen")) == 5
 }
 
@@ -39,14 +41,12 @@ test "every underline takes the run out of its clash, and moves no other" {
     after = hours(tab)
     expect after[1].starts_with(start)
     expect after[0] == before[0] and after[2..] == before[2..]
-    expect sentences(tab)
-      == ["Catalog crawl and Search spike push Catalog past its ceiling from 01:52 to 02:01."]
+    expect sentences(tab) == [catalog_clash]
   }
 }
 
 test "an underline is centered on the start that it stands for" {
-  tab = open_with([heavy])
-  tab.click("Choose Heavy")
+  tab = choose_heavy([heavy])
   mark = tab.bounding_box("Start at 01:20")
   expect (mark.x + mark.width / 2.0 - tab.bounding_box(css(".run")).x).abs() < 1.0
 }

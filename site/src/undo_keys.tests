@@ -2,7 +2,8 @@
 import test_tabs { BrowserTab, css }
 import ./calls { Call }
 import ./helpers {
-  enter, heavy, hours, open_in_chromium, open_plan, open_waiting_plan, pull, sentences, waits,
+  choose_awaited_crawl, chosen, enter, heavy, hours, open_in_chromium, open_plan, pull, sentences,
+  strips, use_chromium, waits,
 }
 import ./plan { Plan }
 import ./run { Run }
@@ -29,7 +30,7 @@ test "Ctrl+Z takes back a peak that was entered, from its own field or another" 
 
 test "Ctrl+Z takes back a hold that's being typed, and then each change, with their pushes" {
   set_time_limit(120s)
-  tab = open_waiting_plan()
+  tab = choose_awaited_crawl()
   enter(tab, "Hold in min", "60")
   expect hours(tab)[3] == "04:10–04:40"
   tab.type("Hold in min", "90")
@@ -48,7 +49,7 @@ test "Ctrl+Z takes back a hold that's being typed, and then each change, with th
 
 test "Ctrl+Z in the middle of a drag ends it and undoes it, with its push" {
   set_time_limit(120s)
-  tab = open_waiting_plan()
+  tab = choose_awaited_crawl()
   pull(tab, "Start of Catalog crawl", minutes: 60)
   expect hours(tab)[2..4] == ["02:10–04:30", "04:30–05:00"]
   tab.press("ctrl+z")
@@ -74,7 +75,7 @@ test "Ctrl+Z takes back a service's ceiling or name, in the field and on the pag
     expect sentences(tab) != clashes
     tab.press("ctrl+z")
     expect tab.is_focused(field) and tab.value(field) == before and sentences(tab) == clashes
-    expect tab.texts(css(".strip .caption"))[0] == "Database peak 851 of 750 req/s"
+    expect strips(tab)[0] == "Database peak 851 of 750 req/s"
   }
 }
 
@@ -90,7 +91,7 @@ fn open_small_plan() -> BrowserTab {
   first = Run { ..heavy, target: 0 }
   waiting = Run { ..first, name: "Next", start: first.end(), waits_for: 0 }
   tab = open_plan(Plan { system, runs: [first, waiting] })
-  _ = tab.bounding_box(css("h1"))  // This moves the test to Chromium.
+  use_chromium(tab)
   for peak in ["760", "770"] { enter(tab, "Peak in req/s", peak) }
   tab.click("Undo")
   tab.click("Edit the system")
@@ -98,7 +99,7 @@ fn open_small_plan() -> BrowserTab {
 }
 
 // All that's on show, with what's in each field, and all that's saved.
-fn state_of(tab: BrowserTab) -> (Text, Text?) {
+fn screen_and_save(tab: BrowserTab) -> (Text, Text?) {
   tab.hover(css("h1"))  // A button's tip isn't part of it.
   (tab.screen(), tab.stored(:local, "plan"))
 }
@@ -109,25 +110,25 @@ test "in every field, the keys take back unfinished typing, or else do what the 
   expect tab.count(css("input:not([type=range]), textarea")) == fields.size
   field = fields[each(0..fields.size)]
 
-  before = state_of(tab)
+  before = screen_and_save(tab)
   for text in ["55", ""] {
     tab.type(field, text)
-    typing = state_of(tab)
+    typing = screen_and_save(tab)
     tab.press("ctrl+shift+z")
-    expect typing != before and state_of(tab) == typing
+    expect typing != before and screen_and_save(tab) == typing
     tab.press("ctrl+z")
-    expect state_of(tab) == before
+    expect screen_and_save(tab) == before
   }
 
   enter(tab, field, "55")
-  entered = state_of(tab)
+  entered = screen_and_save(tab)
   tab.press("ctrl+z")
-  undone = state_of(tab)
+  undone = screen_and_save(tab)
   expect undone.1 == before.1 and entered.1 != before.1
   tab.press("ctrl+shift+z")
-  expect state_of(tab) == entered
+  expect screen_and_save(tab) == entered
   tab.click("Undo")
-  expect state_of(tab) == undone
+  expect screen_and_save(tab) == undone
 }
 
 test "Ctrl+Z in a new service's name removes the service, and the keys go on working" {
@@ -148,7 +149,7 @@ test "after Ctrl+Z, an arrow moves the run that it chose" {
   tab.press("right")
   tab.click("Start of Search spike")
   for key in ["ctrl+z", "right"] { tab.press(key) }
-  expect tab.texts(css(".lane.chosen strong")) == ["Checkout rush"]
+  expect chosen(tab) == ["Checkout rush"]
   expect hours(tab)[1] == "23:45–00:55" and hours(tab)[3] == "01:40–02:10"
 }
 

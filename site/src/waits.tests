@@ -1,6 +1,7 @@
 import test_tabs { BrowserTab, css, open_tab }
 import ./helpers {
-  fit_summary, heavy, hours, names, open_with, other, pull, sentences, underlined, waits,
+  choose_heavy, fit_summary, heavy, hours, names, open_with, other, pick_from_more, pull, sentences,
+  underlined, waits,
 }
 import ./run { Run }
 import ./sample
@@ -14,8 +15,7 @@ test "a waiting run's lane and its line in the schedule name the run that it wai
   tab = open_with([after_other, other])
   expect tab.texts(css(".lane .caption"))
     == ["Heavy Database · 01:20–02:20 after Other", "Other Database · 22:00–23:00"]
-  tab.click("More")
-  tab.click("Copy the schedule")
+  pick_from_more(tab, "Copy the schedule")
   expect tab.copied() == """
     22:00–23:00 Other: 750 req/s at Database, ramp 10 min, hold 40 min
     01:20–02:20 Heavy: 750 req/s at Database, ramp 10 min, hold 40 min, after Other
@@ -40,8 +40,7 @@ test "a wait follows its run when others are removed, and ends when that one is"
 
 test "a waiting run that's moved earlier stops at the other's end" {
   set_time_limit(120s)
-  tab = open_with([after_other, other])
-  tab.click("Choose Heavy")
+  tab = choose_heavy([after_other, other])
   match each("drag", "key", "slider") {
     "drag" => pull(tab, "Start of Heavy", minutes: -180)
     "key" => tab.press_in("Start of Heavy", "home")
@@ -77,8 +76,7 @@ test "it pushes them even into a clash, stops where the longest meets morning, a
 
 test "no start is underlined that a wait would stop, or that would push another run" {
   set_time_limit(120s)
-  tab = open_with([Run { ..after_other, peak: 10 }, Run { ..other, start: 60, peak: 10 }])
-  tab.click("Choose Heavy")
+  tab = choose_heavy([Run { ..after_other, peak: 10 }, Run { ..other, start: 60, peak: 10 }])
   expect fit_summary(tab) == "Fits if it starts 00:00–05:00."
   tab.click("Choose Other")
   expect fit_summary(tab) == "Fits if it starts 22:00–00:20."
@@ -92,8 +90,7 @@ test "no start is underlined that a wait would stop, or that would push another 
 
 test "a card's button, the F key and a duplicate pass over a nearer start that's too early" {
   early = Run { ..other, start: 140, target: sample.cache }
-  tab = open_with([after_other, early, Run { ..heavy, name: "Blocker", start: 220 }])
-  tab.click("Choose Heavy")
+  tab = choose_heavy([after_other, early, Run { ..heavy, name: "Blocker", start: 220 }])
   way = each("button", "f", "d")
   if way == "button" { tab.click("Move Heavy to 02:30") } else { tab.press(way) }
   expect hours(tab)[if way == "d" { 3 } else { 0 }] == "02:30–03:30"

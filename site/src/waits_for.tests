@@ -1,7 +1,8 @@
 // Making a run wait from the editor's list, and what follows, on the sample night.
 import test_tabs { BrowserTab, css, open_tab }
 import ./helpers {
-  fit_summary, heavy, hours, names, open_in_chromium, open_with, pull, sentences, waits,
+  enter, fit_summary, heavy, hours, make_wait, names, open_in_chromium, open_with,
+  open_with_spike_waiting, pick_from_more, pull, sentences, use_chromium, waits,
 }
 import ./night
 import ./run { Run }
@@ -11,23 +12,6 @@ with test_tabs
 
 const database_clash =
   "Browse soak and Checkout rush push Database past its ceiling from 23:52 to 00:38."
-
-fn make_wait(tab: BrowserTab, run: Str, first: Str) {
-  tab.click("Choose {run}")
-  tab.type("Waits for", first)
-}
-
-fn spike_after_crawl() -> BrowserTab {
-  tab = open_tab("/")
-  make_wait(tab, "Search spike", "Catalog crawl")
-  tab
-}
-
-fn enter(tab: BrowserTab, run: Str, field: Str, text: Str) {
-  tab.click("Choose {run}")
-  tab.type(field, text)
-  tab.press("enter")
-}
 
 fn offered(tab: BrowserTab, run: Str) -> List<Text> {
   tab.click("Choose {run}")
@@ -39,11 +23,10 @@ fn picked(tab: BrowserTab) -> List<Text> { tab.texts(css("#waits-for option:chec
 test "a run that's made to wait moves to the other's end, and stays after it everywhere" {
   set_time_limit(120s)
   second = open_tab("/")
-  tab = spike_after_crawl()
+  tab = open_with_spike_waiting()
   expect hours(tab)[3] == "03:30–04:00" and sentences(tab) == [database_clash]
   expect waits(tab) == ["Search spike after Catalog crawl"]
-  tab.click("More")
-  tab.click("Copy the schedule")
+  pick_from_more(tab, "Copy the schedule")
   expect (tab.copied() else "").lines()[3]
     == "03:30–04:00 Search spike: 1,100 req/s at Search, ramp 15 min, hold 0 min, after Catalog crawl"
 
@@ -58,10 +41,11 @@ test "a run that's made to wait moves to the other's end, and stays after it eve
 }
 
 test "a longer hold pushes it, a shorter one doesn't pull it, and each is one step to undo" {
-  tab = spike_after_crawl()
-  enter(tab, "Catalog crawl", "Hold in min", "60")
+  tab = open_with_spike_waiting()
+  tab.click("Choose Catalog crawl")
+  enter(tab, "Hold in min", "60")
   expect hours(tab)[2..4] == ["01:10–04:10", "04:10–04:40"]
-  enter(tab, "Catalog crawl", "Hold in min", "20")
+  enter(tab, "Hold in min", "20")
   expect hours(tab)[2..4] == ["01:10–03:30", "04:10–04:40"]
   for _ in 0..2 { tab.click("Undo") }
   expect hours(tab)[2..4] == ["01:10–03:30", "03:30–04:00"] and waits(tab).size == 1
@@ -70,10 +54,11 @@ test "a longer hold pushes it, a shorter one doesn't pull it, and each is one st
 }
 
 test "a hold stops where the longer of two waiting runs would pass morning" {
-  tab = spike_after_crawl()
+  tab = open_with_spike_waiting()
   make_wait(tab, "Refund batch", "Catalog crawl")
   expect hours(tab)[4] == "04:40–05:45"
-  enter(tab, "Catalog crawl", "Hold in min", "240")
+  tab.click("Choose Catalog crawl")
+  enter(tab, "Hold in min", "240")
   expect tab.value("Hold in min") == "105"
   expect hours(tab)[2..] == ["01:10–04:55", "04:55–05:25", "04:55–06:00"]
 }
@@ -100,7 +85,8 @@ test "a drag pushes as it goes, takes that back as it returns, and is given up w
 test "a push may make a clash, whose card says when its figures are for" {
   tab = open_tab("/")
   make_wait(tab, "Search spike", "Browse soak")
-  enter(tab, "Browse soak", "Hold in min", "160")
+  tab.click("Choose Browse soak")
+  enter(tab, "Hold in min", "160")
   expect hours(tab)[3] == "01:55–02:25"
   expect sentences(tab)[1]
     == "Catalog crawl and Search spike push Catalog past its ceiling from 02:03 to 02:20."
@@ -110,8 +96,7 @@ test "a push may make a clash, whose card says when its figures are for" {
 
 test "a wait that would pass morning is refused, says why, and changes nothing" {
   set_time_limit(120s)
-  tab = open_tab("/")
-  _ = tab.bounding_box("Waits for")  // This moves the test to Chromium, which has real lists.
+  tab = open_in_chromium()
   before = hours(tab)
   make_wait(tab, "Browse soak", "Refund batch")
   expect tab.has_text(
@@ -127,13 +112,14 @@ test "a wait that would pass morning is refused, says why, and changes nothing" 
 }
 
 test "the list offers no chain, and a wait outlasts a removal, a rename and a duplicate" {
-  tab = spike_after_crawl()
+  tab = open_with_spike_waiting()
   expect offered(tab, "Refund batch")
     == ["Nothing", "Browse soak", "Checkout rush", "Catalog crawl"]
   expect offered(tab, "Catalog crawl") == ["Nothing"]
 
   tab.press_in("Start of Browse soak", "delete")
-  enter(tab, "Catalog crawl", "Name", "Warm-up")
+  tab.click("Choose Catalog crawl")
+  enter(tab, "Name", "Warm-up")
   tab.press_in("Start of Search spike", "d")
   expect waits(tab) == ["Search spike after Warm-up", "Search spike 2 after Warm-up"]
   expect picked(tab) == ["Warm-up"]
@@ -145,7 +131,7 @@ test "the list offers no chain, and a wait outlasts a removal, a rename and a du
 }
 
 test "picking Nothing frees a run where it is" {
-  tab = spike_after_crawl()
+  tab = open_with_spike_waiting()
   tab.type("Waits for", "Nothing")
   expect hours(tab)[3] == "03:30–04:00" and waits(tab) == []
   tab.press_in("Start of Search spike", "left")
@@ -154,8 +140,8 @@ test "picking Nothing frees a run where it is" {
 
 test "a letter that's pressed in the list picks from it, and isn't a shortcut" {
   set_time_limit(120s)
-  tab = spike_after_crawl()
-  _ = tab.bounding_box("Waits for")  // This moves the test to Chromium, which has real lists.
+  tab = open_with_spike_waiting()
+  use_chromium(tab)
   for key in ["n", "d", "delete"] { tab.press_in("Waits for", key) }
   expect picked(tab) == ["Nothing"] and names(tab).size == 5
 }
@@ -181,17 +167,17 @@ test "arrows in the closed list are one change, and each works from the plan bef
 
 type ListKey = down | up | home | end
 
-table Ending | key: Str | is_kept: Bool {
-  entered    | "enter"  | true
-  left       | "tab"    | true
-  escaped    | "escape" | false
-  undone     | "ctrl+z" | false
+table ListEnding | key: Str | is_kept: Bool {
+  entered        | "enter"  | true
+  left           | "tab"    | true
+  escaped        | "escape" | false
+  undone         | "ctrl+z" | false
 }
 
 test "whatever keys lead to an option, only that option counts, as one change" (
   lane: u8,
   keys: [ListKey; 5],
-  ending: Ending,
+  ending: ListEnding,
 ) {
   set_time_limit(120s)
   tab = open_tab("/")
@@ -234,7 +220,7 @@ fn open_list_of_three() -> BrowserTab {
 
   tab = open_with(runs)
   tab.click("Choose Load")
-  _ = tab.bounding_box("Waits for")  // This moves the test to Chromium, which has real lists.
+  use_chromium(tab)
   tab.focus("Waits for")
   tab
 }
@@ -243,7 +229,7 @@ test "so it is with the other keys that a real list takes" {
   set_time_limit(120s)
   tab = open_list_of_three()
   keys = each("s s s", "right right right", "down pageup pagedown")
-  for ending in Ending.all {
+  for ending in ListEnding.all {
     for key in keys.words() { tab.press_in("Waits for", key) }
     expect hours(tab)[0] == "00:40–01:40" and picked(tab) == ["S 2"]
     tab.press(ending.key)
@@ -338,9 +324,9 @@ test "a peak that's too high by itself is blamed before a wait is" {
   before = hours(tab)
   tab.press("f")
   expect hours(tab) == before
-  enter(tab, "Checkout rush", "Peak in req/s", "810")
+  enter(tab, "Peak in req/s", "810")
   expect fit_summary(tab)
     == "No start fits: by itself it takes Checkout past its ceiling. Lower its peak."
-  enter(tab, "Checkout rush", "Peak in req/s", "500")
+  enter(tab, "Peak in req/s", "500")
   expect fit_summary(tab) == "Fits if it starts 22:00–00:00."
 }
