@@ -1,6 +1,8 @@
 // A change that's under way is on show but isn't saved. These try each way in which one can end.
 import test_tabs { BrowserTab, css, open_tab }
-import ./helpers { choose_heavy, dial_readings, heavy, hours, names, pull }
+import ./helpers {
+  choose_heavy, dial_readings, heavy, hours, names, place_of, pull, slide, slide_finger, slide_on,
+}
 
 with test_tabs
 
@@ -29,7 +31,7 @@ test "whatever is on show when she leaves is there when she comes back" {
     "number" => tab.type("Peak in req/s", "300")
     "run" => pull(tab, "Start of Heavy", minutes: 30)
     "handle" => pull(tab, css(".handle.hold"), minutes: 30)
-    else => pull(tab, "Peak", minutes: 30)
+    else => slide(tab, :peak, [heavy.peak, 1000])
   }
 
   shown = settings(tab)
@@ -45,28 +47,27 @@ test "whatever is on show when she leaves is there when she comes back" {
 
 test "a slide that's interrupted changes nothing" {
   tab = choose_heavy([heavy])
-  box = tab.bounding_box("Start")
-  tab.finger_down("Start", box.width * 0.42, box.height / 2.0)
-  tab.finger_move("Start", box.width * 0.6, box.height / 2.0)
+  slide_finger(tab, :start, heavy.start, 290)
+  expect hours(tab) == ["02:50–03:50"]
   tab.cancel_touch()
   expect hours(tab) == ["01:20–02:20"]
 }
 
 test "Escape puts a slider back, and the pointer no longer moves it" {
   tab = choose_heavy([heavy])
-  pull(tab, "Start", minutes: 30)
+  slide(tab, :start, [240, 300])
   tab.press("escape")
-  tab.point_at("Start", 150.0, 10.0)
+  slide_on(tab, :start, 390)
   tab.pointer_up()
   expect hours(tab) == ["01:20–02:20"]
 }
 
 type Ending = dropped | brought_back | escaped | interrupted
 
-// Takes hold of a control this much of the way across it, and moves it. Returns what that showed.
-fn make_gesture(tab: BrowserTab, control: Str, across: F64, ending: Ending) -> List<Text> {
+// Takes hold of a control `x` pixels from its left edge, and moves it. Returns what that showed.
+fn make_gesture(tab: BrowserTab, control: Str, x: F64, ending: Ending) -> List<Text> {
   box = tab.bounding_box(control)
-  (x, y) = (box.width * across, box.height * 0.7)
+  y = box.height * 0.7
   if ending == :interrupted {
     tab.finger_down(control, x, y)
     tab.finger_move(control, x + 50.0, y)
@@ -96,11 +97,14 @@ test "however a gesture ends, it's either saved or taken back, and it's over" {
   tab = choose_heavy([heavy])
   before = settings(tab)
   holds: List<(Text, F64)> = [
-    ("Start of Heavy", 0.5), (css(".handle.hold"), 0.5), ("Start", 0.424), ("Ramp", 0.13),
+    ("Start of Heavy", tab.bounding_box("Start of Heavy").width / 2.0),
+    (css(".handle.hold"), tab.bounding_box(css(".handle.hold")).width / 2.0),
+    ("Start", place_of(tab, :start, heavy.start).0),
+    ("Ramp", place_of(tab, :ramp, heavy.ramp).0),
   ]
-  (control, across) = holds[each(0..holds.size)]
+  (control, x) = holds[each(0..holds.size)]
   ending = each(Ending.all)
-  moved = make_gesture(tab, control, across, ending)
+  moved = make_gesture(tab, control, x, ending)
   expect moved != before
 
   outcome = if ending == :dropped { moved } else { before }
@@ -115,7 +119,8 @@ test "however a gesture ends, it's either saved or taken back, and it's over" {
 test "an interrupted slide doesn't take back a name that was typed before it" {
   tab = choose_heavy([heavy])
   tab.type("Name", "Light")
-  _ = make_gesture(tab, "Start", 0.424, :interrupted)
+  slide_finger(tab, :start, heavy.start, 290)
+  tab.cancel_touch()
   expect names(tab) == ["Light"] and hours(tab) == ["01:20–02:20"]
 }
 

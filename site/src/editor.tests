@@ -1,7 +1,7 @@
-import test_tabs { BrowserTab, css, open_tab }
+import test_tabs { css, open_tab }
 import ./helpers {
   choose_heavy, dial_readings, enter, fit_summary, heavy, hours, names, open_in_chromium, open_with,
-  other, pull, sentences, use_chromium,
+  other, pull, sentences, slide, slide_finger, slide_finger_on, slide_on, use_chromium,
 }
 import ./run { Run }
 
@@ -107,10 +107,7 @@ test "a half-typed name stays with its run when a drag begins" {
 
 test "a slider that's dragged past its limit is still saved, as one step to undo" {
   tab = choose_heavy([heavy])
-  box = tab.bounding_box("Start")
-  tab.point_at("Start", box.width * 0.42, box.height / 2.0)
-  tab.pointer_down()
-  for part in [0.6, 0.95, 1.0] { tab.point_at("Start", box.width * part, box.height / 2.0) }
+  slide(tab, :start, [heavy.start, 290, 460, 480])
   tab.pointer_up()
   expect hours(open_tab("/")) == ["05:00–06:00"]
   tab.click("Undo")
@@ -125,19 +122,11 @@ test "so is one that a key sends past its limit" {
   expect hours(tab) == ["05:00–06:00"]
 }
 
-// Points this much of the way along the Start slider.
-fn point_along_start(tab: BrowserTab, part: F64) {
-  box = tab.bounding_box("Start")
-  tab.point_at("Start", box.width * part, box.height / 2.0)
-}
-
 test "a slider that's held doesn't go on to move a run that a key adds" {
   tab = choose_heavy([heavy])
-  point_along_start(tab, 0.42)
-  tab.pointer_down()
-  point_along_start(tab, 0.5)
+  slide(tab, :start, [heavy.start, 240])
   tab.press("d")
-  point_along_start(tab, 0.8)
+  slide_on(tab, :start, 390)
   tab.pointer_up()
   expect hours(tab) == ["02:00–03:00", "01:10–02:10"]
 }
@@ -146,27 +135,23 @@ test "nor one that Undo puts back in the same lane" {
   tab = open_with([other, heavy])
   tab.press_in("Start of Other", "delete")
   tab.click("Choose Heavy")
-  point_along_start(tab, 0.42)
-  tab.pointer_down()
+  slide(tab, :start, [heavy.start])
   tab.press("ctrl+z")
-  point_along_start(tab, 0.8)
+  slide_on(tab, :start, 390)
   tab.pointer_up()
   expect tab.value("Name") == "Other" and hours(tab) == ["22:00–23:00", "01:20–02:20"]
 }
 
 test "nor one that a second finger chooses" {
   tab = choose_heavy([heavy, other])
-  box = tab.bounding_box("Start")
-  tab.finger_down("Start", box.width * 0.42, box.height / 2.0)
-  tab.finger_move("Start", box.width * 0.6, box.height / 2.0)
-  slid_to = hours(tab)[0]
-  expect slid_to != "01:20–02:20"
+  slide_finger(tab, :start, heavy.start, 290)
+  expect hours(tab)[0] == "02:50–03:50"
 
   tab.finger_down("Start of Other", 30.0, 28.0, finger: 2)
   tab.finger_up(finger: 2)
-  tab.finger_move("Start", box.width * 0.8, box.height / 2.0)
+  slide_finger_on(tab, :start, 390)
   tab.finger_up()
-  expect tab.value("Name") == "Other" and hours(tab) == [slid_to, "22:00–23:00"]
+  expect tab.value("Name") == "Other" and hours(tab) == ["02:50–03:50", "22:00–23:00"]
 }
 
 // Stet's look draws an invalid field in red, which would mean a clash.
@@ -223,9 +208,7 @@ test "anything but a number changes nothing, even if it began as one, and nor do
 test "a number that's being typed stays with its run, and gives way to its slider" {
   tab = choose_heavy([heavy, other])
   tab.type("Peak in req/s", "300")
-  box = tab.bounding_box("Peak")
-  tab.finger_down("Peak", box.width * 0.22, box.height / 2.0)
-  tab.finger_move("Peak", box.width, box.height / 2.0)
+  slide_finger(tab, :peak, 300, 1500)
   tab.finger_up()
   expect tab.value("Peak in req/s") == "1,500"
   tab.type("Hold in min", "100")

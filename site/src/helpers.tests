@@ -1,6 +1,7 @@
 import json
 import test_tabs { BrowserTab, css, open_blank_tab, open_tab }
 import ./calls { ServiceId }
+import ./dials { Dial }
 import ./load { Runs }
 import ./plan { Plan }
 import ./run { Run }
@@ -133,4 +134,39 @@ pub fn pull(tab: BrowserTab, target: Str, minutes: Int = 0, pixels_down: F64 = 0
   tab.point_at(target, x, y)
   tab.pointer_down()
   tab.point_at(target, x + pixels_across, y + pixels_down)
+}
+
+const knob_width = 16.0
+
+// Where the middle of a slider's knob is, or would be, at this value.
+pub fn place_of(tab: BrowserTab, dial: Dial, value: Int) -> (F64, F64) {
+  box = tab.bounding_box(dial.label)
+  part = F64(value - dial.least) / F64(dial.most - dial.least)
+  (knob_width / 2.0 + part * (box.width - knob_width), box.height / 2.0)
+}
+
+// Presses the mouse on a slider at the first value, and slides it to each of the rest, without
+// letting go.
+pub fn slide(tab: BrowserTab, dial: Dial, values: [Int]) {
+  slide_on(tab, dial, values[0])
+  tab.pointer_down()
+  for value in values[1..] { slide_on(tab, dial, value) }
+}
+
+// Moves the mouse on to a value, whether or not the slider still follows it.
+pub fn slide_on(tab: BrowserTab, dial: Dial, value: Int) {
+  (x, y) = place_of(tab, dial, value)
+  tab.point_at(dial.label, x, y)
+}
+
+// Puts a finger on a slider at one value, and slides it to another, without lifting it.
+pub fn slide_finger(tab: BrowserTab, dial: Dial, from: Int, to: Int) {
+  (x, y) = place_of(tab, dial, from)
+  tab.finger_down(dial.label, x, y)
+  slide_finger_on(tab, dial, to)
+}
+
+pub fn slide_finger_on(tab: BrowserTab, dial: Dial, value: Int) {
+  (x, y) = place_of(tab, dial, value)
+  tab.finger_move(dial.label, x, y)
 }

@@ -56,7 +56,7 @@ test "Escape puts a dragged run back, and the pointer no longer moves it" {
   expect hours(tab) == ["01:20–02:20"]
 }
 
-fn slide_finger(tab: BrowserTab) {
+fn drag_other_by_finger(tab: BrowserTab) {
   tab.finger_down("Start of Other", 30.0, 28.0)
   tab.finger_move(css(".lane:last-child .track"), 400.0, 28.0)
   expect hours(tab)[1] != "22:00–23:00"
@@ -64,14 +64,14 @@ fn slide_finger(tab: BrowserTab) {
 
 test "a touch that's interrupted changes nothing" {
   tab = open_with([heavy, other])
-  slide_finger(tab)
+  drag_other_by_finger(tab)
   tab.cancel_touch()
   expect hours(tab) == ["01:20–02:20", "22:00–23:00"]
 }
 
 test "a finger never moves the run that another has taken" {
   tab = open_with([heavy, other])
-  slide_finger(tab)
+  drag_other_by_finger(tab)
   tab.finger_down("Start of Heavy", 30.0, 28.0, finger: 2)
   tab.finger_move(css(".lane:last-child .track"), 500.0, 28.0)
   tab.finger_up()
@@ -133,7 +133,7 @@ test "a right click doesn't take hold of a run" {
 // A test's right click lets go at once, so its hold would only show by ending another's.
 test "nor take it from the finger that's dragging it" {
   tab = open_with([heavy, other])
-  slide_finger(tab)
+  drag_other_by_finger(tab)
   tab.right_click("Start of Other")
   expect tab.is_disabled("Undo")
   tab.cancel_touch()

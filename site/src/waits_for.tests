@@ -2,7 +2,7 @@
 import test_tabs { BrowserTab, css, open_tab }
 import ./helpers {
   enter, fit_summary, heavy, hours, make_wait, names, open_in_chromium, open_with,
-  open_with_spike_waiting, pick_from_more, pull, sentences, use_chromium, waits,
+  open_with_spike_waiting, pick_from_more, pull, sentences, slide, use_chromium, waits,
 }
 import ./night
 import ./run { Run }
@@ -275,7 +275,7 @@ test "a slide finishes the keys in the list, and is a change of its own" {
   set_time_limit(120s)
   tab = open_list_of_three()
   tab.press("end")
-  pull(tab, "Start", minutes: 30)
+  slide(tab, :start, [240, 300])
   expect hours(tab)[0] != "00:40–01:40"
   tab.press("escape")
   tab.pointer_up()
