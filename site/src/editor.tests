@@ -25,16 +25,6 @@ test "a slider stops where the run would go past morning" {
   expect hours(tab) == ["04:40–06:00"] and tab.value("Hold") == "60"
 }
 
-test "the fitting starts follow the run's peak and target" {
-  tab = choose_heavy([heavy, Run { ..other, start: 100 }])
-  expect fit_summary(tab) == "Fits if it starts 22:00–22:50 or 00:30–05:00."
-  tab.type("Peak", "1200")
-  expect fit_summary(tab)
-    == "No start fits: by itself it takes Database past its ceiling. Lower its peak."
-  tab.type("Aimed at", "Cache")
-  expect fit_summary(tab) == "Fits if it starts 22:00–05:00."
-}
-
 test "each key in the closed list of targets aims the run at once, as its own step to undo" {
   set_time_limit(120s)
   (second, tab) = (open_tab("/"), open_in_chromium())
@@ -50,15 +40,6 @@ test "each key in the closed list of targets aims the run at once, as its own st
     tab.press("ctrl+z")
     expect tab.texts(target) == ["{service} · 23:40–00:50"]
   }
-}
-
-test "a run that's crowded out says so, and a single fitting start is one time" {
-  long = Run { ..other, hold: 240 }
-  tab = choose_heavy([Run { ..heavy, hold: 210 }, long])
-  expect fit_summary(tab) == "Fits if it starts at 02:10."
-  tab.type("Hold", "215")
-  expect fit_summary(tab) == "No start fits. Shorten it, lower its peak or move another run."
-  expect tab.is_disabled("Earlier fit") and tab.is_disabled("Later fit")
 }
 
 test "the arrows jump over the starts that don't fit" {

@@ -20,6 +20,9 @@ pub const heavy = Run {
 
 pub const other = Run { ..heavy, name: "Other", start: 0 }
 
+// It runs from 01:20 to 02:20, and waits for the plan's second run, which is usually `other`.
+pub const after_other = Run { ..heavy, waits_for: 1 }
+
 pub const catalog_clash =
   "Catalog crawl and Search spike push Catalog past its ceiling from 01:52 to 02:01."
 
@@ -106,6 +109,9 @@ pub fn waits(tab: BrowserTab) -> List<Text> {
 
 // Each strip's caption, as in "Database peak 851 of 750 req/s".
 pub fn strips(tab: BrowserTab) -> List<Text> { tab.texts(css(".strip .caption")) }
+
+// The option that "Waits for" shows.
+pub fn picked(tab: BrowserTab) -> List<Text> { tab.texts(css("#waits-for option:checked")) }
 
 pub fn underlined(tab: BrowserTab) -> List<Text> { tab.texts(css(".underline")) }
 

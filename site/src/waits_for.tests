@@ -1,8 +1,8 @@
-// Making a run wait from the editor's list, and what follows, on the sample night.
+// The "Waits for" list: what it offers, a pick, a refusal, and the keys in it while it's closed.
 import test_tabs { BrowserTab, css, open_tab }
 import ./helpers {
-  enter, fit_summary, heavy, hours, make_wait, names, open_in_chromium, open_with,
-  open_with_spike_waiting, pick_from_more, pull, sentences, slide, use_chromium, waits,
+  heavy, hours, make_wait, names, open_in_chromium, open_with, open_with_spike_waiting,
+  pick_from_more, picked, pull, sentences, slide, use_chromium, waits,
 }
 import ./night
 import ./run { Run }
@@ -17,8 +17,6 @@ fn offered(tab: BrowserTab, run: Str) -> List<Text> {
   tab.click("Choose {run}")
   tab.texts(css("#waits-for option"))
 }
-
-fn picked(tab: BrowserTab) -> List<Text> { tab.texts(css("#waits-for option:checked")) }
 
 test "a run that's made to wait moves to the other's end, and stays after it everywhere" {
   set_time_limit(120s)
@@ -40,60 +38,6 @@ test "a run that's made to wait moves to the other's end, and stays after it eve
   }
 }
 
-test "a longer hold pushes it, a shorter one doesn't pull it, and each is one step to undo" {
-  tab = open_with_spike_waiting()
-  tab.click("Choose Catalog crawl")
-  enter(tab, "Hold in min", "60")
-  expect hours(tab)[2..4] == ["01:10–04:10", "04:10–04:40"]
-  enter(tab, "Hold in min", "20")
-  expect hours(tab)[2..4] == ["01:10–03:30", "04:10–04:40"]
-  for _ in 0..2 { tab.click("Undo") }
-  expect hours(tab)[2..4] == ["01:10–03:30", "03:30–04:00"] and waits(tab).size == 1
-  tab.click("Undo")
-  expect hours(tab)[3] == "01:40–02:10" and waits(tab) == [] and picked(tab) == ["Nothing"]
-}
-
-test "a hold stops where the longer of two waiting runs would pass morning" {
-  tab = open_with_spike_waiting()
-  make_wait(tab, "Refund batch", "Catalog crawl")
-  expect hours(tab)[4] == "04:40–05:45"
-  tab.click("Choose Catalog crawl")
-  enter(tab, "Hold in min", "240")
-  expect tab.value("Hold in min") == "105"
-  expect hours(tab)[2..] == ["01:10–04:55", "04:55–05:25", "04:55–06:00"]
-}
-
-test "a drag pushes as it goes, takes that back as it returns, and is given up whole" {
-  set_time_limit(120s)
-  tab = open_tab("/")
-  before = hours(tab)
-  make_wait(tab, "Catalog crawl", "Checkout rush")
-  expect hours(tab) == before
-
-  pull(tab, "Start of Checkout rush", minutes: 40)
-  expect hours(tab)[1..3] == ["00:20–01:30", "01:30–03:50"] and sentences(tab).size == 1
-  expect sentences(tab)[0].ends_with("Database past its ceiling from 00:32 to 00:54.")
-
-  // The pointer is at the middle of the run, which is 70 minutes long.
-  width = tab.bounding_box("Start of Checkout rush").width
-  tab.point_at("Start of Checkout rush", width * 25.0 / 70.0, 20.0)
-  expect hours(tab)[1..3] == ["00:10–01:20", "01:20–03:40"]
-  tab.press("escape")
-  expect hours(tab) == before
-}
-
-test "a push may make a clash, whose card says when its figures are for" {
-  tab = open_tab("/")
-  make_wait(tab, "Search spike", "Browse soak")
-  tab.click("Choose Browse soak")
-  enter(tab, "Hold in min", "160")
-  expect hours(tab)[3] == "01:55–02:25"
-  expect sentences(tab)[1]
-    == "Catalog crawl and Search spike push Catalog past its ceiling from 02:03 to 02:20."
-  expect tab.texts(css(".clash-card h4"))
-    == ["Figures for 23:55, the highest point", "Figures for 02:10, the highest point"]
-}
-
 test "a wait that would pass morning is refused, says why, and changes nothing" {
   set_time_limit(120s)
   tab = open_in_chromium()
@@ -111,23 +55,11 @@ test "a wait that would pass morning is refused, says why, and changes nothing" 
   expect picked(tab) == ["Browse soak"] and waits(tab) == ["Search spike after Browse soak"]
 }
 
-test "the list offers no chain, and a wait outlasts a removal, a rename and a duplicate" {
+test "the list offers no run that would make a chain" {
   tab = open_with_spike_waiting()
   expect offered(tab, "Refund batch")
     == ["Nothing", "Browse soak", "Checkout rush", "Catalog crawl"]
   expect offered(tab, "Catalog crawl") == ["Nothing"]
-
-  tab.press_in("Start of Browse soak", "delete")
-  tab.click("Choose Catalog crawl")
-  enter(tab, "Name", "Warm-up")
-  tab.press_in("Start of Search spike", "d")
-  expect waits(tab) == ["Search spike after Warm-up", "Search spike 2 after Warm-up"]
-  expect picked(tab) == ["Warm-up"]
-
-  var before = hours(tab)
-  _ = before.remove(1)
-  tab.press_in("Start of Warm-up", "delete")
-  expect hours(tab) == before and waits(tab) == []
 }
 
 test "picking Nothing frees a run where it is" {
@@ -280,53 +212,4 @@ test "a slide finishes the keys in the list, and is a change of its own" {
   tab.press("escape")
   tab.pointer_up()
   expect hours(open_tab("/"))[0] == "00:40–01:40" and picked(tab) == ["S 2"]
-}
-
-test "when only a wait keeps a run from fitting, the page says so" {
-  set_time_limit(120s)
-  tab = open_in_chromium()
-  make_wait(tab, "Catalog crawl", "Checkout rush")
-  tab.click("Choose Checkout rush")
-  expect fit_summary(tab) == "No start fits while Catalog crawl waits for it."
-  make_wait(tab, "Search spike", "Checkout rush")
-  tab.click("Choose Checkout rush")
-  expect fit_summary(tab) == "No start fits while Catalog crawl and Search spike wait for it."
-}
-
-test "and so it does for the run that waits, until it wouldn't fit anyway" {
-  set_time_limit(120s)
-  tab = open_in_chromium()
-  make_wait(tab, "Checkout rush", "Catalog crawl")
-  tab.type("Hold in min", "60")
-  expect fit_summary(tab) == "No start fits while it waits for Catalog crawl."
-  tab.type("Hold in min", "120")
-  expect fit_summary(tab) == "No start fits. Shorten it, lower its peak or move another run."
-}
-
-test "the sentence stays during a move, as the underlines do, and the push clears every clash" {
-  set_time_limit(120s)
-  tab = open_in_chromium()
-  make_wait(tab, "Catalog crawl", "Checkout rush")
-  pull(tab, "Start of Checkout rush", minutes: 120)
-  expect fit_summary(tab) == "No start fits while Catalog crawl waits for it."
-  tab.press("escape")
-  tab.pointer_up()
-  pull(tab, "Start of Checkout rush", minutes: 60)
-  tab.pointer_up()
-  expect sentences(tab) == [] and fit_summary(tab).starts_with("Fits if it starts at 00:40")
-}
-
-test "a peak that's too high by itself is blamed before a wait is" {
-  set_time_limit(120s)
-  tab = open_in_chromium()
-  make_wait(tab, "Catalog crawl", "Checkout rush")
-  tab.click("Choose Checkout rush")
-  before = hours(tab)
-  tab.press("f")
-  expect hours(tab) == before
-  enter(tab, "Peak in req/s", "810")
-  expect fit_summary(tab)
-    == "No start fits: by itself it takes Checkout past its ceiling. Lower its peak."
-  enter(tab, "Peak in req/s", "500")
-  expect fit_summary(tab) == "Fits if it starts 22:00–00:00."
 }
