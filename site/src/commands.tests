@@ -1,7 +1,7 @@
 import json
 import test_tabs { open_tab }
 import ./helpers {
-  choose_heavy, heavy, hours, names, on_sample, open_with, other, pick_from_more, pull, sentences,
+  choose_heavy, heavy, hours, names, on_sample, open_with, other, pick_from_more, sentences,
 }
 import ./run { Run }
 
@@ -45,19 +45,6 @@ test "Delete removes the run that the focus has moved to" {
   tab = choose_heavy([heavy, other])
   tab.press_in("Start of Other", "delete")
   expect names(tab) == ["Heavy"]
-}
-
-test "a whole drag is one step to undo, and a press that moves nothing is none" {
-  tab = open_with([heavy])
-  tab.click("Start of Heavy")
-  expect tab.is_disabled("Undo")
-  pull(tab, "Start of Heavy", minutes: 60)
-  tab.point_at("Start of Heavy", 200.0, 5.0)
-  tab.pointer_up()
-  tab.press("ctrl+z")
-  expect tab.is_disabled("Undo")
-  tab.reload()
-  expect hours(tab) == ["01:20–02:20"]
 }
 
 test "F moves the chosen run to its nearest fit, but is only a letter in a name" {

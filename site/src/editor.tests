@@ -1,7 +1,7 @@
 import test_tabs { css, open_tab }
 import ./helpers {
   choose_heavy, dial_readings, enter, fit_summary, heavy, hours, names, open_in_chromium, open_with,
-  other, pull, sentences, slide, slide_finger, slide_finger_on, slide_on, use_chromium,
+  other, sentences, use_chromium,
 }
 import ./run { Run }
 
@@ -57,84 +57,6 @@ test "a new name goes into the clash's sentence" {
   expect sentences(tab)[0].starts_with("Index rebuild alone")
 }
 
-test "a name that's left blank or given up goes back, and one that's taken gets a number" {
-  tab = choose_heavy([heavy, other])
-  tab.type("Name", "H")
-  tab.press("backspace")
-  tab.press("enter")
-  expect tab.value("Name") == "Heavy"
-  tab.type("Name", "Oops")
-  tab.press("escape")
-  expect tab.value("Name") == "Heavy" and names(tab) == ["Heavy", "Other"]
-  enter(tab, "Name", "Other")
-  expect tab.value("Name") == "Other 2" and names(tab) == ["Other 2", "Other"]
-}
-
-test "a half-typed name stays with its run when a drag begins" {
-  for dragged in ["Start of Half", "Start of Other"] {
-    tab = choose_heavy([heavy, other])
-    tab.type("Name", "Half")
-    pull(tab, dragged, minutes: 30)
-    tab.pointer_up()
-    expect names(tab) == ["Half", "Other"]
-    expect hours(tab)
-      == if dragged == "Start of Half" {
-        ["01:50–02:50", "22:00–23:00"]
-      } else {
-        ["01:20–02:20", "22:30–23:30"]
-      }
-  }
-}
-
-test "a slider that's dragged past its limit is still saved, as one step to undo" {
-  tab = choose_heavy([heavy])
-  slide(tab, :start, [heavy.start, 290, 460, 480])
-  tab.pointer_up()
-  expect hours(open_tab("/")) == ["05:00–06:00"]
-  tab.click("Undo")
-  expect hours(tab) == ["01:20–02:20"]
-}
-
-test "so is one that a key sends past its limit" {
-  tab = choose_heavy([heavy])
-  use_chromium(tab)
-  tab.press_in("Start", "end")
-  tab.reload()
-  expect hours(tab) == ["05:00–06:00"]
-}
-
-test "a slider that's held doesn't go on to move a run that a key adds" {
-  tab = choose_heavy([heavy])
-  slide(tab, :start, [heavy.start, 240])
-  tab.press("d")
-  slide_on(tab, :start, 390)
-  tab.pointer_up()
-  expect hours(tab) == ["02:00–03:00", "01:10–02:10"]
-}
-
-test "nor one that Undo puts back in the same lane" {
-  tab = open_with([other, heavy])
-  tab.press_in("Start of Other", "delete")
-  tab.click("Choose Heavy")
-  slide(tab, :start, [heavy.start])
-  tab.press("ctrl+z")
-  slide_on(tab, :start, 390)
-  tab.pointer_up()
-  expect tab.value("Name") == "Other" and hours(tab) == ["22:00–23:00", "01:20–02:20"]
-}
-
-test "nor one that a second finger chooses" {
-  tab = choose_heavy([heavy, other])
-  slide_finger(tab, :start, heavy.start, 290)
-  expect hours(tab)[0] == "02:50–03:50"
-
-  tab.finger_down("Start of Other", 30.0, 28.0, finger: 2)
-  tab.finger_up(finger: 2)
-  slide_finger_on(tab, :start, 390)
-  tab.finger_up()
-  expect tab.value("Name") == "Other" and hours(tab) == ["02:50–03:50", "22:00–23:00"]
-}
-
 // Stet's look draws an invalid field in red, which would mean a clash.
 test "a long name that the page has numbered isn't marked as a mistake" {
   name = "Checkout rush with the new fraud checks!"
@@ -175,24 +97,4 @@ test "a typed number stops where the run would go past morning" {
   tab.type("Hold in min", "200")
   tab.press("tab")
   expect hours(tab) == ["04:40–06:00"] and tab.value("Hold in min") == "60"
-}
-
-test "anything but a number changes nothing, even if it began as one, and nor does Escape" {
-  tab = choose_heavy([Run { ..heavy, peak: 637 }])
-  tab.type("Peak in req/s", "12")
-  (typed, key) = each(("soon", "enter"), ("12x", "tab"), ("", "enter"), ("120", "escape"))
-  tab.type("Peak in req/s", typed)
-  tab.press(key)
-  expect tab.value("Peak in req/s") == "637" and tab.is_disabled("Undo")
-}
-
-test "a number that's being typed stays with its run, and gives way to its slider" {
-  tab = choose_heavy([heavy, other])
-  tab.type("Peak in req/s", "300")
-  slide_finger(tab, :peak, 300, 1500)
-  tab.finger_up()
-  expect tab.value("Peak in req/s") == "1,500"
-  tab.type("Hold in min", "100")
-  tab.click("Start of Other")
-  expect hours(tab) == ["01:20–03:20", "22:00–23:00"] and tab.value("Hold in min") == "40"
 }

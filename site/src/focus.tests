@@ -1,6 +1,6 @@
 // An arrow moves the run whose shape has the focus, so that has to be the chosen one.
 import test_tabs { BrowserTab, css }
-import ./helpers { heavy, hours, names, open_with, other }
+import ./helpers { chosen, heavy, hours, names, open_in_chromium, open_with, other }
 import ./run { Run }
 
 with test_tabs
@@ -42,6 +42,27 @@ test "even a finger, which doesn't move the focus by itself" {
   tab.finger_up()
   tab.press("home")
   expect hours(tab) == ["01:20–02:20", "22:00–23:00"]
+}
+
+test "after Ctrl+Z, an arrow moves the run that it chose" {
+  set_time_limit(120s)
+  tab = open_in_chromium()
+  tab.click("Start of Checkout rush")
+  tab.press("right")
+  tab.click("Start of Search spike")
+  for key in ["ctrl+z", "right"] { tab.press(key) }
+  expect chosen(tab) == ["Checkout rush"]
+  expect hours(tab)[1] == "23:45–00:55" and hours(tab)[3] == "01:40–02:10"
+}
+
+test "so it does when Ctrl+Z removes the shape that had the focus, or Ctrl+Shift+Z brings it back" {
+  set_time_limit(120s)
+  tab = open_in_chromium()
+  tab.click("Start of Search spike")
+  for key in ["d", "ctrl+z"] { tab.press(key) }
+  expect tab.is_focused("Start of Search spike")
+  tab.press("ctrl+shift+z")
+  expect tab.is_focused("Start of Search spike 2")
 }
 
 // The focus is on the last of 16 runs, and the lanes have scrolled to it. The first has been moved.

@@ -60,6 +60,13 @@ pub fn open_in_chromium() -> BrowserTab {
   tab
 }
 
+// The sample night, with the system's panel open.
+pub fn edit_sample() -> BrowserTab {
+  tab = open_tab("/")
+  tab.click("Edit the system")
+  tab
+}
+
 // The sample night, with Search spike chosen. It waits for Catalog crawl, so it starts at 03:30.
 pub fn open_with_spike_waiting() -> BrowserTab {
   tab = open_tab("/")

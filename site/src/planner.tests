@@ -175,21 +175,3 @@ test "a drag isn't saved until it's dropped, and its marks go if it's given up" 
   tab.press("escape")
   expect_shown(tab, Expected { runs: [heavy, other], choice: 1 })
 }
-
-test "a drag doesn't pass to the run that takes a deleted one's lane" {
-  tab = open_with([heavy, other])
-  pull(tab, "Start of Heavy", minutes: 60)
-  tab.press("delete")
-  tab.point_at(css(".lane .track"), 500.0, 5.0)
-  tab.pointer_up()
-  expect hours(tab) == ["22:00–23:00"]
-}
-
-test "nor to a duplicate" {
-  tab = open_with([heavy])
-  pull(tab, "Start of Heavy", minutes: 60)
-  tab.press("d")
-  tab.point_at(css(".lane:first-child .track"), 100.0, 5.0)
-  tab.pointer_up()
-  expect hours(tab) == ["02:20–03:20", "01:30–02:30"]
-}

@@ -1,8 +1,5 @@
-import json
-import test_tabs { BrowserTab, css }
-import ./helpers {
-  choose_heavy, heavy, hours, on_sample, open_with, other, pull, sentences, underlined,
-}
+import test_tabs { css }
+import ./helpers { choose_heavy, heavy, hours, open_with, other, pull, sentences, underlined }
 import ./run { Run }
 
 with test_tabs
@@ -47,47 +44,6 @@ test "the handles set the ramp, the hold and the peak" {
   expect tab.attribute(css(".profile"), "points") == "200,0 200,0 220,550 275,550 295,0 295,0"
 }
 
-test "Escape puts a dragged run back, and the pointer no longer moves it" {
-  tab = open_with([heavy])
-  pull(tab, "Start of Heavy", minutes: 60)
-  tab.press("escape")
-  tab.point_at("Start of Heavy", 200.0, 5.0)
-  tab.pointer_up()
-  expect hours(tab) == ["01:20–02:20"]
-}
-
-fn drag_other_by_finger(tab: BrowserTab) {
-  tab.finger_down("Start of Other", 30.0, 28.0)
-  tab.finger_move(css(".lane:last-child .track"), 400.0, 28.0)
-  expect hours(tab)[1] != "22:00–23:00"
-}
-
-test "a touch that's interrupted changes nothing" {
-  tab = open_with([heavy, other])
-  drag_other_by_finger(tab)
-  tab.cancel_touch()
-  expect hours(tab) == ["01:20–02:20", "22:00–23:00"]
-}
-
-test "a finger never moves the run that another has taken" {
-  tab = open_with([heavy, other])
-  drag_other_by_finger(tab)
-  tab.finger_down("Start of Heavy", 30.0, 28.0, finger: 2)
-  tab.finger_move(css(".lane:last-child .track"), 500.0, 28.0)
-  tab.finger_up()
-  tab.finger_up(finger: 2)
-  expect hours(tab)[0] == "01:20–02:20"
-}
-
-test "a change from another tab ends a drag" {
-  tab = open_with([heavy, other])
-  pull(tab, "Start of Heavy", minutes: 60)
-  tab.store(:local, "plan", json.encode(on_sample([other])))
-  tab.point_at(css(".lane .track"), 500.0, 5.0)
-  tab.pointer_up()
-  expect hours(tab) == ["22:00–23:00"]
-}
-
 test "the keys move the run that has the focus" {
   tab = open_with([heavy, other])
   tab.press_in("Start of Heavy", "right")
@@ -121,21 +77,4 @@ test "the underlines follow a handle before it's let go" {
   tab = choose_heavy([heavy])
   pull(tab, css(".handle.hold"), minutes: 30)
   expect underlined(tab).last() == "04:30"
-}
-
-test "a right click doesn't take hold of a run" {
-  tab = open_with([heavy])
-  tab.right_click("Start of Heavy")
-  tab.point_at("Start of Heavy", 5.0, 30.0)
-  expect hours(tab) == ["01:20–02:20"]
-}
-
-// A test's right click lets go at once, so its hold would only show by ending another's.
-test "nor take it from the finger that's dragging it" {
-  tab = open_with([heavy, other])
-  drag_other_by_finger(tab)
-  tab.right_click("Start of Other")
-  expect tab.is_disabled("Undo")
-  tab.cancel_touch()
-  expect hours(tab) == ["01:20–02:20", "22:00–23:00"]
 }

@@ -1,7 +1,9 @@
 import json
 import test_tabs { BrowserTab, css, role }
+import ./endings { saved_settings, settings }
 import ./helpers {
-  heavy, hours, names, on_sample, open_saved, other, sample_services, strips, waits,
+  choose_heavy, heavy, hours, names, on_sample, open_saved, other, pull, sample_services, slide,
+  strips, waits,
 }
 import ./night
 import ./plan { Plan }
@@ -98,4 +100,27 @@ test "a saved plan that breaks a rule of waiting is unreadable" {
   tab.store(:local, "plan", whole.replace(sound, damaged))
   tab.reload()
   expect names(tab).size == 5 and waits(tab) == [] and says_unreadable(tab)
+}
+
+test "whatever is on show when she leaves is there when she comes back" {
+  set_time_limit(120s)
+  tab = choose_heavy([heavy])
+  before = settings(tab)
+  match each("name", "number", "run", "handle", "slider") {
+    "name" => tab.type("Name", "Light")
+    "number" => tab.type("Peak in req/s", "300")
+    "run" => pull(tab, "Start of Heavy", minutes: 30)
+    "handle" => pull(tab, css(".handle.hold"), minutes: 30)
+    else => slide(tab, :peak, [heavy.peak, 1000])
+  }
+
+  shown = settings(tab)
+  expect shown != before
+  match each("reload", "hide", "close") {
+    "reload" => tab.reload()
+    "hide" => tab.hide()
+    else => tab.close()
+  }
+
+  expect saved_settings() == shown
 }

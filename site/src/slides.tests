@@ -1,11 +1,21 @@
-// A slide is one change from press to release, wherever the cursor was.
-import test_tabs { BrowserTab, css, open_tab }
+// How a slide begins and ends. It's one change from press to release, wherever the cursor was.
+import test_tabs { open_tab }
+import ./dials { Dial }
+import ./endings { Ending, expect_clean_ending }
 import ./helpers {
-  choose_awaited_crawl, enter, fit_summary, hours, names, open_in_chromium, pixels_for, place_of,
-  slide, slide_on,
+  choose_awaited_crawl, choose_heavy, fit_summary, heavy, hours, names, open_in_chromium, open_with,
+  other, place_of, slide, slide_finger, slide_finger_on, slide_on, use_chromium,
 }
 
 with test_tabs
+
+test "however a slide ends, it's either saved or taken back, and it's over" {
+  set_time_limit(120s)
+  tab = choose_heavy([heavy])
+  dial = each(Dial.start, Dial.ramp)
+  (knob, _) = place_of(tab, dial, dial.read(heavy))
+  expect_clean_ending(tab, dial.label, knob, each(Ending.all))
+}
 
 test "a slide from the track to an underline moves no other run, with the cursor in a field" {
   set_time_limit(120s)
@@ -35,66 +45,76 @@ test "Escape takes back a slide from the track, but not a name that was typed be
   expect names(tab)[1] == "Rush" and tab.value("Peak in req/s") == "780"
 }
 
-type Move = mouse_on_track | finger_on_track | mouse_on_run | finger_on_run
-
-// Takes Catalog crawl to 02:40, which pushes Search spike, and back to the underline at 01:00.
-fn move_out_and_back(tab: BrowserTab, move: Move, is_given_up: Bool) {
-  is_finger = move is :finger_on_track | :finger_on_run
-  is_slide = move is :mouse_on_track | :finger_on_track
-  target = if is_slide { "Start" } else { css(".lane.chosen .track") }
-
-  // A slider is pressed away from its knob, and the run 70 minutes from its start.
-  for i, start in [if is_slide { 220 } else { 190 }, 280, 180] {
-    (x, y) = if is_slide {
-      place_of(tab, :start, start)
-    } else {
-      (pixels_for(tab, start + 70), 30.0)
-    }
-
-    if not is_finger {
-      tab.point_at(target, x, y)
-      if i == 0 { tab.pointer_down() }
-    } else if i == 0 {
-      tab.finger_down(target, x, y)
-    } else {
-      tab.finger_move(target, x, y)
-    }
-
-    if i == 1 { expect hours(tab)[2..4] == ["02:40–05:00", "05:00–05:30"] }
-  }
-
-  if is_given_up { tab.press("escape") }
-  if is_finger { tab.finger_up() } else { tab.pointer_up() }
+test "an interrupted slide doesn't take back a name that was typed before it" {
+  tab = choose_heavy([heavy])
+  tab.type("Name", "Light")
+  slide_finger(tab, :start, heavy.start, 290)
+  tab.cancel_touch()
+  expect names(tab) == ["Light"] and hours(tab) == ["01:20–02:20"]
 }
 
-test "whatever was being typed, and however a run is then moved, those are two whole changes" {
-  set_time_limit(120s)
-  tab = choose_awaited_crawl()
-  tab.click("Edit the system")
-  (field, text) = each(
-    ("Name", "Crawl"),
-    ("Peak in req/s", "890"),
-    ("Name of Cache", "Store"),
-    ("Ceiling of Cache", "2000"),
-    ("Share from Storefront to Cache", "50"),
-  )
-  untyped = tab.stored(:local, "plan")
-  enter(tab, field, text)
-  typed = tab.stored(:local, "plan")
+test "a slide that's interrupted changes nothing" {
+  tab = choose_heavy([heavy])
+  slide_finger(tab, :start, heavy.start, 290)
+  expect hours(tab) == ["02:50–03:50"]
+  tab.cancel_touch()
+  expect hours(tab) == ["01:20–02:20"]
+}
+
+test "Escape puts a slider back, and the pointer no longer moves it" {
+  tab = choose_heavy([heavy])
+  slide(tab, :start, [240, 300])
+  tab.press("escape")
+  slide_on(tab, :start, 390)
+  tab.pointer_up()
+  expect hours(tab) == ["01:20–02:20"]
+}
+
+test "a slider that's dragged past its limit is still saved, as one step to undo" {
+  tab = choose_heavy([heavy])
+  slide(tab, :start, [heavy.start, 290, 460, 480])
+  tab.pointer_up()
+  expect hours(open_tab("/")) == ["05:00–06:00"]
   tab.click("Undo")
+  expect hours(tab) == ["01:20–02:20"]
+}
 
-  move = each(Move.all)
-  for is_given_up in [false, true] {
-    tab.type(field, text)
-    move_out_and_back(tab, move, is_given_up)
-    if not is_given_up {
-      expect hours(tab)[2..4] == ["01:00–03:20", "03:30–04:00"]
-      tab.click("Undo")
-    }
+test "so is one that a key sends past its limit" {
+  tab = choose_heavy([heavy])
+  use_chromium(tab)
+  tab.press_in("Start", "end")
+  tab.reload()
+  expect hours(tab) == ["05:00–06:00"]
+}
 
-    expect hours(tab)[2..4] == ["01:10–03:30", "03:30–04:00"]
-    expect tab.stored(:local, "plan") == typed
-    tab.click("Undo")
-    expect tab.stored(:local, "plan") == untyped
-  }
+test "a slider that's held doesn't go on to move a run that a key adds" {
+  tab = choose_heavy([heavy])
+  slide(tab, :start, [heavy.start, 240])
+  tab.press("d")
+  slide_on(tab, :start, 390)
+  tab.pointer_up()
+  expect hours(tab) == ["02:00–03:00", "01:10–02:10"]
+}
+
+test "nor one that Undo puts back in the same lane" {
+  tab = open_with([other, heavy])
+  tab.press_in("Start of Other", "delete")
+  tab.click("Choose Heavy")
+  slide(tab, :start, [heavy.start])
+  tab.press("ctrl+z")
+  slide_on(tab, :start, 390)
+  tab.pointer_up()
+  expect tab.value("Name") == "Other" and hours(tab) == ["22:00–23:00", "01:20–02:20"]
+}
+
+test "nor one that a second finger chooses" {
+  tab = choose_heavy([heavy, other])
+  slide_finger(tab, :start, heavy.start, 290)
+  expect hours(tab)[0] == "02:50–03:50"
+
+  tab.finger_down("Start of Other", 30.0, 28.0, finger: 2)
+  tab.finger_up(finger: 2)
+  slide_finger_on(tab, :start, 390)
+  tab.finger_up()
+  expect tab.value("Name") == "Other" and hours(tab) == ["02:50–03:50", "22:00–23:00"]
 }

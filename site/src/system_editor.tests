@@ -1,17 +1,11 @@
 import test_tabs { BrowserTab, css, open_tab }
 import ./helpers {
-  catalog_clash, dial_readings, enter, fit_summary, hours, names, open_in_chromium, open_plan,
-  pick_from_more, pull, sentences, strips,
+  catalog_clash, dial_readings, edit_sample, enter, fit_summary, names, open_in_chromium, open_plan,
+  pick_from_more, sentences, strips,
 }
 import ./plan { Plan }
 
 with test_tabs
-
-fn edit_sample() -> BrowserTab {
-  tab = open_tab("/")
-  tab.click("Edit the system")
-  tab
-}
 
 fn add_call(tab: BrowserTab, caller: Str, share: Str, callee: Str) {
   tab.type("New call from", caller)
@@ -105,33 +99,6 @@ test "a system has 1 to 12 services" {
   expect tab.is_focused("Name of New service 12")
   expect strips(tab)[11] == "New service 12 peak 0 of 1,000 req/s"
   expect_refusal(tab, "A system can have at most 12 services.", () => tab.click("Add a service"))
-}
-
-test "what's typed is kept if she leaves the field or the page, and taken back by Escape" {
-  tab = edit_sample()
-  tab.type("Name of Database", "Orders")
-  ending = each("tab", "reload", "hide", "close", "escape")
-  match ending {
-    "reload" => tab.reload()
-    "hide" => tab.hide()
-    "close" => tab.close()
-    else => {
-      tab.press(ending)
-      tab.click("Done")
-      expect tab.value("Name") == "Checkout rush"
-    }
-  }
-
-  expect strips(open_tab("/"))[0]
-    .starts_with(if ending == "escape" { "Database" } else { "Orders" })
-}
-
-test "a press on a run keeps what's typed, and still drags the run" {
-  tab = edit_sample()
-  tab.type("Ceiling of Database", "100,000")
-  pull(tab, "Start of Search spike", minutes: 60)
-  tab.pointer_up()
-  expect hours(tab)[3] == "02:40–03:10" and strips(tab)[0] == "Database peak 851 of 100,000 req/s"
 }
 
 test "no key that's pressed in the panel reaches the chosen run" {

@@ -2,8 +2,8 @@
 import test_tabs { BrowserTab, css }
 import ./calls { Call }
 import ./helpers {
-  choose_awaited_crawl, chosen, enter, heavy, hours, open_in_chromium, open_plan, pull, sentences,
-  strips, use_chromium, waits,
+  choose_awaited_crawl, enter, heavy, hours, open_in_chromium, open_plan, pull, sentences, strips,
+  use_chromium, waits,
 }
 import ./plan { Plan }
 import ./run { Run }
@@ -140,25 +140,4 @@ test "Ctrl+Z in a new service's name removes the service, and the keys go on wor
   expect tab.count(css(".strip")) == 3
   tab.press("ctrl+shift+z")
   expect tab.count(css(".strip")) == 4
-}
-
-test "after Ctrl+Z, an arrow moves the run that it chose" {
-  set_time_limit(120s)
-  tab = open_in_chromium()
-  tab.click("Start of Checkout rush")
-  tab.press("right")
-  tab.click("Start of Search spike")
-  for key in ["ctrl+z", "right"] { tab.press(key) }
-  expect chosen(tab) == ["Checkout rush"]
-  expect hours(tab)[1] == "23:45–00:55" and hours(tab)[3] == "01:40–02:10"
-}
-
-test "so it does when Ctrl+Z removes the shape that had the focus, or Ctrl+Shift+Z brings it back" {
-  set_time_limit(120s)
-  tab = open_in_chromium()
-  tab.click("Start of Search spike")
-  for key in ["d", "ctrl+z"] { tab.press(key) }
-  expect tab.is_focused("Start of Search spike")
-  tab.press("ctrl+shift+z")
-  expect tab.is_focused("Start of Search spike 2")
 }
