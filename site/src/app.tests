@@ -84,7 +84,7 @@ test "nothing that's done at random breaks the page" {
   open_tab("/").run_random_steps(60)
 }
 
-test "nor does anything that's done at random to the system" {
+test "nothing that's done at random with the system's panel open breaks the page" {
   set_time_limit(120s)
   tab = open_tab("/")
   tab.click("Edit the system")

@@ -26,7 +26,7 @@ test "a run that only touches a ceiling isn't marked" {
   expect tab.count(css(".clash-card, .clash-part, .clash-band, .clash-line, .clash-reading")) == 0
 }
 
-test "one more request a second is" {
+test "a run that passes a ceiling by one request a second is marked" {
   tab = open_with([Run { ..heavy, peak: 751 }])
   expect sentences(tab) == ["Heavy alone pushes Database past its ceiling from 01:29 to 02:11."]
   expect tab.count(css(".all-clear")) == 0
@@ -90,7 +90,7 @@ test "a card gives what each of its runs sends at the highest point, rounded up"
   ]
 }
 
-test "of two points that are as high, it takes the earlier, even if a run sends nothing then" {
+test "a card takes the earlier of two highest points, even if a run sends nothing then" {
   long = Run { ..heavy, start: 0, peak: 800, hold: 200 }
   late = Run { ..heavy, name: "Late", start: 100, peak: 100 }
   tab = open_with([long, late, Run { ..late, name: "Early", start: 20 }])

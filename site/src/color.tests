@@ -148,7 +148,7 @@ test "a stray color is found however it's written" {
   expect stray_colors(":root \{ --ink: #111; --clash: red } a \{ color: {value} }").size == 1
 }
 
-test "and wherever it's written" {
+test "a stray color is found wherever it's written" {
   sheet = each(
     `@media (width < 9rem) { a { fill: red; } }`,
     `a { fill: red; b { top: 0 } }`,

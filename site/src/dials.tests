@@ -17,7 +17,7 @@ test "a run stops growing or moving at the ends of the night" {
   expect Dial.ramp.turn(late, 60, all_night).ramp == 20
 }
 
-test "or at the ends of a smaller leeway" {
+test "a run stops growing or moving at the ends of a leeway that's less than the night" {
   leeway = Leeway { from: 390, to: 470 }
   expect Dial.start.turn(late, 0, leeway).start == 390
   expect Dial.start.turn(late, 470, leeway).start == 415

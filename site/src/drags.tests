@@ -66,7 +66,7 @@ test "a right click doesn't take hold of a run" {
 }
 
 // A test's right click lets go at once, so its hold would only show by ending another's.
-test "nor take it from the finger that's dragging it" {
+test "a right click doesn't take a run from the finger that's dragging it" {
   tab = open_with([heavy, other])
   drag_other_by_finger(tab)
   tab.right_click("Start of Other")
@@ -93,7 +93,7 @@ test "a drag doesn't pass to the run that takes a deleted one's lane" {
   expect hours(tab) == ["22:00–23:00"]
 }
 
-test "nor to a duplicate" {
+test "a drag doesn't pass to a duplicate that's made in the middle of it" {
   tab = open_with([heavy])
   pull(tab, "Start of Heavy", minutes: 60)
   tab.press("d")

@@ -33,7 +33,7 @@ test "the keys on a run's shape stay with the chosen run, whatever chose it" (st
   }
 }
 
-test "even a finger, which doesn't move the focus by itself" {
+test "the keys on a run's shape go to the run that a finger chooses" {
   set_time_limit(120s)
   tab = open_with([heavy, other])
   tab.focus("Start of Heavy")
@@ -55,7 +55,7 @@ test "after Ctrl+Z, an arrow moves the run that it chose" {
   expect hours(tab)[1] == "23:45–00:55" and hours(tab)[3] == "01:40–02:10"
 }
 
-test "so it does when Ctrl+Z removes the shape that had the focus, or Ctrl+Shift+Z brings it back" {
+test "the focus follows the choice when Undo removes the shape that had it, or Redo restores it" {
   set_time_limit(120s)
   tab = open_in_chromium()
   tab.click("Start of Search spike")

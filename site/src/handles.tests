@@ -35,7 +35,7 @@ test "the middle of a chosen run's body moves it, however low it is" {
   }
 }
 
-test "so does the middle of the shortest run, even in a narrow window" {
+test "the middle of the shortest run moves it, even in a narrow window" {
   tab = choose_heavy([Run { ..pointed, ramp: 5, peak: 300 }])
   tab.resize(each(390, 1280), 800)
   drag_later(tab, ".profile", minutes: 60)

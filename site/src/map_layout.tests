@@ -42,7 +42,7 @@ test "a word of up to 15 lower-case letters stays whole, whatever is around it" 
   expect wrap("a db.{word}_v2") == ["a", "db.", word, "_v2"]
 }
 
-test "a longer word is split where it has to be" {
+test "a word of more than 15 letters is split where it has to be" {
   expect wrap("m".repeat(16)) == ["mmmmmm", "mmmmmm", "mmmm"]
 }
 

@@ -21,7 +21,7 @@ test "a run that moves or grows pushes only those that wait for it, as one step 
   expect hours(tab) == before and tab.is_disabled("Undo")
 }
 
-test "it pushes them even into a clash, stops where the longest meets morning, and pulls none" {
+test "a run pushes others even into a clash, stops where one meets morning, and pulls none" {
   tab = open_with([after_other, other, Run { ..after_other, name: "Long", start: 300, hold: 100 }])
   expect sentences(tab) == []
   tab.press_in("Start of Other", "end")
@@ -31,7 +31,7 @@ test "it pushes them even into a clash, stops where the longest meets morning, a
   expect hours(tab) == ["04:00–05:00", "22:00–23:00", "04:00–06:00"]
 }
 
-test "a longer hold pushes it, a shorter one doesn't pull it, and each is one step to undo" {
+test "a longer hold pushes a waiting run, a shorter one doesn't pull it, and each is one Undo" {
   tab = open_with_spike_waiting()
   tab.click("Choose Catalog crawl")
   enter(tab, "Hold in min", "60")
@@ -104,7 +104,7 @@ test "going back during one drag or slide takes its push back, but pulls no furt
   expect hours(open_tab("/"))[0] == "00:00–01:00"
 }
 
-test "so does going back during one typing" {
+test "going back during one typing takes its push back" {
   tab = back_to_back()
   tab.type("Hold in min", "100")
   expect hours(tab) == ["01:00–02:00", "23:00–01:00"]

@@ -79,7 +79,7 @@ test "a slider that's dragged past its limit is still saved, as one step to undo
   expect hours(tab) == ["01:20–02:20"]
 }
 
-test "so is one that a key sends past its limit" {
+test "a slider that a key sends past its limit is still saved" {
   tab = choose_heavy([heavy])
   use_chromium(tab)
   tab.press_in("Start", "end")
@@ -96,7 +96,7 @@ test "a slider that's held doesn't go on to move a run that a key adds" {
   expect hours(tab) == ["02:00–03:00", "01:10–02:10"]
 }
 
-test "nor one that Undo puts back in the same lane" {
+test "a slider that's held doesn't go on to move a run that Undo puts back in the same lane" {
   tab = open_with([other, heavy])
   tab.press_in("Start of Other", "delete")
   tab.click("Choose Heavy")
@@ -107,7 +107,7 @@ test "nor one that Undo puts back in the same lane" {
   expect tab.value("Name") == "Other" and hours(tab) == ["22:00–23:00", "01:20–02:20"]
 }
 
-test "nor one that a second finger chooses" {
+test "a slider that's held doesn't go on to move a run that a second finger chooses" {
   tab = choose_heavy([heavy, other])
   slide_finger(tab, :start, heavy.start, 290)
   expect hours(tab)[0] == "02:50–03:50"

@@ -67,7 +67,7 @@ test "a name that's left blank or given up goes back, and one that's taken gets 
   expect tab.value("Name") == "Other 2" and names(tab) == ["Other 2", "Other"]
 }
 
-test "anything but a number changes nothing, even if it began as one, and nor does Escape" {
+test "a typed peak changes nothing if it ends up as no number, or Escape takes it back" {
   tab = choose_heavy([Run { ..heavy, peak: 637 }])
   tab.type("Peak in req/s", "12")
   (typed, key) = each(("soon", "enter"), ("12x", "tab"), ("", "enter"), ("120", "escape"))

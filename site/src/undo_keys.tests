@@ -104,7 +104,7 @@ fn screen_and_save(tab: BrowserTab) -> (Text, Text?) {
   (tab.screen(), tab.stored(:local, "plan"))
 }
 
-test "in every field, the keys take back unfinished typing, or else do what the buttons do" {
+test "in every field, Undo's keys take back unfinished typing, or else do what the buttons do" {
   set_time_limit(120s)
   tab = open_small_plan()
   expect tab.count(css("input:not([type=range]), textarea")) == fields.size

@@ -55,7 +55,7 @@ test "a wait that would pass morning is refused, says why, and changes nothing" 
   expect picked(tab) == ["Browse soak"] and waits(tab) == ["Search spike after Browse soak"]
 }
 
-test "the list offers no run that would make a chain" {
+test "the list of waits offers no run that would make a chain" {
   tab = open_with_spike_waiting()
   expect offered(tab, "Refund batch")
     == ["Nothing", "Browse soak", "Checkout rush", "Catalog crawl"]
@@ -157,7 +157,7 @@ fn open_list_of_three() -> BrowserTab {
   tab
 }
 
-test "so it is with the other keys that a real list takes" {
+test "letters, Right and the page keys in the closed list of waits are one change" {
   set_time_limit(120s)
   tab = open_list_of_three()
   keys = each("s s s", "right right right", "down pageup pagedown")
@@ -174,7 +174,7 @@ test "so it is with the other keys that a real list takes" {
   }
 }
 
-test "and with a space in the middle of a name" {
+test "a space in the middle of a name doesn't open the list of waits, or finish its keys" {
   set_time_limit(120s)
   tab = open_list_of_three()
   for key in ["s", "space", "2"] { tab.press(key) }

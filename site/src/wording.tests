@@ -41,7 +41,7 @@ test "when only a wait keeps a run from fitting, the page says so" {
   expect fit_summary(tab) == "No start fits while Catalog crawl and Search spike wait for it."
 }
 
-test "and so it does for the run that waits, until it wouldn't fit anyway" {
+test "a waiting run with no fit is told that its wait is why, until it wouldn't fit anyway" {
   set_time_limit(120s)
   tab = open_in_chromium()
   make_wait(tab, "Checkout rush", "Catalog crawl")
@@ -66,7 +66,7 @@ test "a peak that's too high by itself is blamed before a wait is" {
   expect fit_summary(tab) == "Fits if it starts 22:00–00:00."
 }
 
-test "the sentence stays during a move, as the underlines do, and the push clears every clash" {
+test "the sentence about fits stays during a move, whose push may then clear every clash" {
   set_time_limit(120s)
   tab = open_in_chromium()
   make_wait(tab, "Catalog crawl", "Checkout rush")
