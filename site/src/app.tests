@@ -1,9 +1,29 @@
 import test_tabs { css, open_tab }
-import ./helpers { choose_heavy, heavy, hours, open_with, pull }
+import ./helpers {
+  catalog_clash, choose_heavy, chosen, database_clash, fit_summary, heavy, hours, open_in_chromium,
+  open_with, pick_from_more, pull, sentences,
+}
 import ./run { Run }
 import ./sample
 
 with test_tabs
+
+test "the sample night is cleared just as README.md shows" {
+  set_time_limit(120s)
+  tab = open_in_chromium()
+  if each(false, true) {
+    tab.click("Add a run")
+    pick_from_more(tab, "Restore the sample night")
+  }
+
+  expect sentences(tab) == [database_clash, catalog_clash] and chosen(tab) == ["Checkout rush"]
+  expect fit_summary(tab) == "Fits if it starts at 00:40 or 02:40–03:40."
+  pull(tab, "Start of Checkout rush", minutes: 60)
+  tab.pointer_up()
+  expect hours(tab)[1] == "00:40–01:50" and sentences(tab) == [catalog_clash]
+  tab.click("Move Search spike to 02:40")
+  expect tab.is_visible("Every service stays within its ceiling all night.")
+}
 
 test "the page fits a phone, a tablet and a laptop, even with a long name in a clash" {
   tab = open_with([heavy, Run { ..heavy, name: "W".repeat(40) }])

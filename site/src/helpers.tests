@@ -23,6 +23,10 @@ pub const other = Run { ..heavy, name: "Other", start: 0 }
 // It runs from 01:20 to 02:20, and waits for the plan's second run, which is usually `other`.
 pub const after_other = Run { ..heavy, waits_for: 1 }
 
+// The sample night's two clashes.
+pub const database_clash =
+  "Browse soak and Checkout rush push Database past its ceiling from 23:52 to 00:38."
+
 pub const catalog_clash =
   "Catalog crawl and Search spike push Catalog past its ceiling from 01:52 to 02:01."
 

@@ -1,17 +1,14 @@
 // The "Waits for" list: what it offers, a pick, a refusal, and the keys in it while it's closed.
 import test_tabs { BrowserTab, css, open_tab }
 import ./helpers {
-  heavy, hours, make_wait, names, open_in_chromium, open_with, open_with_spike_waiting,
-  pick_from_more, picked, pull, sentences, slide, use_chromium, waits,
+  database_clash, heavy, hours, make_wait, names, open_in_chromium, open_with,
+  open_with_spike_waiting, pick_from_more, picked, pull, sentences, slide, use_chromium, waits,
 }
 import ./night
 import ./run { Run }
 import ./sample { sample_plan }
 
 with test_tabs
-
-const database_clash =
-  "Browse soak and Checkout rush push Database past its ceiling from 23:52 to 00:38."
 
 fn offered(tab: BrowserTab, run: Str) -> List<Text> {
   tab.click("Choose {run}")
